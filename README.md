@@ -1,0 +1,3 @@
+# Dental mill tool changer
+
+A simulated overnight milling machine, which takes its jobs over TCP. SPEC.md describes it.

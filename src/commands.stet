@@ -1,0 +1,13 @@
+// The requests that write. Each edits a draft of the State, which is discarded if the request is
+// rejected.
+import ./protocol { Command }
+import ./state { State }
+
+// Returns the reply.
+pub fn run(edit state: State, command: Command) -> Text {
+  match command {
+    :add_disc(disc, material) => state.add_disc(disc, material)
+  }
+
+  "OK"
+}
