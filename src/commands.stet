@@ -7,6 +7,8 @@ import ./state { State }
 pub fn run(edit state: State, command: Command) -> Text {
   match command {
     :add_disc(disc, material) => state.add_disc(disc, material)
+    :load(pocket, kind, life) => return "OK {state.load_cutter(pocket, kind, life)}"
+    :remove(pocket) => state.remove_cutter(pocket)
   }
 
   "OK"

@@ -1,14 +1,33 @@
 // The requests that only read.
+import ./magazine { Cutter, Magazine }
 import ./protocol { Query }
-import ./state { State }
+import ./state { Scrapped, State }
+import ./units { Pocket }
+
+const page_size = 1_000
 
 // Returns the reply, which says how many lines follow it.
 pub fn run(state: State, query: Query) -> Text {
   lines = match query {
     :discs => state.discs.all().map(row => "{row.key()} {row.value().name}")
+    :cutters => state.magazine.pockets().map(pocket => cutter_line(state.magazine, pocket))
+    :scrap(after) => state.scrap.all().after(after).limit(page_size).values().map(scrap_line)
   }
 
   var reply = "OK {lines.size}"
   for line in lines { reply.add("\n{line}") }
   reply
+}
+
+fn cutter_line(magazine: Magazine, pocket: Pocket) -> Text {
+  place = if magazine.spindle == pocket { "spindle from pocket" } else { "pocket" }
+  "{describe(magazine.cutters[pocket])} in {place} {pocket}"
+}
+
+fn scrap_line(scrapped: Scrapped) -> Text {
+  "{describe(scrapped.cutter)} {scrapped.reason.name} from pocket {scrapped.pocket}"
+}
+
+fn describe(cutter: Cutter) -> Text {
+  "cutter {cutter.id} {cutter.kind} life {cutter.life}/{cutter.rated_life}"
 }

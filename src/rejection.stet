@@ -4,6 +4,11 @@ pub table Rejection | explanation: Str {
   arguments         | "the command has the wrong number of arguments"
   bad_name          | "a name is 1 to 64 letters, digits, dots, dashes and underscores"
   bad_material      | "the materials are wax, pmma, zirconia, titanium and cocr"
+  bad_pocket        | "the pockets are 1 to 24"
+  bad_life          | "a life is 1 to 1000000000 points"
+  bad_number        | "that isn't a whole number"
+  occupied          | "that pocket has a cutter"
+  empty             | "that pocket has no cutter"
   taken             | "that name is in use for something different"
   full              | "there's no room for another"
 }

@@ -8,4 +8,12 @@ fn is_name(text: Str) -> Bool {
     and text.bytes.all(c => c is 'a'..='z' | 'A'..='Z' | '0'..='9' | '-' | '_' | '.')
 }
 
+pub type Pocket = Int where 1 <= it <= 24
+pub type CutterId = distinct Int
+
+// A cutter's life, and the wear that uses it up, are counted in points.
+const max_life = 1_000_000_000
+pub type Life = Int where 0 <= it <= max_life
+pub type Wear = Int where 1 <= it <= max_life
+
 pub type Material = wax | pmma | zirconia | titanium | cocr

@@ -1,0 +1,37 @@
+import ./helpers { ask, given, listing }
+
+test "a cutter goes from its pocket to the scrap list" {
+  var state = State.new()
+  expect ask(edit state, "LOAD 24 ball 500") == "OK 1"
+  expect ask(edit state, "LOAD 1 flat 900") == "OK 2"
+  expect ask(edit state, "LOAD 1 ball 500") == "ERR occupied"
+  expect listing(edit state, "CUTTERS")
+    == ["cutter 2 flat life 900/900 in pocket 1", "cutter 1 ball life 500/500 in pocket 24"]
+
+  given(edit state, ["REMOVE 24"])
+  expect ask(edit state, "REMOVE 24") == "ERR empty"
+  expect ask(edit state, "LOAD 24 ball 700") == "OK 3"
+  expect listing(edit state, "SCRAP") == ["cutter 1 ball life 500/500 removed from pocket 24"]
+  expect listing(edit state, "SCRAP 1") == []
+}
+
+test "an argument that's out of range is refused" {
+  var state = State.new()
+  for line in ["LOAD 0 ball 5", "LOAD 25 ball 5", "REMOVE -1", "REMOVE 99999999999999999999"] {
+    expect ask(edit state, line) == "ERR bad_pocket"
+  }
+
+  expect ask(edit state, "LOAD 1 ball 0") == "ERR bad_life"
+  expect ask(edit state, "LOAD 1 ball 1000000001") == "ERR bad_life"
+  expect ask(edit state, "LOAD 1 a:b 5") == "ERR bad_name"
+  expect ask(edit state, "DISC z1 cheese") == "ERR bad_material"
+  expect ask(edit state, "SCRAP x") == "ERR bad_number"
+  expect ask(edit state, "LOAD 1 ball") == "ERR arguments"
+}
+
+test "the scrap list comes in pages" {
+  var state = State.new()
+  for _ in 0..1_001 { given(edit state, ["LOAD 1 ball 5", "REMOVE 1"]) }
+  expect listing(edit state, "SCRAP").size == 1_000
+  expect listing(edit state, "SCRAP 1000") == ["cutter 1001 ball life 5/5 removed from pocket 1"]
+}

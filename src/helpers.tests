@@ -1,0 +1,44 @@
+// Lets a test send requests to a plain State, with no server.
+import server/saved_state
+import ./commands
+import ./protocol
+import ./queries
+import ./state { State }
+
+// Returns the reply, or just "ERR" and its word. As in the server, a rejected command changes
+// nothing, and the State's rules are run after any other.
+pub fn ask(edit state: State, line: Str) -> Text {
+  request = protocol.parse(line) catch reason { return "ERR {reason.name}" }
+  match request {
+    :query(query) => queries.run(state, query)
+    :command(command) => {
+      before = copy state
+      reply = commands.run(edit state, command) catch reason {
+        state = before
+        return "ERR {reason.name}"
+      }
+
+      expect broken_rule(before, state) == none
+      reply
+    }
+  }
+}
+
+// Sends requests that all have to succeed.
+pub fn given(edit state: State, lines: [Str]) {
+  for line in lines { expect ask(edit state, line).starts_with("OK") }
+}
+
+// The lines of a listing, without the first, which counts them.
+pub fn listing(edit state: State, line: Str) -> List<Text> {
+  reply = ask(edit state, line)
+  lines = reply.lines()
+  expect lines[0] == "OK {lines.size - 1}"
+  lines[1..].map(each => "{each}")
+}
+
+pub fn broken_rule(before: State, after: State) -> Text? {
+  var tx = saved_state.fake_tx("", Moment.epoch())
+  saved_state.run_rules(before, after, edit tx)
+  tx.broken_rule.map(rule => "{rule.text()}")
+}

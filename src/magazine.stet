@@ -1,0 +1,52 @@
+// The tool changer: the pockets, the spindle and the cutters in them.
+import server/store
+import ./rejection { Rejection }
+import ./units { CutterId, Life, Name, Pocket, Wear }
+
+pub type Cutter {
+  pub readonly id: CutterId,
+  pub readonly kind: Name,  // Cutters of one kind are duplicates.
+  pub readonly rated_life: Wear,
+  pub readonly life: Life,
+}
+
+pub Cutter is store.Row, Equal
+
+// A cutter keeps its pocket for life. It's in that pocket unless `spindle` names the pocket, so it
+// can't be in both, and it always has somewhere to go back to.
+pub type Magazine {
+  pub readonly cutters: Map<Pocket, Cutter> = Map(),
+  pub readonly spindle: Pocket? = none,
+  pub readonly loaded: Size = 0,  // How many cutters it has ever had. Their IDs count from 1.
+}
+  claim if @spindle is some(pocket) { @cutters.has(pocket) }
+  claim every _, cutter in @cutters { 1 <= Int(cutter.id) <= @loaded }
+
+  // No cutter is in two pockets.
+  // allow(slow-guard): there are only 24 pockets.
+  claim every a, first in @cutters {
+    every b, second in @cutters { a == b or first.id != second.id }
+  }
+
+pub Magazine is store.Row
+
+pub fn Magazine.new() -> Magazine { Magazine {} }
+
+// The pockets that have a cutter, in order. One of those cutters may be in the spindle.
+pub fn Magazine.pockets(self) -> List<Pocket> { @cutters.keys().sorted() }
+
+pub fn Magazine.load(edit self, pocket: Pocket, kind: Name, life: Wear) -> CutterId {
+  if @cutters.has(pocket) { fail Rejection.occupied }
+  @loaded += 1
+  id = CutterId(@loaded)
+  @cutters[pocket] = Cutter { id, kind, rated_life: life, life }
+  id
+}
+
+// Takes a cutter out of the mill, from its pocket or from the spindle.
+pub fn Magazine.unload(edit self, pocket: Pocket) -> Cutter {
+  require @cutters.has(pocket)
+
+  if @spindle == pocket { @spindle = none }
+  @cutters.swap_remove(pocket) else panic("the pocket has a cutter")
+}
