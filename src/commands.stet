@@ -1,15 +1,30 @@
 // The requests that write. Each edits a draft of the State, which is discarded if the request is
 // rejected.
-import ./protocol { Command }
+import ./jobs { Operation, Operations }
+import ./protocol { Command, Order }
+import ./rejection { Rejection }
 import ./state { State }
 
 // Returns the reply.
 pub fn run(edit state: State, command: Command) -> Text {
   match command {
     :add_disc(disc, material) => state.add_disc(disc, material)
+    :eject(disc) => state.eject_disc(disc)
+    :submit(job, orders) => {
+      operations =
+        Operations.of(orders.map(order => look_up(state, order))) else fail Rejection.too_many
+      return "OK {state.submit(job, operations)}"
+    }
+    :drop(job) => state.drop_job(job)
     :load(pocket, kind, life) => return "OK {state.load_cutter(pocket, kind, life)}"
     :remove(pocket) => state.remove_cutter(pocket)
   }
 
   "OK"
+}
+
+fn look_up(state: State, order: Order) -> Operation {
+  Order { pass, disc, kind, length } = order
+  material = state.discs.get(disc) else fail Rejection.no_disc
+  Operation { pass, disc, material, kind, length }
 }

@@ -35,3 +35,51 @@ test "the scrap list comes in pages" {
   expect listing(edit state, "SCRAP").size == 1_000
   expect listing(edit state, "SCRAP 1000") == ["cutter 1001 ball life 5/5 removed from pocket 1"]
 }
+
+test "jobs are listed in the order they came, and a repeat isn't queued twice" {
+  var state = State.new()
+  given(edit state, ["DISC z1 zirconia"])
+  expect ask(edit state, "JOB molar rough:z1:flat:800 finish:z1:ball:300") == "OK 1"
+  expect ask(edit state, "JOB bridge finish:z1:ball:900") == "OK 2"
+  expect ask(edit state, "JOB molar rough:z1:flat:800 finish:z1:ball:300") == "OK 1"
+  expect ask(edit state, "JOB molar rough:z1:flat:800") == "ERR taken"
+  expect listing(edit state, "JOBS") == ["job molar queued", "job bridge queued"]
+
+  given(edit state, ["DROP molar"])
+  expect ask(edit state, "DROP molar") == "ERR no_job"
+  expect ask(edit state, "JOB molar rough:z1:flat:800") == "OK 3"
+}
+
+test "a job with a bad operation is refused" {
+  var state = State.new()
+  given(edit state, ["DISC z1 zirconia"])
+  expect ask(edit state, "JOB a") == "ERR arguments"
+  expect ask(edit state, "JOB a rough:z1:flat") == "ERR bad_operation"
+  expect ask(edit state, "JOB a polish:z1:flat:5") == "ERR bad_operation"
+  expect ask(edit state, "JOB a rough:z1::5") == "ERR bad_name"
+  expect ask(edit state, "JOB a rough:z1:flat:0") == "ERR bad_length"
+  expect ask(edit state, "JOB a rough:z1:flat:10000001") == "ERR bad_length"
+  expect ask(edit state, "JOB a rough:z1:flat:5 rough:z2:flat:5") == "ERR no_disc"
+  expect listing(edit state, "JOBS") == []
+}
+
+test "a job and the queue may be as large as their limits, and no larger" {
+  var state = State.new()
+  given(edit state, ["DISC z1 zirconia"])
+  rough = " rough:z1:ball:5"
+  finish = " finish:z1:ball:5"
+  expect ask(edit state, "JOB a{rough.repeat(33)}") == "ERR too_many"
+  expect ask(edit state, "JOB a{finish.repeat(11)}") == "ERR too_many"
+  given(edit state, ["JOB a{rough.repeat(21)}{finish.repeat(10)} finish:z1:flat:5"])
+
+  for number in 2..=1_000 { given(edit state, ["JOB j{number}{rough}"]) }
+  expect ask(edit state, "JOB b{rough}") == "ERR full"
+}
+
+test "a disc stays in the rack while a job needs it" {
+  var state = State.new()
+  given(edit state, ["DISC z1 zirconia", "JOB a rough:z1:flat:5"])
+  expect ask(edit state, "EJECT z1") == "ERR in_use"
+  given(edit state, ["DROP a", "EJECT z1"])
+  expect ask(edit state, "EJECT z1") == "ERR no_disc"
+}

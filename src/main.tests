@@ -1,4 +1,5 @@
 // These tests run the real main on a simulated network, disk and clock.
+import tasks
 import server/scenarios { checkpoint, power_loss, send_sigterm, set_disk_fault, start, write_bytes }
 
 with scenarios
@@ -58,5 +59,20 @@ test "a shutdown doesn't wait for an idle client" {
     send_sigterm()
     expect since.exit_codes() == [0]
     expect checkpoint().at - since.at < 1000
+  })
+}
+
+test "when clients take one pocket or one job name at once, only one gets it" {
+  with_server(() => {
+    expect send("ann", "DISC z1 zirconia") == "OK"
+    simulate(only: [], () => {
+      loads = tasks.map_index(3, i => send("client-{i}", "LOAD 1 ball 500"))
+      expect loads.count(reply => reply == "OK 1") == 1
+      expect loads.count(reply => reply.starts_with("ERR occupied ")) == 2
+
+      jobs = tasks.map_index(3, i => send("client-{i}", "JOB crown finish:z1:ball:{i + 1}"))
+      expect jobs.count(reply => reply == "OK 1") == 1
+      expect jobs.count(reply => reply.starts_with("ERR taken ")) == 2
+    })
   })
 }

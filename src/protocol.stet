@@ -1,21 +1,33 @@
 // Parses a line into a request. README.md lists the commands.
+import ./jobs { Pass }
 import ./rejection { Rejection }
-import ./units { CutterId, Material, Name, Pocket, Wear }
+import ./units { CutterId, Length, Material, Name, Pocket, Wear }
 
 pub type Request = query(Query) | command(Command)
 
-pub type Query = discs | cutters | scrap(after: CutterId)
+pub type Query = discs | jobs | cutters | scrap(after: CutterId)
 
 pub type Command =
   | add_disc(disc: Name, material: Material)
+  | eject(disc: Name)
+  | submit(job: Name, orders: List<Order>)
+  | drop(job: Name)
   | load(pocket: Pocket, kind: Name, life: Wear)
   | remove(pocket: Pocket)
 
+// An operation as a client writes it, before its disc has been looked up.
+pub data Order { pass: Pass, disc: Name, kind: Name, length: Length }
+
 pub fn parse(line: [u8]) -> Request {
   text = line.utf8() else fail Rejection.unknown
-  match text.words().list()[..] {
+  words = text.words().list()
+  match words[..] {
     ["DISC", disc, material] => :command(:add_disc(parse_name(disc), parse_material(material)))
     ["DISCS"] => :query(:discs)
+    ["EJECT", disc] => :command(:eject(parse_name(disc)))
+    ["JOB", job, _, ..] => :command(:submit(parse_name(job), words[2..].map(parse_order)))
+    ["DROP", job] => :command(:drop(parse_name(job)))
+    ["JOBS"] => :query(:jobs)
     ["LOAD", pocket, kind, life] =>
       :command(:load(parse_pocket(pocket), parse_name(kind), parse_life(life)))
     ["REMOVE", pocket] => :command(:remove(parse_pocket(pocket)))
@@ -28,7 +40,18 @@ pub fn parse(line: [u8]) -> Request {
 }
 
 fn is_command(word: Str) -> Bool {
-  word is "DISC" | "DISCS" | "LOAD" | "REMOVE" | "CUTTERS" | "SCRAP"
+  word is "DISC" | "DISCS" | "EJECT" | "JOB" | "DROP" | "JOBS" | "LOAD" | "REMOVE" | "CUTTERS"
+    | "SCRAP"
+}
+
+fn parse_order(word: Str) -> Order {
+  [pass, disc, kind, length] = word.split(':').list()[..] else fail Rejection.bad_operation
+  Order {
+    pass: Pass.from_name(pass) else fail Rejection.bad_operation,
+    disc: parse_name(disc),
+    kind: parse_name(kind),
+    length: parse_length(length),
+  }
 }
 
 fn parse_name(word: Str) -> Name { Name.of(word) else fail Rejection.bad_name }
@@ -47,4 +70,9 @@ fn parse_pocket(word: Str) -> Pocket {
 fn parse_life(word: Str) -> Wear {
   number = word.parse_digits(10) else fail Rejection.bad_life
   Wear.of(number) else fail Rejection.bad_life
+}
+
+fn parse_length(word: Str) -> Length {
+  number = word.parse_digits(10) else fail Rejection.bad_length
+  Length.of(number) else fail Rejection.bad_length
 }

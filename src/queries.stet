@@ -1,4 +1,5 @@
 // The requests that only read.
+import ./jobs { Job }
 import ./magazine { Cutter, Magazine }
 import ./protocol { Query }
 import ./state { Scrapped, State }
@@ -10,6 +11,7 @@ const page_size = 1_000
 pub fn run(state: State, query: Query) -> Text {
   lines = match query {
     :discs => state.discs.all().map(row => "{row.key()} {row.value().name}")
+    :jobs => state.jobs.all().values().map(job_line)
     :cutters => state.magazine.pockets().map(pocket => cutter_line(state.magazine, pocket))
     :scrap(after) => state.scrap.all().after(after).limit(page_size).values().map(scrap_line)
   }
@@ -18,6 +20,8 @@ pub fn run(state: State, query: Query) -> Text {
   for line in lines { reply.add("\n{line}") }
   reply
 }
+
+fn job_line(job: Job) -> Text { "job {job.name} {job.status().name}" }
 
 fn cutter_line(magazine: Magazine, pocket: Pocket) -> Text {
   place = if magazine.spindle == pocket { "spindle from pocket" } else { "pocket" }

@@ -1,20 +1,31 @@
 // The saved state of the mill, and the rules that every change to it has to follow.
 import server/saved_state
 import server/store
+import ./jobs { Job, Operations }
 import ./magazine { Cutter, Magazine }
 import ./rejection { Rejection }
-import ./units { CutterId, Material, Name, Pocket, Wear }
+import ./units { CutterId, JobId, Material, Name, Pocket, Wear }
 
+const max_jobs = 1_000
 const max_discs = 1_000
 const max_cutters = 1_000_000  // This includes the scrap list, which is never emptied.
 
 pub type ScrapReason = | removed
 pub data Scrapped { cutter: Cutter, pocket: Pocket, reason: ScrapReason }
 
+pub data JobIndexes { name: store.Index<Text> }
+
+JobIndexes is store.Indexes<JobId, Job> {
+  fn add_keys(edit self, _id: JobId, job: Job) { @name.add_unique(job.name) }
+}
+
 pub type State {
   pub readonly discs: store.Table<Name, Material> = store.Table(max_rows: max_discs),
   pub readonly magazine: Magazine = Magazine.new(),
   pub readonly scrap: store.Table<CutterId, Scrapped> = store.Table(max_rows: max_cutters),
+  pub readonly jobs: store.Table<JobId, Job, store.InMemory, JobIndexes> =
+    store.Table(max_rows: max_jobs),
+  submitted: Size = 0,  // How many jobs there have ever been. Their IDs count from 1.
 }
 
 pub State is store.Tables
@@ -54,6 +65,36 @@ pub fn State.add_disc(edit self, disc: Name, material: Material) {
 
   if @discs.size() >= max_discs { fail Rejection.full }
   @discs.insert(disc, material)
+}
+
+pub fn State.eject_disc(edit self, disc: Name) {
+  if not @discs.has(disc) { fail Rejection.no_disc }
+  for row in @jobs.all() {
+    if row.value().operations.any(operation => operation.disc == disc) { fail Rejection.in_use }
+  }
+
+  @discs.remove(disc)
+}
+
+// ## Jobs
+
+// Submitting the same job again returns its ID, so a client may retry.
+pub fn State.submit(edit self, name: Name, operations: Operations) -> JobId {
+  if @jobs.find(it => it.name, name) is some((id, existing)) {
+    if existing.operations != operations { fail Rejection.taken }
+    return id
+  }
+
+  if @jobs.size() >= max_jobs { fail Rejection.full }
+  @submitted += 1
+  id = JobId(@submitted)
+  @jobs.insert(id, Job(name, operations))
+  id
+}
+
+pub fn State.drop_job(edit self, name: Name) {
+  (id, _) = @jobs.find(it => it.name, name) else fail Rejection.no_job
+  @jobs.remove(id)
 }
 
 // ## Cutters

@@ -10,10 +10,19 @@ fn is_name(text: Str) -> Bool {
 
 pub type Pocket = Int where 1 <= it <= 24
 pub type CutterId = distinct Int
+pub type JobId = distinct Int
 
 // A cutter's life, and the wear that uses it up, are counted in points.
 const max_life = 1_000_000_000
 pub type Life = Int where 0 <= it <= max_life
 pub type Wear = Int where 1 <= it <= max_life
 
-pub type Material = wax | pmma | zirconia | titanium | cocr
+pub type Length = Int where 1 <= it <= 10_000_000  // in millimeters
+
+pub table Material | wear_per_mm: Int {
+  wax              | 1
+  pmma             | 1
+  zirconia         | 2
+  titanium         | 5
+  cocr             | 8
+}
