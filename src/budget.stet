@@ -1,0 +1,112 @@
+// Budgets one job's wear across a set of duplicate cutters, given the life that each has left.
+//
+// A finishing pass needs one cutter from start to end, but a roughing pass may use up one and go
+// on with the next. Each takes the most worn cutters that it can without spoiling the rest of the
+// job, which saves the fresh ones for long finishing passes.
+import ./jobs { Pass }
+import ./units { Life, Wear }
+
+pub data Need { pass: Pass, wear: Wear }
+
+// Part or all of a pass, for the cutter at `index` in the lives.
+pub data Share { index: Size, wear: Wear }
+
+// Whether there's any way for these cutters to meet all of the needs.
+pub fn can_meet(lives: [Life], needs: [Need]) -> Bool {
+  needs.sum(need => need.wear) <= lives.sum() and can_pack(lives, finishes(needs))
+}
+
+// Chooses the cutters for one pass, and leaves enough for the passes that come later. The cutters
+// have to be able to meet all of those needs.
+pub fn share_out(lives: [Life], need: Need, later: [Need]) -> List<Share> {
+  match need.pass {
+    :finish => [
+      Share { index: choose_finisher(lives, need.wear, finishes(later)), wear: need.wear },
+    ]
+    :rough => spread(lives, spare_lives(lives, finishes(later)), need.wear)
+  }
+}
+
+fn finishes(needs: [Need]) -> List<Wear> {
+  needs.filter(need => need.pass is :finish).map(need => need.wear)
+}
+
+fn most_worn_first(lives: [Life]) -> List<Size> {
+  List<Size>.filled_by(lives.size, index => index).sorted_by(index => lives[index])
+}
+
+// The most worn cutter that can complete this finishing pass and leave room for the later ones.
+fn choose_finisher(lives: [Life], wear: Wear, later: [Wear]) -> Size {
+  for index in most_worn_first(lives) {
+    if lives[index] < wear { continue }
+    var left = copy lives
+    left[index] -= wear
+    if can_pack(left, later) { return index }
+  }
+
+  panic("the finishing passes fit on the cutters")
+}
+
+// What each cutter has left once these finishing passes have been provided for.
+fn spare_lives(lives: [Life], wears: [Wear]) -> List<Life> {
+  var spare = copy lives
+  for at, wear in wears {
+    index = choose_finisher(spare, wear, wears[at + 1..])
+    spare[index] -= wear
+  }
+
+  spare
+}
+
+// Spreads a roughing pass over the cutters' spare life.
+fn spread(lives: [Life], spare: [Life], wear: Wear) -> List<Share> {
+  var shares = List<Share>(), left: Life = wear
+  for index in most_worn_first(lives) {
+    part = min(left, spare[index])
+    if part > 0 { shares.push(Share { index, wear: part }) }
+    left -= part
+  }
+
+  if left > 0 { panic("the cutters have enough life in total") }
+  shares
+}
+
+// ## Packing finishing passes
+
+// How far a packing has got, when cutters are filled one after another: the index of the cutter
+// that's being filled, and how much of its life is taken.
+type Progress = (Size, Int)
+
+// Whether each pass can be given whole to some cutter. This is bin packing, where a greedy choice
+// would skip jobs that could be finished. So it finds the least progress that packs each subset of
+// the passes, since less progress never leaves less room.
+fn can_pack(lives: [Life], wears: [Wear]) -> Bool {
+  require wears.size <= jobs.max_finishes_per_kind
+
+  total = wears.sum()
+  if lives.any(life => life >= total) { return true }
+
+  var least = List<Progress?>.filled(1 << wears.size, none)
+  least[0] = (0, 0)
+  for subset in 0..least.size {
+    progress = least[subset] else continue
+    for at, wear in wears {
+      larger = subset | (1 << at)
+      if larger == subset { continue }
+      next = pack_one(lives, progress, wear) else continue
+      least[larger] = min(next, least[larger] else next)
+    }
+  }
+
+  least[least.size - 1] is not none
+}
+
+fn pack_one(lives: [Life], progress: Progress, wear: Wear) -> Progress? {
+  (current, taken) = progress
+  for index in current..lives.size {
+    needed = if index == current { taken + wear } else { wear }
+    if needed <= lives[index] { return (index, needed) }
+  }
+
+  none
+}
