@@ -43,7 +43,7 @@ test "jobs are listed in the order they came, and a repeat isn't queued twice" {
   expect ask(edit state, "JOB bridge finish:z1:ball:900") == "OK 2"
   expect ask(edit state, "JOB molar rough:z1:flat:800 finish:z1:ball:300") == "OK 1"
   expect ask(edit state, "JOB molar rough:z1:flat:800") == "ERR taken"
-  expect listing(edit state, "JOBS") == ["job molar queued", "job bridge queued"]
+  expect listing(edit state, "JOBS") == ["job molar queued cut 0/2", "job bridge queued cut 0/1"]
 
   given(edit state, ["DROP molar"])
   expect ask(edit state, "DROP molar") == "ERR no_job"

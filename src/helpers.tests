@@ -37,6 +37,18 @@ pub fn listing(edit state: State, line: Str) -> List<Text> {
   lines[1..].map(each => "{each}")
 }
 
+// Starts the mill, and runs it until it has nothing left to do.
+pub fn run_night(edit state: State) {
+  given(edit state, ["START"])
+  while state.has_work() { step(edit state) }
+}
+
+pub fn step(edit state: State) {
+  before = copy state
+  state.step()
+  expect broken_rule(before, state) == none
+}
+
 pub fn broken_rule(before: State, after: State) -> Text? {
   var tx = saved_state.fake_tx("", Moment.epoch())
   saved_state.run_rules(before, after, edit tx)

@@ -1,5 +1,7 @@
 // The tool changer: the pockets, the spindle and the cutters in them.
 import server/store
+import ./budget { Need }
+import ./jobs { Operation }
 import ./rejection { Rejection }
 import ./units { CutterId, Life, Name, Pocket, Wear }
 
@@ -49,4 +51,47 @@ pub fn Magazine.unload(edit self, pocket: Pocket) -> Cutter {
 
   if @spindle == pocket { @spindle = none }
   @cutters.swap_remove(pocket) else panic("the pocket has a cutter")
+}
+
+// Puts this pocket's cutter in the spindle, and the one that was there back in its own pocket.
+pub fn Magazine.pick_up(edit self, pocket: Pocket) {
+  require @cutters.has(pocket)
+
+  @spindle = pocket
+}
+
+// ## Cutting
+
+// The part of an operation that one cutter does.
+pub data Stint { pocket: Pocket, wear: Wear }
+
+// The first kind of cutter that can't do its part of these operations, if there is one.
+pub fn Magazine.shortage(self, operations: [Operation]) -> Name? {
+  jobs.kinds(operations).first_where(kind => {
+    not budget.can_meet(@lives(@duplicates(kind)), needs(operations, kind))
+  })
+}
+
+// Wears the cutters for an operation, and leaves enough life for the job's later ones. There must
+// be no shortage.
+pub fn Magazine.cut(edit self, operation: Operation, later: [Operation]) -> List<Stint> {
+  pockets = @duplicates(operation.kind)
+  shares = budget.share_out(@lives(pockets), need(operation), needs(later, operation.kind))
+  stints = shares.map(share => Stint { pocket: pockets[share.index], wear: share.wear })
+  for stint in stints { @cutters[stint.pocket].life -= stint.wear }
+  stints
+}
+
+fn Magazine.duplicates(self, kind: Name) -> List<Pocket> {
+  @pockets().filter(pocket => @cutters[pocket].kind == kind)
+}
+
+fn Magazine.lives(self, pockets: [Pocket]) -> List<Life> {
+  pockets.map(pocket => @cutters[pocket].life)
+}
+
+fn need(operation: Operation) -> Need { Need { pass: operation.pass, wear: operation.wear() } }
+
+fn needs(operations: [Operation], kind: Name) -> List<Need> {
+  operations.filter(operation => operation.kind == kind).map(need)
 }

@@ -5,7 +5,7 @@ import ./units { CutterId, Length, Material, Name, Pocket, Wear }
 
 pub type Request = query(Query) | command(Command)
 
-pub type Query = discs | jobs | cutters | scrap(after: CutterId)
+pub type Query = discs | jobs | cutters | scrap(after: CutterId) | log(after: Int)
 
 pub type Command =
   | add_disc(disc: Name, material: Material)
@@ -14,6 +14,8 @@ pub type Command =
   | drop(job: Name)
   | load(pocket: Pocket, kind: Name, life: Wear)
   | remove(pocket: Pocket)
+  | start
+  | stop
 
 // An operation as a client writes it, before its disc has been looked up.
 pub data Order { pass: Pass, disc: Name, kind: Name, length: Length }
@@ -34,6 +36,10 @@ pub fn parse(line: [u8]) -> Request {
     ["CUTTERS"] => :query(:cutters)
     ["SCRAP"] => :query(:scrap(CutterId(0)))
     ["SCRAP", after] => :query(:scrap(CutterId(parse_number(after))))
+    ["START"] => :command(:start)
+    ["STOP"] => :command(:stop)
+    ["LOG"] => :query(:log(0))
+    ["LOG", after] => :query(:log(parse_number(after)))
     [word, ..] if is_command(word) => fail Rejection.arguments
     else => fail Rejection.unknown
   }
@@ -41,7 +47,7 @@ pub fn parse(line: [u8]) -> Request {
 
 fn is_command(word: Str) -> Bool {
   word is "DISC" | "DISCS" | "EJECT" | "JOB" | "DROP" | "JOBS" | "LOAD" | "REMOVE" | "CUTTERS"
-    | "SCRAP"
+    | "SCRAP" | "START" | "STOP" | "LOG"
 }
 
 fn parse_order(word: Str) -> Order {

@@ -1,19 +1,23 @@
 // The requests that only read.
 import ./jobs { Job }
+import ./journal { clock_text }
 import ./magazine { Cutter, Magazine }
 import ./protocol { Query }
 import ./state { Scrapped, State }
-import ./units { Pocket }
+import ./units { Material, Name, Pocket }
 
 const page_size = 1_000
 
 // Returns the reply, which says how many lines follow it.
 pub fn run(state: State, query: Query) -> Text {
   lines = match query {
-    :discs => state.discs.all().map(row => "{row.key()} {row.value().name}")
+    :discs => state.discs.all().map(row => disc_line(state, row.key(), row.value()))
     :jobs => state.jobs.all().values().map(job_line)
     :cutters => state.magazine.pockets().map(pocket => cutter_line(state.magazine, pocket))
     :scrap(after) => state.scrap.all().after(after).limit(page_size).values().map(scrap_line)
+    :log(after) => state.journal.events.all().after(after).limit(page_size).map(row => {
+      "{row.key()} {clock_text(row.value().seconds)} {row.value().text}"
+    })
   }
 
   var reply = "OK {lines.size}"
@@ -21,7 +25,15 @@ pub fn run(state: State, query: Query) -> Text {
   reply
 }
 
-fn job_line(job: Job) -> Text { "job {job.name} {job.status().name}" }
+fn disc_line(state: State, disc: Name, material: Material) -> Text {
+  "{disc} {material.name}{if state.mounted == disc { " mounted" } else { "" }}"
+}
+
+fn job_line(job: Job) -> Text {
+  var line = "job {job.name} {job.status().name} cut {job.cut_count()}/{job.operations.size}"
+  if job.short_of is some(kind) { line.add(" short of {kind}") }
+  line
+}
 
 fn cutter_line(magazine: Magazine, pocket: Pocket) -> Text {
   place = if magazine.spindle == pocket { "spindle from pocket" } else { "pocket" }

@@ -1,7 +1,10 @@
 // The saved state of the mill, and the rules that every change to it has to follow.
+part milling
+
 import server/saved_state
 import server/store
-import ./jobs { Job, Operations }
+import ./jobs { Job, Operations, Status }
+import ./journal { Journal }
 import ./magazine { Cutter, Magazine }
 import ./rejection { Rejection }
 import ./units { CutterId, JobId, Material, Name, Pocket, Wear }
@@ -13,13 +16,19 @@ const max_cutters = 1_000_000  // This includes the scrap list, which is never e
 pub type ScrapReason = | removed
 pub data Scrapped { cutter: Cutter, pocket: Pocket, reason: ScrapReason }
 
-pub data JobIndexes { name: store.Index<Text> }
+pub data JobIndexes { name: store.Index<Text>, status: store.Index<Text> }
 
 JobIndexes is store.Indexes<JobId, Job> {
-  fn add_keys(edit self, _id: JobId, job: Job) { @name.add_unique(job.name) }
+  fn add_keys(edit self, _id: JobId, job: Job) {
+    @name.add_unique(job.name)
+    @status.add(job.status().name)
+  }
 }
 
 pub type State {
+  pub readonly is_running: Bool = false,
+  pub readonly journal: Journal = Journal.new(),
+  pub readonly mounted: Name? = none,  // The disc that is being cut, or was cut last.
   pub readonly discs: store.Table<Name, Material> = store.Table(max_rows: max_discs),
   pub readonly magazine: Magazine = Magazine.new(),
   pub readonly scrap: store.Table<CutterId, Scrapped> = store.Table(max_rows: max_cutters),
@@ -70,9 +79,13 @@ pub fn State.add_disc(edit self, disc: Name, material: Material) {
 pub fn State.eject_disc(edit self, disc: Name) {
   if not @discs.has(disc) { fail Rejection.no_disc }
   for row in @jobs.all() {
-    if row.value().operations.any(operation => operation.disc == disc) { fail Rejection.in_use }
+    job = row.value()
+    if job.status() is not :done and job.operations.any(operation => operation.disc == disc) {
+      fail Rejection.in_use
+    }
   }
 
+  if @mounted == disc { @mounted = none }
   @discs.remove(disc)
 }
 
@@ -95,6 +108,21 @@ pub fn State.submit(edit self, name: Name, operations: Operations) -> JobId {
 pub fn State.drop_job(edit self, name: Name) {
   (id, _) = @jobs.find(it => it.name, name) else fail Rejection.no_job
   @jobs.remove(id)
+}
+
+fn State.jobs_that_are(
+  self,
+  status: Status,
+) -> store.Iter<JobId, Job, store.InMemory, store.ByIndex<JobId>> {
+  @jobs.all_with_key(it => it.status, status.name)
+}
+
+fn State.job(self, id: JobId) -> Job { @jobs.get(id) else panic("the ID came from the table") }
+
+fn State.edit_job(edit self, id: JobId, make_edit: fn(edit Job)) {
+  var job = @job(id)
+  make_edit(edit job)
+  @jobs.put(id, job)
 }
 
 // ## Cutters

@@ -19,10 +19,15 @@ pub type Wear = Int where 1 <= it <= max_life
 
 pub type Length = Int where 1 <= it <= 10_000_000  // in millimeters
 
-pub table Material | wear_per_mm: Int {
-  wax              | 1
-  pmma             | 1
-  zirconia         | 2
-  titanium         | 5
-  cocr             | 8
+pub table Material | wear_per_mm: Int | mm_per_minute: Int {
+  wax              | 1                | 3000
+  pmma             | 1                | 2000
+  zirconia         | 2                | 1200
+  titanium         | 5                | 600
+  cocr             | 8                | 400
+}
+
+// How long it takes to cut as much of this material as causes that wear.
+pub fn Material.seconds_to_wear(self, wear: Wear) -> Size {
+  (wear * 60).ceil_div(@wear_per_mm * @mm_per_minute)
 }
