@@ -18,6 +18,7 @@ pub fn run(edit state: State, command: Command) -> Text {
     :drop(job) => state.drop_job(job)
     :load(pocket, kind, life) => return "OK {state.load_cutter(pocket, kind, life)}"
     :remove(pocket) => state.remove_cutter(pocket)
+    :weaken(pocket, after) => state.weaken_cutter(pocket, after)
     :start => state.start()
     :stop => state.stop()
   }

@@ -4,6 +4,7 @@ import ./commands
 import ./protocol
 import ./queries
 import ./state { State }
+import ./units { Wear }
 
 // Returns the reply, or just "ERR" and its word. As in the server, a rejected command changes
 // nothing, and the State's rules are run after any other.
@@ -38,14 +39,14 @@ pub fn listing(edit state: State, line: Str) -> List<Text> {
 }
 
 // Starts the mill, and runs it until it has nothing left to do.
-pub fn run_night(edit state: State) {
+pub fn run_night(edit state: State, check_every: Wear = 50_000) {
   given(edit state, ["START"])
-  while state.has_work() { step(edit state) }
+  while state.has_work() { step(edit state, check_every) }
 }
 
-pub fn step(edit state: State) {
+pub fn step(edit state: State, check_every: Wear = 50_000) {
   before = copy state
-  state.step()
+  state.step(check_every)
   expect broken_rule(before, state) == none
 }
 

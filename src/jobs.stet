@@ -1,6 +1,6 @@
 // A job, and how far the mill has got with it.
 import server/store
-import ./units { Length, Material, Name, Wear }
+import ./units { CutterId, Length, Material, Name, Wear }
 
 pub const max_operations = 32
 
@@ -27,28 +27,51 @@ fn is_within_limits(operations: [Operation]) -> Bool {
   })
 }
 
-pub type Status = queued | done | skipped
+pub type Status =
+  | queued     // It has operations left to cut.
+  | unchecked  // All are cut, but a cutter that cut one hasn't been checked since.
+  | done
+  | skipped
+
+// An operation that has been cut, with those of its cutters that haven't been checked since.
+pub data Cut { unchecked: List<CutterId> }
 
 pub type Job {
   pub readonly name: Name,
   pub readonly operations: Operations,
-  cuts: Size = 0,
+  pub readonly cuts: List<Cut> = [],    // One for each of the first operations.
+  pub readonly doubted: Size = 0,       // How many cuts breakages have cost it.
   pub readonly short_of: Name? = none,  // The kind of cutter that it was skipped for.
-} where cuts <= operations.size
+} where cuts.size <= operations.size
 
 pub Job is store.Row, Equal
 
 pub fn Job.new(name: Name, operations: Operations) -> Job { Job { name, operations } }
 
-pub fn Job.cut_count(self) -> Size { @cuts }
-
-pub fn Job.remaining(self) -> [Operation] { @operations[@cut_count()..] }
+pub fn Job.remaining(self) -> [Operation] { @operations[@cuts.size..] }
 
 pub fn Job.status(self) -> Status {
-  if @remaining().is_empty() { :done } else if @short_of is none { :queued } else { :skipped }
+  if not @remaining().is_empty() {
+    return if @short_of is none { :queued } else { :skipped }
+  }
+
+  if @cuts.all(cut => cut.unchecked.is_empty()) { :done } else { :unchecked }
 }
 
-pub fn Job.record_cut(edit self) { @cuts += 1 }
+pub fn Job.record_cut(edit self, cutters: List<CutterId>) { @cuts.push(Cut { unchecked: cutters }) }
+
+// The cutter has passed a check, so it was whole for all that it has cut.
+pub fn Job.trust(edit self, cutter: CutterId) {
+  for edit cut in @cuts { cut.unchecked.retain(other => other != cutter) }
+}
+
+// The cutter has been found broken, and may have been since just after its last good check. The
+// operations after its first unchecked one go too, since they counted on material being gone.
+pub fn Job.doubt(edit self, cutter: CutterId) {
+  first = @cuts.find_where(cut => cut.unchecked.has(cutter)) else return
+  @doubted += @cuts.size - first
+  @cuts.truncate(first)
+}
 
 pub fn Job.skip(edit self, short_of: Name) { @short_of = short_of }
 

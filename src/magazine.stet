@@ -10,9 +10,14 @@ pub type Cutter {
   pub readonly kind: Name,  // Cutters of one kind are duplicates.
   pub readonly rated_life: Wear,
   pub readonly life: Life,
+  pub readonly checked_life: Life,  // Its life at its last good check, or when it was loaded.
+  // This is the simulation's secret. The mill only learns of a breakage through `probe`.
+  snaps_below: Life = 0,
 }
 
 pub Cutter is store.Row, Equal
+
+pub fn Cutter.unchecked_wear(self) -> Int { @checked_life - @life }
 
 // A cutter keeps its pocket for life. It's in that pocket unless `spindle` names the pocket, so it
 // can't be in both, and it always has somewhere to go back to.
@@ -41,7 +46,7 @@ pub fn Magazine.load(edit self, pocket: Pocket, kind: Name, life: Wear) -> Cutte
   if @cutters.has(pocket) { fail Rejection.occupied }
   @loaded += 1
   id = CutterId(@loaded)
-  @cutters[pocket] = Cutter { id, kind, rated_life: life, life }
+  @cutters[pocket] = Cutter { id, kind, rated_life: life, life, checked_life: life }
   id
 }
 
@@ -58,6 +63,31 @@ pub fn Magazine.pick_up(edit self, pocket: Pocket) {
   require @cutters.has(pocket)
 
   @spindle = pocket
+}
+
+// ## Breakage
+
+// Makes a cutter snap once it has taken more than `after` further wear, unless it would sooner.
+pub fn Magazine.weaken(edit self, pocket: Pocket, after: Life) {
+  if not @cutters.has(pocket) { fail Rejection.empty }
+  edit cutter = @cutters[pocket]
+  cutter.snaps_below = max(cutter.snaps_below, cutter.life - after)
+}
+
+// Checks the cutter that's in the spindle, and returns whether it's whole.
+pub fn Magazine.probe(edit self) -> Bool {
+  pocket = @spindle else panic("there's a cutter in the spindle")
+  edit cutter = @cutters[pocket]
+  if cutter.life < cutter.snaps_below { return false }
+  cutter.checked_life = cutter.life
+  true
+}
+
+// The cutters that have cut since their last check. The spindle's is first, to save a change.
+pub fn Magazine.unchecked(self) -> List<Pocket> {
+  @pockets()
+    .filter(pocket => @cutters[pocket].unchecked_wear() > 0)
+    .sorted_by(pocket => @spindle != pocket)
 }
 
 // ## Cutting

@@ -1,4 +1,4 @@
-import ./helpers { ask, given, listing, run_night }
+import ./helpers { ask, given, listing, run_night, step }
 
 // A mill with a wax disc, where a millimeter costs one point of life.
 fn mill(lines: [Str]) -> State {
@@ -31,11 +31,16 @@ test "discs and cutters are swapped only when they have to be, and each takes it
     "6 0:03:15 finish a operation 2 cutter 2 wear 2400",
     "7 0:04:15 mount w",
     "8 0:05:00 finish b operation 1 cutter 2 wear 3000",
+    "9 0:06:00 check cutter 2 good",
+    "10 0:06:20 done b",
+    "11 0:06:20 change to cutter 1",
+    "12 0:06:35 check cutter 1 good",
+    "13 0:06:55 done a",
   ]
-  expect listing(edit state, "LOG 8") == []
+  expect listing(edit state, "LOG 12") == ["13 0:06:55 done a"]
   expect listing(edit state, "CUTTERS") == [
-    "cutter 1 flat life 85200/90000 in pocket 1",
-    "cutter 2 ball life 84600/90000 in spindle from pocket 2",
+    "cutter 1 flat life 85200/90000 in spindle from pocket 1",
+    "cutter 2 ball life 84600/90000 in pocket 2",
   ]
   expect listing(edit state, "DISCS") == ["w wax mounted", "z zirconia"]
 }
@@ -68,9 +73,9 @@ test "a job that can't be finished is skipped uncut, and is tried again at the n
 
 test "a stopped mill cuts nothing, and goes on from where it was" {
   var state = mill(["LOAD 1 ball 500", "JOB a rough:w:ball:100 finish:w:ball:100", "START"])
-  state.step()
+  step(edit state)
   given(edit state, ["STOP"])
-  state.step()
+  step(edit state)
   expect listing(edit state, "JOBS") == ["job a queued cut 1/2"]
 
   run_night(edit state)
@@ -82,4 +87,68 @@ test "the mounted disc and the spindle's cutter can be taken out once the job is
   run_night(edit state)
   given(edit state, ["EJECT w", "REMOVE 1"])
   expect state.mounted is none and state.magazine.spindle is none
+}
+
+// ## Checks and breakages
+
+test "a breakage costs all that the cutter cut since its last good check, and nothing before" {
+  var state = mill(["LOAD 1 ball 900", "LOAD 2 ball 2000", "BREAK 1 550"])
+  for name in "a b c d e f g".words() { given(edit state, ["JOB {name} finish:w:ball:100"]) }
+  run_night(edit state, check_every: 300)
+
+  // It only snapped in f, but the mill can't know that.
+  expect events(state, "doubt")
+    == ["doubt d from operation 1", "doubt e from operation 1", "doubt f from operation 1"]
+  expect events(state, "done").size == 7
+  expect listing(edit state, "SCRAP") == ["cutter 1 ball life 300/900 broken from pocket 1"]
+  expect state.magazine.cutters[2].life == 1600
+}
+
+test "what followed a doubtful cut in its job is recut too, but other cutters' work stands" {
+  var state = mill([
+    "LOAD 1 flat 500",
+    "LOAD 2 flat 600",
+    "LOAD 3 ball 900",
+    "BREAK 1 0",
+    "JOB a rough:w:ball:10 rough:w:flat:10 finish:w:ball:10",
+    "JOB b finish:w:ball:10",
+  ])
+  run_night(edit state, check_every: 40)
+  expect events(state, "doubt") == ["doubt a from operation 2"]
+  expect listing(edit state, "JOBS") == ["job a done cut 3/3 doubted 2", "job b done cut 1/1"]
+}
+
+test "a shared roughing pass is recut whole if either cutter broke" {
+  var state =
+    mill(["LOAD 1 flat 40", "LOAD 2 flat 200", "LOAD 3 flat 900", "JOB a rough:w:flat:100"])
+  given(edit state, ["BREAK {each(1, 2)} 39"])
+  run_night(edit state)
+  expect events(state, "rough").size == 3
+  expect events(state, "rough")[2].ends_with("wear 100")
+  expect listing(edit state, "JOBS") == ["job a done cut 1/1 doubted 1"]
+}
+
+test "a job is skipped if its cutter breaks and there's no spare" {
+  var state = mill(["LOAD 1 ball 500", "BREAK 1 99", "JOB a finish:w:ball:100"])
+  run_night(edit state)
+  expect listing(edit state, "JOBS") == ["job a skipped cut 0/1 doubted 1 short of ball"]
+}
+
+test "a cutter is checked before it's scrapped as worn out" {
+  var state = mill(["LOAD 1 ball 100", "JOB a finish:w:ball:100"])
+  run_night(edit state)
+  expect listing(edit state, "JOBS") == ["job a done cut 1/1"]
+  expect listing(edit state, "SCRAP") == ["cutter 1 ball life 0/100 worn_out from pocket 1"]
+}
+
+test "stopping the mill or removing the cutter doesn't hide a breakage" {
+  var state = mill(["LOAD 1 ball 500", "BREAK 1 0", "JOB a finish:w:ball:100", "START"])
+  step(edit state)
+  expect listing(edit state, "JOBS") == ["job a unchecked cut 1/1"]
+  expect ask(edit state, "EJECT w") == "ERR in_use"
+
+  given(edit state, ["BREAK 1 500"])  // This mustn't mend it.
+  given(edit state, [each("STOP", "REMOVE 1")])
+  expect listing(edit state, "JOBS") == ["job a queued cut 0/1 doubted 1"]
+  expect listing(edit state, "SCRAP") == ["cutter 1 ball life 400/500 broken from pocket 1"]
 }

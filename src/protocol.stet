@@ -1,7 +1,7 @@
 // Parses a line into a request. README.md lists the commands.
 import ./jobs { Pass }
 import ./rejection { Rejection }
-import ./units { CutterId, Length, Material, Name, Pocket, Wear }
+import ./units { CutterId, Length, Life, Material, Name, Pocket, Wear }
 
 pub type Request = query(Query) | command(Command)
 
@@ -14,6 +14,7 @@ pub type Command =
   | drop(job: Name)
   | load(pocket: Pocket, kind: Name, life: Wear)
   | remove(pocket: Pocket)
+  | weaken(pocket: Pocket, after: Life)
   | start
   | stop
 
@@ -33,6 +34,7 @@ pub fn parse(line: [u8]) -> Request {
     ["LOAD", pocket, kind, life] =>
       :command(:load(parse_pocket(pocket), parse_name(kind), parse_life(life)))
     ["REMOVE", pocket] => :command(:remove(parse_pocket(pocket)))
+    ["BREAK", pocket, after] => :command(:weaken(parse_pocket(pocket), parse_wear(after)))
     ["CUTTERS"] => :query(:cutters)
     ["SCRAP"] => :query(:scrap(CutterId(0)))
     ["SCRAP", after] => :query(:scrap(CutterId(parse_number(after))))
@@ -47,7 +49,7 @@ pub fn parse(line: [u8]) -> Request {
 
 fn is_command(word: Str) -> Bool {
   word is "DISC" | "DISCS" | "EJECT" | "JOB" | "DROP" | "JOBS" | "LOAD" | "REMOVE" | "CUTTERS"
-    | "SCRAP" | "START" | "STOP" | "LOG"
+    | "SCRAP" | "BREAK" | "START" | "STOP" | "LOG"
 }
 
 fn parse_order(word: Str) -> Order {
@@ -76,6 +78,11 @@ fn parse_pocket(word: Str) -> Pocket {
 fn parse_life(word: Str) -> Wear {
   number = word.parse_digits(10) else fail Rejection.bad_life
   Wear.of(number) else fail Rejection.bad_life
+}
+
+fn parse_wear(word: Str) -> Life {
+  number = word.parse_digits(10) else fail Rejection.bad_wear
+  Life.of(number) else fail Rejection.bad_wear
 }
 
 fn parse_length(word: Str) -> Length {

@@ -30,7 +30,8 @@ fn disc_line(state: State, disc: Name, material: Material) -> Text {
 }
 
 fn job_line(job: Job) -> Text {
-  var line = "job {job.name} {job.status().name} cut {job.cut_count()}/{job.operations.size}"
+  var line = "job {job.name} {job.status().name} cut {job.cuts.size}/{job.operations.size}"
+  if job.doubted > 0 { line.add(" doubted {job.doubted}") }
   if job.short_of is some(kind) { line.add(" short of {kind}") }
   line
 }

@@ -7,21 +7,26 @@ import ./jobs { Job, Operations, Status }
 import ./journal { Journal }
 import ./magazine { Cutter, Magazine }
 import ./rejection { Rejection }
-import ./units { CutterId, JobId, Material, Name, Pocket, Wear }
+import ./units { CutterId, JobId, Life, Material, Name, Pocket, Wear }
 
 const max_jobs = 1_000
 const max_discs = 1_000
 const max_cutters = 1_000_000  // This includes the scrap list, which is never emptied.
 
-pub type ScrapReason = | removed
+pub type ScrapReason = broken | worn_out | removed
 pub data Scrapped { cutter: Cutter, pocket: Pocket, reason: ScrapReason }
 
-pub data JobIndexes { name: store.Index<Text>, status: store.Index<Text> }
+pub data JobIndexes {
+  name: store.Index<Text>,
+  status: store.Index<Text>,
+  unchecked: store.Index<CutterId>,
+}
 
 JobIndexes is store.Indexes<JobId, Job> {
   fn add_keys(edit self, _id: JobId, job: Job) {
     @name.add_unique(job.name)
     @status.add(job.status().name)
+    for cutter in Set.of(job.cuts.flat_map(cut => cut.unchecked)) { @unchecked.add(cutter) }
   }
 }
 
@@ -47,6 +52,11 @@ pub State is saved_state.Stored {
   // This runs after every change, and nothing is saved if a rule is broken.
   fn rules(before: State, after: State, edit tx: saved_state.Tx) {
     tx.guard_rule("every cutter is in exactly one place", keeps_every_cutter(before, after))
+    tx.guard_rule("a broken cutter's unchecked work is undone", undoes_doubtful_work(before, after))
+
+    done_is_final =
+      after.jobs.all_changes(before.jobs, (_, was, now) => was?.status() != :done or now is none)
+    tx.guard_rule("a job that's done is never reopened", done_is_final)
   }
 }
 
@@ -61,6 +71,16 @@ fn keeps_every_cutter(before: State, after: State) -> Bool {
     )
     and cutters.all((_, cutter) => not after.scrap.has(cutter.id))
     and cutters.size + after.scrap.size() == loaded
+}
+
+fn undoes_doubtful_work(before: State, after: State) -> Bool {
+  after.scrap.all_changes(before.scrap, (cutter, _, scrapped) => {
+    if scrapped?.reason != :broken { return true }
+    before.jobs.all_with_key(it => it.unchecked, cutter).to_list().all(((id, job)) => {
+      kept = after.jobs.get(id)?.cuts.size else 0
+      job.cuts.first_items(kept).all(cut => not cut.unchecked.has(cutter))
+    })
+  })
 }
 
 // ## Discs
@@ -132,12 +152,19 @@ pub fn State.load_cutter(edit self, pocket: Pocket, kind: Name, life: Wear) -> C
   @magazine.load(pocket, kind, life)
 }
 
+pub fn State.weaken_cutter(edit self, pocket: Pocket, after: Life) {
+  @magazine.weaken(pocket, after)
+}
+
+// The cutter is checked on its way out, or nobody would ever know whether its last cuts were good.
 pub fn State.remove_cutter(edit self, pocket: Pocket) {
-  if not @magazine.cutters.has(pocket) { fail Rejection.empty }
-  @scrap_cutter(pocket, :removed)
+  cutter = @magazine.cutters.get(pocket) else fail Rejection.empty
+  if cutter.unchecked_wear() > 0 { @check_cutter(pocket) }
+  if @magazine.cutters.has(pocket) { @scrap_cutter(pocket, :removed) }
 }
 
 fn State.scrap_cutter(edit self, pocket: Pocket, reason: ScrapReason) {
   cutter = @magazine.unload(pocket)
   @scrap.insert(cutter.id, Scrapped { cutter, pocket, reason })
+  @journal.record("scrap cutter {cutter.id} {reason.name}")
 }

@@ -1,10 +1,16 @@
 // These tests break each rule in `State.rules` on purpose, which the commands never do.
-import ./helpers { broken_rule, given }
+import ./helpers { broken_rule, given, run_night, step }
 
-// Returns whether the rules allow this edit to a mill with cutter 1 in pocket 1 and 2 scrapped.
+// Returns whether the rules allow this edit. Cutter 2 is scrapped, job 1 is done, and job 2 is
+// waiting for cutter 1 to be checked.
 fn is_allowed(make_edit: fn(edit State)) -> Bool {
   var before = State.new()
-  given(edit before, ["LOAD 1 ball 100", "LOAD 2 ball 100", "REMOVE 2"])
+  given(edit before, ["LOAD 1 ball 100", "LOAD 2 ball 100", "REMOVE 2", "DISC w wax"])
+  given(edit before, ["JOB a finish:w:ball:5"])
+  run_night(edit before)
+  given(edit before, ["JOB b finish:w:ball:5"])
+  step(edit before)
+
   var after = copy before
   make_edit(edit after)
   broken_rule(before, after) is none
@@ -18,4 +24,17 @@ test "a cutter can't vanish, be in two places or come back from scrap" {
     cutter = state.magazine.cutters[1]
     state.scrap.insert(cutter.id, Scrapped { cutter, pocket: 1, reason: :removed })
   })
+}
+
+test "a cutter can't be scrapped as broken while its unchecked work stands" {
+  expect not is_allowed(state => state.scrap_cutter(1, :broken))
+  expect is_allowed(state => {
+    state.scrap_cutter(1, :broken)
+    state.edit_job(JobId(2), job => job.doubt(CutterId(1)))
+  })
+}
+
+test "a job that's done can be dropped, but not changed" {
+  expect is_allowed(state => state.jobs.remove(JobId(1)))
+  expect not is_allowed(state => state.edit_job(JobId(1), job => job.skip("ball")))
 }
