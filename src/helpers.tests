@@ -11,6 +11,7 @@ import ./units { Wear }
 pub fn ask(edit state: State, line: Str) -> Text {
   request = protocol.parse(line) catch reason { return "ERR {reason.name}" }
   match request {
+    :wait(_) => panic("only a server can wait")
     :query(query) => queries.run(state, query)
     :command(command) => {
       before = copy state

@@ -1,4 +1,4 @@
-// mill --listen HOST:PORT [--data DIR]
+// mill --listen HOST:PORT [--data DIR] [--speed N] [--check-every POINTS]
 //
 // A simulated dental mill, with a line-based protocol over TCP. README.md lists the commands.
 import cli
@@ -7,12 +7,16 @@ import system
 import tasks
 import server/listener
 import server/saved_state
+import ./runner { Speed }
 import ./state { database }
 import ./talk
+import ./units { Wear }
 
 data Options is cli.Cli {
-  listen: net.Address,  // where clients connect
-  data: cli.File?,      // the folder that holds the mill's state (data by default)
+  listen: net.Address,         // where clients connect
+  data: cli.File?,             // the folder that holds the mill's state (data by default)
+  speed: Speed = 60,           // how many times faster than a real mill to run
+  check_every: Wear = 50_000,  // the wear after which a cutter is checked for breakage
 }
 
 fn serve(options: Options) {
@@ -24,6 +28,7 @@ fn serve(options: Options) {
     port => Console.line("listening on {address.line_with_port(port)}"),
     connection => talk.handle_connection(edit connection),
     talk.send_goodbye,
+    background: () => runner.run(options.speed, options.check_every),
   )
   if not has_listened { tasks.quit(1) }
 }

@@ -1,6 +1,8 @@
 // These tests run the real main on a simulated network, disk and clock.
 import tasks
-import server/scenarios { checkpoint, power_loss, send_sigterm, set_disk_fault, start, write_bytes }
+import server/scenarios {
+  checkpoint, power_loss, send_sigterm, set_disk_fault, start, wait, write_bytes,
+}
 
 with scenarios
 
@@ -74,5 +76,117 @@ test "when clients take one pocket or one job name at once, only one gets it" {
       expect jobs.count(reply => reply == "OK 1") == 1
       expect jobs.count(reply => reply.starts_with("ERR taken ")) == 2
     })
+  })
+}
+
+// ## The running mill
+
+// Queues a job whose one pass takes ten minutes, which is ten seconds at the default speed.
+fn queue_crown() {
+  for request in ["DISC w wax", "LOAD 1 ball 100000", "JOB crown finish:w:ball:30000"] {
+    expect send("ann", request).starts_with("OK")
+  }
+}
+
+test "the mill takes its time over a job, and cuts a later one without being started again" {
+  with_server(() => {
+    queue_crown()
+    expect send("ann", "WAIT 5") == "OK stopped"
+    expect send("ann", "START") == "OK"
+    expect send("ann", "WAIT 9") == "OK working"
+    expect send("ann", "WAIT 9") == "OK idle"
+    expect send("ann", "JOBS") == "OK 1\njob crown done cut 1/1"
+
+    expect send("bo", "JOB inlay finish:w:ball:3000") == "OK 2"
+    expect send("bo", "WAIT 9") == "OK idle"
+    expect send("bo", "JOBS").ends_with("job inlay done cut 1/1")
+    expect send("bo", "WAIT 3601").starts_with("ERR bad_wait ")
+  })
+}
+
+test "a stop frees the mill from a very long pass" {
+  with_server(() => {
+    queue_crown()
+    for request in ["LOAD 2 flat 99000000", "JOB typo rough:w:flat:10000000", "START"] {
+      expect send("ann", request).starts_with("OK")
+    }
+
+    wait(30s)
+    expect send("ann", "JOB inlay finish:w:ball:3000") == "OK 3"
+    expect send("ann", "WAIT 5") == "OK working"
+    _ = send("ann", "STOP\nSTART")
+    expect send("ann", "WAIT 5") == "OK idle"
+  })
+}
+
+test "the mill goes on by itself after a full disk" {
+  with_server(() => {
+    queue_crown()
+    expect send("ann", "START") == "OK"
+    set_disk_fault(:full)
+    wait(30s)
+    expect send("ann", "JOBS") == "OK 1\njob crown unchecked cut 1/1"
+
+    set_disk_fault(:ok)
+    expect send("ann", "WAIT 9") == "OK idle"
+  })
+}
+
+test "a shutdown answers a client that's waiting" {
+  with_server(() => {
+    queue_crown()
+    expect send("ann", "START") == "OK"
+    since = checkpoint()
+    (reply, _) = tasks.all(
+      () => send("bo", "WAIT 3600"),
+      () => {
+        wait(100ms)
+        send_sigterm()
+      },
+    )
+    expect reply == "OK working"
+    expect since.exit_codes() == [0]
+  })
+}
+
+// This runs many times, each with a different fault inside `simulate`: a crash, a power loss, a
+// full disk or a failed sync, at each write and sync in turn.
+test "whatever fails, an accepted job is kept, and its breakage and its wear are counted once" {
+  with_server(() => {
+    for request in ["DISC w wax", "LOAD 1 ball 500", "LOAD 2 ball 900", "BREAK 1 0", "START"] {
+      expect send("ann", request).starts_with("OK")
+    }
+
+    job = "JOB crown rough:w:ball:100 finish:w:ball:50"
+    reply = simulate(() => {
+      accepted = send("ann", job)
+      wait(4s)
+      accepted
+    })
+
+    if reply == "OK 1" { expect send("bo", "JOBS").starts_with("OK 1\n") }
+    expect send("bo", job) == "OK 1"
+    expect send("bo", "WAIT 9") == "OK idle"
+    expect send("bo", "JOBS") == "OK 1\njob crown done cut 2/2 doubted 2"
+    expect send("bo", "SCRAP") == "OK 1\ncutter 1 ball life 350/500 broken from pocket 1"
+    expect send("bo", "CUTTERS") == "OK 1\ncutter 2 ball life 750/900 in spindle from pocket 2"
+  })
+}
+
+test "a technician and a designer can both act while the mill is cutting" {
+  with_server(() => {
+    queue_crown()
+    for request in ["LOAD 2 ball 200000", "BREAK 1 0"] {
+      expect send("ann", request).starts_with("OK")
+    }
+
+    requests = ["START", "REMOVE 1", "JOB inlay finish:w:ball:3000"]
+    replies = simulate(only: [], () => tasks.map_index(3, i => send("client-{i}", requests[i])))
+    expect replies == ["OK", "OK", "OK 2"]
+
+    wait(30s)
+    expect send("ann", "JOBS").count(" done ") == 2
+    expect send("ann", "CUTTERS")
+      == "OK 1\ncutter 2 ball life 167000/200000 in spindle from pocket 2"
   })
 }

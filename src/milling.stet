@@ -17,11 +17,18 @@ pub fn State.stop(edit self) {
   if not @is_running { return }
   for pocket in @magazine.unchecked() { @check_cutter(pocket) }
   @is_running = false
+  @stops += 1
   @journal.record("stop")
 }
 
 pub fn State.has_work(self) -> Bool {
   @is_running and (@next_job() is not none or not @magazine.unchecked().is_empty())
+}
+
+pub type Activity = stopped | working | idle
+
+pub fn State.activity(self) -> Activity {
+  if not @is_running { :stopped } else if @has_work() { :working } else { :idle }
 }
 
 // Checks one cutter, or else cuts or skips the next job's next operation. Checks take time, so a

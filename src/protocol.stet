@@ -3,7 +3,9 @@ import ./jobs { Pass }
 import ./rejection { Rejection }
 import ./units { CutterId, Length, Life, Material, Name, Pocket, Wear }
 
-pub type Request = query(Query) | command(Command)
+const max_wait_seconds = 3_600
+
+pub type Request = query(Query) | command(Command) | wait(timeout: Duration)
 
 pub type Query = discs | jobs | cutters | scrap(after: CutterId) | log(after: Int)
 
@@ -40,6 +42,7 @@ pub fn parse(line: [u8]) -> Request {
     ["SCRAP", after] => :query(:scrap(CutterId(parse_number(after))))
     ["START"] => :command(:start)
     ["STOP"] => :command(:stop)
+    ["WAIT", seconds] => :wait(parse_timeout(seconds))
     ["LOG"] => :query(:log(0))
     ["LOG", after] => :query(:log(parse_number(after)))
     [word, ..] if is_command(word) => fail Rejection.arguments
@@ -49,7 +52,7 @@ pub fn parse(line: [u8]) -> Request {
 
 fn is_command(word: Str) -> Bool {
   word is "DISC" | "DISCS" | "EJECT" | "JOB" | "DROP" | "JOBS" | "LOAD" | "REMOVE" | "CUTTERS"
-    | "SCRAP" | "BREAK" | "START" | "STOP" | "LOG"
+    | "SCRAP" | "BREAK" | "START" | "STOP" | "WAIT" | "LOG"
 }
 
 fn parse_order(word: Str) -> Order {
@@ -88,4 +91,10 @@ fn parse_wear(word: Str) -> Life {
 fn parse_length(word: Str) -> Length {
   number = word.parse_digits(10) else fail Rejection.bad_length
   Length.of(number) else fail Rejection.bad_length
+}
+
+fn parse_timeout(word: Str) -> Duration {
+  seconds = word.parse_digits(10) else fail Rejection.bad_wait
+  if seconds > max_wait_seconds { fail Rejection.bad_wait }
+  Duration.from_seconds(seconds)
 }

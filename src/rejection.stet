@@ -7,6 +7,7 @@ pub table Rejection | explanation: Str {
   bad_pocket        | "the pockets are 1 to 24"
   bad_life          | "a life is 1 to 1000000000 points"
   bad_wear          | "wear is 0 to 1000000000 points"
+  bad_wait          | "a wait is 0 to 3600 seconds"
   bad_number        | "that isn't a whole number"
   bad_length        | "a length is 1 to 10000000 mm"
   bad_operation     | "an operation is rough:DISC:TYPE:MM or finish:DISC:TYPE:MM"

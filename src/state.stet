@@ -32,6 +32,7 @@ JobIndexes is store.Indexes<JobId, Job> {
 
 pub type State {
   pub readonly is_running: Bool = false,
+  pub readonly stops: Size = 0,  // How many times the mill has been stopped.
   pub readonly journal: Journal = Journal.new(),
   pub readonly mounted: Name? = none,  // The disc that is being cut, or was cut last.
   pub readonly discs: store.Table<Name, Material> = store.Table(max_rows: max_discs),

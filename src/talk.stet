@@ -8,7 +8,7 @@ import ./commands
 import ./protocol
 import ./queries
 import ./rejection { Rejection }
-import ./state { database }
+import ./state { Activity, database }
 
 const max_line_size = 8_192
 
@@ -23,8 +23,9 @@ pub fn handle_connection(edit connection: listener.Connection) {
   loop {
     connection.mark_idle()  // A shutdown doesn't wait for a connection that is between requests.
     line = connection.read_line(max_line_size)
-    reply = respond(line) catch e {
+    reply = respond(edit connection, line) catch e {
       match e {
+        listener.EndReason(reason) => fail reason
         // The client may be speaking another protocol, so its later lines mustn't run as commands.
         Rejection(:unknown) => return connection.send("{refusal(:unknown)}\n")
         Rejection(reason) => refusal(reason)
@@ -43,11 +44,28 @@ pub fn handle_connection(edit connection: listener.Connection) {
   }
 }
 
-fn respond(line: [u8]) -> Text {
+fn respond(edit connection: listener.Connection, line: [u8]) -> Text {
   match protocol.parse(line) {
     :query(query) => queries.run(database.state(), query)
+    :wait(timeout) => "OK {wait_for_mill(edit connection, timeout).name}"
     :command(command) =>
       database.change(rules.no_caller(), (state, _) => commands.run(edit state, command))
+  }
+}
+
+// Waits until the mill has nothing to do, the time is up or the server is shutting down. A client
+// that has closed its sending side may still be reading, so that doesn't end the wait.
+fn wait_for_mill(edit connection: listener.Connection, timeout: Duration) -> Activity {
+  connection.flush()
+  deadline = Clock.monotonic() + timeout
+  loop {
+    activity = database.state().activity()
+    left = deadline - Clock.monotonic()
+    if activity is not :working or left <= 0s or listener.is_draining() { return activity }
+
+    // A shutdown doesn't end this wait, so it's kept short.
+    news = database.watch(state => not state.has_work())
+    _ = connection.wait_for(news.key, min(left, 1s), () => news.is_due())
   }
 }
 
