@@ -4,9 +4,10 @@ import ./jobs { Operation, Operations }
 import ./protocol { Command, Order }
 import ./rejection { Rejection }
 import ./state { State }
+import ./units { Percent }
 
-// Returns the reply.
-pub fn run(edit state: State, command: Command) -> Text {
+// Returns the reply. `flawed` is the chance that a new cutter will snap before it wears out.
+pub fn run(edit state: State, command: Command, flawed: Percent) -> Text {
   match command {
     :add_disc(disc, material) => state.add_disc(disc, material)
     :eject(disc) => state.eject_disc(disc)
@@ -16,7 +17,11 @@ pub fn run(edit state: State, command: Command) -> Text {
       return "OK {state.submit(job, operations)}"
     }
     :drop(job) => state.drop_job(job)
-    :load(pocket, kind, life) => return "OK {state.load_cutter(pocket, kind, life)}"
+    :load(pocket, kind, life) => {
+      id = state.load_cutter(pocket, kind, life)
+      if Random.below(100) < flawed { state.weaken_cutter(pocket, after: Random.below(life)) }
+      return "OK {id}"
+    }
     :remove(pocket) => state.remove_cutter(pocket)
     :weaken(pocket, after) => state.weaken_cutter(pocket, after)
     :start => state.start()

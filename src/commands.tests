@@ -1,4 +1,4 @@
-import ./helpers { ask, given, listing }
+import ./helpers { ask, given, listing, run_night }
 
 test "a cutter goes from its pocket to the scrap list" {
   var state = State.new()
@@ -82,4 +82,19 @@ test "a disc stays in the rack while a job needs it" {
   expect ask(edit state, "EJECT z1") == "ERR in_use"
   given(edit state, ["DROP a", "EJECT z1"])
   expect ask(edit state, "EJECT z1") == "ERR no_disc"
+}
+
+// Loads 20 cutters, cuts until they're all used up, and returns how many of them broke.
+fn breakages(flawed: Percent) -> Int {
+  var state = State.new()
+  for pocket in 1..=20 { _ = run(edit state, :load(pocket, "ball", 100), flawed) }
+  given(edit state, ["DISC w wax", "JOB a rough:w:ball:2000"])
+  run_night(edit state)
+  listing(edit state, "SCRAP").count(line => line.contains(" broken "))
+}
+
+test "a flawed cutter snaps before it wears out, and a sound one never does" {
+  expect breakages(0) == 0
+  expect 0 < breakages(50) < 20
+  expect breakages(100) == 20
 }

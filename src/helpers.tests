@@ -15,7 +15,7 @@ pub fn ask(edit state: State, line: Str) -> Text {
     :query(query) => queries.run(state, query)
     :command(command) => {
       before = copy state
-      reply = commands.run(edit state, command) catch reason {
+      reply = commands.run(edit state, command, flawed: 0) catch reason {
         state = before
         return "ERR {reason.name}"
       }

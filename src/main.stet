@@ -1,4 +1,4 @@
-// mill --listen HOST:PORT [--data DIR] [--speed N] [--check-every POINTS]
+// mill --listen HOST:PORT [--data DIR] [--speed N] [--check-every POINTS] [--flawed PERCENT]
 //
 // A simulated dental mill, with a line-based protocol over TCP. README.md lists the commands.
 import cli
@@ -10,13 +10,14 @@ import server/saved_state
 import ./runner { Speed }
 import ./state { database }
 import ./talk
-import ./units { Wear }
+import ./units { Percent, Wear }
 
 data Options is cli.Cli {
   listen: net.Address,         // where clients connect
   data: cli.File?,             // the folder that holds the mill's state (data by default)
   speed: Speed = 60,           // how many times faster than a real mill to run
   check_every: Wear = 50_000,  // the wear after which a cutter is checked for breakage
+  flawed: Percent = 10,        // the percentage of new cutters that will snap at a random point
 }
 
 fn serve(options: Options) {
@@ -26,7 +27,7 @@ fn serve(options: Options) {
     address.port,
     talk.options,
     port => Console.line("listening on {address.line_with_port(port)}"),
-    connection => talk.handle_connection(edit connection),
+    connection => talk.handle_connection(edit connection, options.flawed),
     talk.send_goodbye,
     background: () => runner.run(options.speed, options.check_every),
   )

@@ -7,7 +7,7 @@ import server/scenarios {
 with scenarios
 
 fn with_server(scenario: fn()) {
-  scenarios.run(main, settings: ["--listen", "127.0.0.1:8090"], scenario)
+  scenarios.run(main, settings: ["--listen", "127.0.0.1:8090", "--flawed", "0"], scenario)
 }
 
 // Sends a request on the named connection, which stays open. Returns the reply, which is empty if

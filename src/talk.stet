@@ -9,6 +9,7 @@ import ./protocol
 import ./queries
 import ./rejection { Rejection }
 import ./state { Activity, database }
+import ./units { Percent }
 
 const max_line_size = 8_192
 
@@ -19,11 +20,11 @@ pub const options: listener.Options = listener.Options {
   files_per_connection: 0,
 }
 
-pub fn handle_connection(edit connection: listener.Connection) {
+pub fn handle_connection(edit connection: listener.Connection, flawed: Percent) {
   loop {
     connection.mark_idle()  // A shutdown doesn't wait for a connection that is between requests.
     line = connection.read_line(max_line_size)
-    reply = respond(edit connection, line) catch e {
+    reply = respond(edit connection, line, flawed) catch e {
       match e {
         listener.EndReason(reason) => fail reason
         // The client may be speaking another protocol, so its later lines mustn't run as commands.
@@ -44,12 +45,12 @@ pub fn handle_connection(edit connection: listener.Connection) {
   }
 }
 
-fn respond(edit connection: listener.Connection, line: [u8]) -> Text {
+fn respond(edit connection: listener.Connection, line: [u8], flawed: Percent) -> Text {
   match protocol.parse(line) {
     :query(query) => queries.run(database.state(), query)
     :wait(timeout) => "OK {wait_for_mill(edit connection, timeout).name}"
     :command(command) =>
-      database.change(rules.no_caller(), (state, _) => commands.run(edit state, command))
+      database.change(rules.no_caller(), (state, _) => commands.run(edit state, command, flawed))
   }
 }
 

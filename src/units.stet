@@ -17,6 +17,8 @@ const max_life = 1_000_000_000
 pub type Life = Int where 0 <= it <= max_life
 pub type Wear = Int where 1 <= it <= max_life
 
+pub type Percent = Int where 0 <= it <= 100
+
 pub type Length = Int where 1 <= it <= 10_000_000  // in millimeters
 
 pub table Material | wear_per_mm: Int | mm_per_minute: Int {
