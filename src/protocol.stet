@@ -7,7 +7,7 @@ const max_wait_seconds = 3_600
 
 pub type Request = query(Query) | command(Command) | wait(timeout: Duration)
 
-pub type Query = discs | jobs | cutters | scrap(after: CutterId) | log(after: Int)
+pub type Query = report | discs | jobs | cutters | scrap(after: CutterId) | log(after: Int)
 
 pub type Command =
   | add_disc(disc: Name, material: Material)
@@ -43,6 +43,7 @@ pub fn parse(line: [u8]) -> Request {
     ["START"] => :command(:start)
     ["STOP"] => :command(:stop)
     ["WAIT", seconds] => :wait(parse_timeout(seconds))
+    ["REPORT"] => :query(:report)
     ["LOG"] => :query(:log(0))
     ["LOG", after] => :query(:log(parse_number(after)))
     [word, ..] if is_command(word) => fail Rejection.arguments
@@ -52,7 +53,7 @@ pub fn parse(line: [u8]) -> Request {
 
 fn is_command(word: Str) -> Bool {
   word is "DISC" | "DISCS" | "EJECT" | "JOB" | "DROP" | "JOBS" | "LOAD" | "REMOVE" | "CUTTERS"
-    | "SCRAP" | "BREAK" | "START" | "STOP" | "WAIT" | "LOG"
+    | "SCRAP" | "BREAK" | "START" | "STOP" | "WAIT" | "REPORT" | "LOG"
 }
 
 fn parse_order(word: Str) -> Order {

@@ -3,6 +3,7 @@ import ./jobs { Job }
 import ./journal { clock_text }
 import ./magazine { Cutter, Magazine }
 import ./protocol { Query }
+import ./report
 import ./state { Scrapped, State }
 import ./units { Material, Name, Pocket }
 
@@ -11,6 +12,7 @@ const page_size = 1_000
 // Returns the reply, which says how many lines follow it.
 pub fn run(state: State, query: Query) -> Text {
   lines = match query {
+    :report => report.lines(state)
     :discs => state.discs.all().map(row => disc_line(state, row.key(), row.value()))
     :jobs => state.jobs.all().values().map(job_line)
     :cutters => state.magazine.pockets().map(pocket => cutter_line(state.magazine, pocket))

@@ -38,6 +38,8 @@ pub type State {
   pub readonly discs: store.Table<Name, Material> = store.Table(max_rows: max_discs),
   pub readonly magazine: Magazine = Magazine.new(),
   pub readonly scrap: store.Table<CutterId, Scrapped> = store.Table(max_rows: max_cutters),
+  // The pockets whose cutters broke or wore out, until a technician sees to them.
+  pub readonly vacancies: Map<Pocket, CutterId> = Map(),
   pub readonly jobs: store.Table<JobId, Job, store.InMemory, JobIndexes> =
     store.Table(max_rows: max_jobs),
   submitted: Size = 0,  // How many jobs there have ever been. Their IDs count from 1.
@@ -150,6 +152,7 @@ fn State.edit_job(edit self, id: JobId, make_edit: fn(edit Job)) {
 
 pub fn State.load_cutter(edit self, pocket: Pocket, kind: Name, life: Wear) -> CutterId {
   if @magazine.loaded >= max_cutters { fail Rejection.full }
+  @vacancies.swap_remove(pocket)
   @magazine.load(pocket, kind, life)
 }
 
@@ -158,7 +161,9 @@ pub fn State.weaken_cutter(edit self, pocket: Pocket, after: Life) {
 }
 
 // The cutter is checked on its way out, or nobody would ever know whether its last cuts were good.
+// If the mill has scrapped it already, this just takes the pocket off the report.
 pub fn State.remove_cutter(edit self, pocket: Pocket) {
+  if @vacancies.swap_remove(pocket) is not none { return }
   cutter = @magazine.cutters.get(pocket) else fail Rejection.empty
   if cutter.unchecked_wear() > 0 { @check_cutter(pocket) }
   if @magazine.cutters.has(pocket) { @scrap_cutter(pocket, :removed) }
@@ -167,5 +172,6 @@ pub fn State.remove_cutter(edit self, pocket: Pocket) {
 fn State.scrap_cutter(edit self, pocket: Pocket, reason: ScrapReason) {
   cutter = @magazine.unload(pocket)
   @scrap.insert(cutter.id, Scrapped { cutter, pocket, reason })
+  if reason is not :removed { @vacancies[pocket] = cutter.id }
   @journal.record("scrap cutter {cutter.id} {reason.name}")
 }

@@ -1,0 +1,73 @@
+// The morning report: how the jobs stand, and what the technician has to replace.
+import ./jobs { Operation, Status }
+import ./journal { clock_text }
+import ./magazine { Magazine }
+import ./state { State }
+import ./units { Name }
+
+const low_percent = 10  // A cutter with less of its life left than this is worth replacing.
+
+pub fn lines(state: State) -> List<Text> {
+  all_jobs = state.jobs.all().values()
+  counts = Status.all.map(status => "{status.name} {all_jobs.count(job => job.status() == status)}")
+  var report: List<Text> = [
+    "mill {state.activity().name} after {clock_text(state.journal.seconds)}",
+    "jobs {counts.join(" ")}",
+  ]
+
+  for job in all_jobs {
+    if job.short_of is some(kind) { report.push("skipped {job.name} short of {kind}") }
+    if job.doubted > 0 { report.push("doubted {job.name} operations {job.doubted}") }
+  }
+
+  report
+    + replacements(state)
+    + low_cutters(state.magazine)
+    + shortfalls(state.magazine, all_jobs.map(job => copy job.remaining()))
+}
+
+fn replacements(state: State) -> List<Text> {
+  state.vacancies.keys().sorted().map(pocket => {
+    scrapped = state.scrap.get(state.vacancies[pocket]) else panic("it was scrapped")
+    "replace pocket {pocket} {scrapped.cutter.kind} {scrapped.reason.name}"
+  })
+}
+
+fn low_cutters(magazine: Magazine) -> List<Text> {
+  magazine.pockets().filter_map(pocket => {
+    cutter = magazine.cutters[pocket]
+    if cutter.life * 100 >= cutter.rated_life * low_percent { return none }
+    "low pocket {pocket} {cutter.kind} life {cutter.life}/{cutter.rated_life}"
+  })
+}
+
+// A line for each kind of cutter that would run out if all of this work were cut, in order. It asks
+// for the work's whole wear, since the cutters' leftovers may be too small for its finishing
+// passes.
+fn shortfalls(magazine: Magazine, work: [List<Operation>]) -> List<Text> {
+  var by_kind = Map<Name, List<List<Operation>>>()
+  for operations in work {
+    for kind, part in operations.group_by(operation => operation.kind) {
+      by_kind.get_or_insert(kind, []).push(part)
+    }
+  }
+
+  by_kind.filter_map((kind, parts) => {
+    if can_cut_in_turn(magazine, parts) { return none }
+    operations = parts.flat_map(part => part)
+    total = operations.sum(operation => operation.wear())
+    longest = operations.filter(it => it.pass is :finish).map(it => it.wear()).max()
+    "need {kind} life {total}{if longest is some(wear) { " longest finish {wear}" } else { "" }}"
+  })
+}
+
+// Tries the work on a copy of the magazine, just as the mill would cut it.
+fn can_cut_in_turn(magazine: Magazine, work: [List<Operation>]) -> Bool {
+  var trial = copy magazine
+  for operations in work {
+    if trial.shortage(operations) is not none { return false }
+    for at, operation in operations { _ = trial.cut(operation, operations[at + 1..]) }
+  }
+
+  true
+}

@@ -1,0 +1,43 @@
+import ./helpers { given, listing, run_night }
+
+test "the report names what broke, wore out, is low or is missing" {
+  var state = State.new()
+  given(edit state, [
+    "DISC z zirconia",
+    "LOAD 1 flat 200",
+    "LOAD 2 flat 1000",
+    "LOAD 3 ball 500",
+    "LOAD 4 ball 210",
+    "BREAK 4 0",
+    "JOB a rough:z:flat:560 finish:z:ball:100",
+    "JOB b finish:z:ball:151 finish:z:fine:20 rough:z:fine:5",
+  ])
+  run_night(edit state)
+  expect listing(edit state, "REPORT") == [
+    "mill idle after 0:04:13",
+    "jobs queued 0 unchecked 0 done 1 skipped 1",
+    "doubted a operations 1",
+    "skipped b short of fine",
+    "replace pocket 1 flat worn_out",
+    "replace pocket 4 ball broken",
+    "low pocket 2 flat life 80/1000",
+    "need ball life 302 longest finish 302",
+    "need fine life 50 longest finish 40",
+  ]
+
+  // Pocket 1 is to stay empty.
+  given(edit state, ["REMOVE 1", "REMOVE 2", "LOAD 4 ball 5000", "LOAD 5 fine 5000"])
+  run_night(edit state)
+  expect listing(edit state, "REPORT")[1..]
+    == ["jobs queued 0 unchecked 0 done 2 skipped 0", "doubted a operations 1"]
+}
+
+test "before the start, it warns of a cutter that's enough for each job but not for all" {
+  var state = State.new()
+  given(edit state, ["DISC w wax", "LOAD 1 flat 150", "JOB a rough:w:flat:100"])
+  expect listing(edit state, "REPORT")
+    == ["mill stopped after 0:00:00", "jobs queued 1 unchecked 0 done 0 skipped 0"]
+
+  given(edit state, ["JOB b rough:w:flat:100"])
+  expect listing(edit state, "REPORT")[2..] == ["need flat life 200"]
+}
