@@ -1,0 +1,234 @@
+// Random nights, followed by an auditor who only sees what goes over the wire. The auditor is
+// written from SPEC.md, uses none of the mill's code, and knows when each cutter really snapped.
+import random
+import ./helpers { ask, given, listing, run_night, step }
+import ./state { State }
+
+data Pass { is_finish: Bool, disc: Text, kind: Text, wear: Int }
+data Tool { kind: Text, life: Int, wear_to_snap: Int, last_good_check: Int = 0 }
+data Stroke { event: Int, operation: Int, tool: Int, wear: Int, is_spoiled: Bool }
+data Order { passes: List<Pass>, strokes: List<Stroke> = [], is_done: Bool = false }
+
+type Auditor {
+  tools: Map<Int, Tool> = Map(),
+  scrapped: List<Int> = [],
+  orders: Map<Text, Order> = Map(),
+  spindle: Int = 0,
+  disc: Text = "",
+  seen: Int = 0,
+}
+
+fn number(word: Str) -> Int { word.to_int() else panic("not a number") }
+
+fn Order.wear_of(self, operation: Int) -> Int {
+  @strokes.filter(stroke => stroke.operation == operation).sum(stroke => stroke.wear)
+}
+
+fn Order.whole_passes(self) -> Int {
+  for at, pass in @passes {
+    if @wear_of(at) != pass.wear { return at }
+  }
+
+  @passes.size
+}
+
+// Tries every cutter for every finishing pass. Roughing can have whatever is left.
+fn is_possible(lives: [Int], passes: [Pass]) -> Bool {
+  at = passes.find_where(pass => pass.is_finish)
+    else return passes.sum(pass => pass.wear) <= lives.sum()
+  for index, life in lives {
+    if life < passes[at].wear { continue }
+    var left = copy lives, rest = copy passes
+    left[index] -= rest.remove(at).wear
+    if is_possible(left, rest) { return true }
+  }
+
+  false
+}
+
+fn Auditor.see_cut(edit self, name: Str, operation: Int, id: Int, wear: Int) {
+  edit order = @orders[name]
+  edit tool = @tools[id]
+  pass = order.passes[operation]
+  expect operation == order.whole_passes()
+  expect @spindle == id and @disc == pass.disc and tool.kind == pass.kind
+  expect wear <= tool.life
+  if pass.is_finish { expect wear == pass.wear }
+
+  tool.life -= wear
+  tool.wear_to_snap -= wear
+  is_spoiled = tool.wear_to_snap < 0
+  order.strokes.push(Stroke { event: @seen, operation, tool: id, wear, is_spoiled })
+}
+
+fn Auditor.see_check(edit self, id: Int, is_good: Bool) {
+  expect @spindle == id
+  expect is_good == (@tools[id].wear_to_snap >= 0)
+
+  // No operation is partway through.
+  expect @orders.all((_, order) => order.wear_of(order.whole_passes()) == 0)
+
+  if is_good {
+    @tools[id].last_good_check = @seen
+    return
+  }
+
+  since = @tools[id].last_good_check
+  for name in @orders.keys() {
+    edit order = @orders[name]
+    first = order.strokes.find_where(it => it.tool == id and it.event > since) else continue
+    operation = order.strokes[first].operation
+    order.strokes.retain(stroke => stroke.operation < operation)
+  }
+}
+
+fn Auditor.see(edit self, line: Str) {
+  words = line.words().list()
+  @seen = number(words[0])
+  match words[2..] {
+    ["mount", disc] => @disc = disc
+    ["change", "to", "cutter", id] => @spindle = number(id)
+    ["rough" | "finish", name, "operation", operation, "cutter", id, "wear", wear] =>
+      @see_cut(name, number(operation) - 1, number(id), number(wear))
+    ["check", "cutter", id, verdict] => @see_check(number(id), verdict == "good")
+    ["scrap", "cutter", id, reason] => {
+      tool = @tools.swap_remove(number(id)) else panic("it was scrapped twice")
+      expect (reason == "broken") == (tool.wear_to_snap < 0)
+      if reason == "worn_out" { expect tool.life == 0 }
+      @scrapped.push(number(id))
+    }
+    ["done", name] => {
+      edit order = @orders[name]
+      expect order.whole_passes() == order.passes.size
+      expect not order.strokes.any(stroke => stroke.is_spoiled)
+      order.is_done = true
+    }
+    ["skip", name, "short", "of", kind] => {
+      order = @orders[name]
+      lives = @tools.values().filter(tool => tool.kind == kind).map(tool => tool.life)
+      expect not is_possible(
+        lives,
+        order.passes[order.whole_passes()..].filter(it => it.kind == kind),
+      )
+    }
+    ["doubt", name, "from", "operation", operation] =>
+      expect @orders[name].whole_passes() == number(operation) - 1
+    ["start"] | ["stop"] => {}
+    else => panic("an unknown event")
+  }
+}
+
+// Reads the new events, and then compares the mill's listings with the auditor's own books.
+fn Auditor.catch_up(edit self, edit state: State) {
+  for line in listing(edit state, "LOG {@seen}") { @see(line) }
+
+  job_lines = listing(edit state, "JOBS")
+  expect job_lines.size == @orders.size
+  for line in job_lines {
+    words = line.words().list()
+    order = @orders[words[1]]
+    expect (words[2] == "done") == order.is_done
+    expect words[4] == "{order.whole_passes()}/{order.passes.size}"
+  }
+
+  in_mill = listing(edit state, "CUTTERS")
+  expect cutter_ids(in_mill) == @tools.keys().sorted()
+  expect cutter_ids(listing(edit state, "SCRAP")) == @scrapped.sorted()
+  expect in_mill.count(line => line.contains(" spindle "))
+    == if @tools.has(@spindle) { 1 } else { 0 }
+}
+
+fn cutter_ids(lines: [Text]) -> List<Int> {
+  lines.map(line => number(line.words().list()[1])).sorted()
+}
+
+// Returns false if the pocket is occupied.
+fn Auditor.load(edit self, edit state: State, pocket: Int, take tool: Tool) -> Bool {
+  reply = ask(edit state, "LOAD {pocket} {tool.kind} {tool.life}")
+  if reply == "ERR occupied" { return false }
+  given(edit state, ["BREAK {pocket} {tool.wear_to_snap}"])
+  @tools[number(reply.trim_prefix("OK "))] = tool
+  true
+}
+
+fn random_kind(edit rng: random.Rng) -> Text {
+  if rng.chance(0.5) { "flat" } else { "ball" }
+}
+
+fn Auditor.submit(edit self, edit state: State, edit rng: random.Rng, name: Str) {
+  var line = "JOB {name}", passes = List<Pass>()
+  for _ in 0..1 + rng.below(5) {
+    (disc, wear_per_mm) = if rng.chance(0.7) { ("w", 1) } else { ("z", 2) }
+    length = 1 + rng.below(6)
+    pass = Pass {
+      is_finish: rng.chance(0.5),
+      disc,
+      kind: random_kind(edit rng),
+      wear: length * wear_per_mm,
+    }
+
+    line.add(" {if pass.is_finish { "finish" } else { "rough" }}:{disc}:{pass.kind}:{length}")
+    passes.push(pass)
+  }
+
+  given(edit state, [line])
+  @orders[name] = Order { passes }
+}
+
+// One thing that a designer, a technician or the mill might do next.
+fn Auditor.act(edit self, edit state: State, edit rng: random.Rng, check_every: Int) {
+  name = "job-{rng.below(12)}"
+  pocket = 1 + rng.below(8)
+  match rng.below(30) {
+    0..=5 => {
+      life = 1 + rng.below(30)
+      tool = Tool { kind: random_kind(edit rng), life, wear_to_snap: rng.below(2 * life) }
+      _ = @load(edit state, pocket, tool)
+    }
+    6..=9 => if not @orders.has(name) { @submit(edit state, edit rng, name) }
+    10 => if @orders.swap_remove(name) is not none { given(edit state, ["DROP {name}"]) }
+    11 => expect ask(edit state, "REMOVE {pocket}") is "OK" | "ERR empty"
+    12 => given(edit state, ["STOP"])
+    13..=15 => given(edit state, ["START"])
+    else => step(edit state, check_every)
+  }
+}
+
+// Loads a sound cutter for each need in the report, and runs the mill. Returns whether any broke.
+fn Auditor.follow_report(edit self, edit state: State, check_every: Int) -> Bool {
+  for line in listing(edit state, "REPORT") {
+    ["need", kind, "life", life, ..] = line.words().list()[..] else continue
+    var pocket = 1
+    while not @load(edit state, pocket, Tool {
+      kind,
+      life: number(life),
+      wear_to_snap: number(life),
+    }) {
+      pocket += 1
+    }
+  }
+
+  since = @seen
+  run_night(edit state, check_every)
+  @catch_up(edit state)
+  listing(edit state, "LOG {since}").any(line => line.ends_with(" broken"))
+}
+
+test "a random night keeps every rule, and following its report finishes every job" (seed: u32) {
+  var rng = random.new(seed), state = State.new(), auditor = Auditor {}
+  check_every = 1 + rng.below(30)
+  given(edit state, ["DISC w wax", "DISC z zirconia"])
+  for _ in 0..200 {
+    auditor.act(edit state, edit rng, check_every)
+    auditor.catch_up(edit state)
+  }
+
+  // The mill ends with no job left waiting.
+  run_night(edit state, check_every)
+  auditor.catch_up(edit state)
+  expect listing(edit state, "JOBS")
+    .all(line => line.contains(" done ") or line.contains(" skipped "))
+
+  while auditor.follow_report(edit state, check_every) {}
+  expect auditor.orders.all((_, order) => order.is_done)
+}
