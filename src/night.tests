@@ -16,6 +16,7 @@ type Auditor {
   spindle: Int = 0,
   disc: Text = "",
   seen: Int = 0,
+  last_upset: Int = 0,  // The latest event that could spoil a job's budget.
 }
 
 fn number(word: Str) -> Int { word.to_int() else panic("not a number") }
@@ -95,6 +96,7 @@ fn Auditor.see(edit self, line: Str) {
       tool = @tools.swap_remove(number(id)) else panic("it was scrapped twice")
       expect (reason == "broken") == (tool.wear_to_snap < 0)
       if reason == "worn_out" { expect tool.life == 0 }
+      if reason != "worn_out" { @last_upset = @seen }
       @scrapped.push(number(id))
     }
     ["done", name] => {
@@ -105,6 +107,10 @@ fn Auditor.see(edit self, line: Str) {
     }
     ["skip", name, "short", "of", kind] => {
       order = @orders[name]
+
+      // The mill's own choice of cutters never strands a job that it has begun.
+      expect order.strokes.all(stroke => stroke.event < @last_upset)
+
       lives = @tools.values().filter(tool => tool.kind == kind).map(tool => tool.life)
       expect not is_possible(
         lives,
@@ -113,7 +119,8 @@ fn Auditor.see(edit self, line: Str) {
     }
     ["doubt", name, "from", "operation", operation] =>
       expect @orders[name].whole_passes() == number(operation) - 1
-    ["start"] | ["stop"] => {}
+    ["start"] => @last_upset = @seen  // Older jobs that were skipped now go first.
+    ["stop"] => {}
     else => panic("an unknown event")
   }
 }
