@@ -25,6 +25,8 @@ test "an argument that's out of range is refused" {
   expect ask(edit state, "LOAD 1 ball 1000000001") == "ERR bad_life"
   expect ask(edit state, "LOAD 1 a:b 5") == "ERR bad_name"
   expect ask(edit state, "DISC z1 cheese") == "ERR bad_material"
+  expect ask(edit state, "BREAK 1 {each("-1", "1000000001")}") == "ERR bad_wear"
+  expect ask(edit state, "BREAK 1 0") == "ERR empty"
   expect ask(edit state, "SCRAP x") == "ERR bad_number"
   expect ask(edit state, "LOAD 1 ball") == "ERR arguments"
 }

@@ -13,11 +13,15 @@ import ./units { Percent }
 
 const max_line_size = 8_192
 
+// If every operation names a different missing cutter, the report has 33,000 lines.
+const max_report_memory = 32 << 20
+
 pub const options: listener.Options = listener.Options {
   idle_timeout: 10m,
   request_read_timeout: 30s,
   shutdown_timeout: 4s,
   files_per_connection: 0,
+  memory_per_connection: 512 << 10,  // This is enough for any listing but the report.
 }
 
 pub fn handle_connection(edit connection: listener.Connection, flawed: Percent) {
@@ -47,7 +51,10 @@ pub fn handle_connection(edit connection: listener.Connection, flawed: Percent) 
 
 fn respond(edit connection: listener.Connection, line: [u8], flawed: Percent) -> Text {
   match protocol.parse(line) {
-    :query(query) => queries.run(database.state(), query)
+    :query(query) => {
+      if query is :report { connection.reserve_memory(max_report_memory) }
+      queries.run(database.state(), query)
+    }
     :wait(timeout) => "OK {wait_for_mill(edit connection, timeout).name}"
     :command(command) =>
       database.change(rules.no_caller(), (state, _) => commands.run(edit state, command, flawed))
