@@ -19,6 +19,13 @@ pub fn can_meet(lives: [Life], needs: [Need]) -> Bool {
 // Chooses the cutters for one pass, and leaves enough for the passes that come later. The cutters
 // have to be able to meet all of those needs.
 pub fn share_out(lives: [Life], need: Need, later: [Need]) -> List<Share> {
+  claim every share in result {
+    share.index < lives.size and share.wear <= lives[share.index]
+  }
+
+  claim result.sum(share => share.wear) == need.wear
+  claim if need.pass is :finish { result.size == 1 }
+
   match need.pass {
     :finish => [
       Share { index: choose_finisher(lives, need.wear, finishes(later)), wear: need.wear },
@@ -37,6 +44,8 @@ fn most_worn_first(lives: [Life]) -> List<Size> {
 
 // The most worn cutter that can complete this finishing pass and leave room for the later ones.
 fn choose_finisher(lives: [Life], wear: Wear, later: [Wear]) -> Size {
+  claim result < lives.size and wear <= lives[result]
+
   for index in most_worn_first(lives) {
     if lives[index] < wear { continue }
     var left = copy lives
@@ -49,6 +58,8 @@ fn choose_finisher(lives: [Life], wear: Wear, later: [Wear]) -> Size {
 
 // What each cutter has left once these finishing passes have been provided for.
 fn spare_lives(lives: [Life], wears: [Wear]) -> List<Life> {
+  claim result.size == lives.size and every i in 0..lives.size { result[i] <= lives[i] }
+
   var spare = copy lives
   for at, wear in wears {
     index = choose_finisher(spare, wear, wears[at + 1..])

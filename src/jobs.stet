@@ -51,6 +51,9 @@ pub fn Job.new(name: Name, operations: Operations) -> Job { Job { name, operatio
 pub fn Job.remaining(self) -> [Operation] { @operations[@cuts.size..] }
 
 pub fn Job.status(self) -> Status {
+  claim (result is :done)
+    == (@cuts.size == @operations.size and every cut in @cuts { cut.unchecked.size == 0 })
+
   if not @remaining().is_empty() {
     return if @short_of is none { :queued } else { :skipped }
   }
@@ -62,12 +65,27 @@ pub fn Job.record_cut(edit self, cutters: List<CutterId>) { @cuts.push(Cut { unc
 
 // The cutter has passed a check, so it was whole for all that it has cut.
 pub fn Job.trust(edit self, cutter: CutterId) {
+  // A good check vouches for this cutter, and for no other.
+  claim @cuts.size == (old @cuts).size
+  claim every at in 0..@cuts.size {
+    every id: CutterId {
+      @cuts[at].unchecked.has(id) == (id != cutter and (old @cuts)[at].unchecked.has(id))
+    }
+  }
+
   for edit cut in @cuts { cut.unchecked.retain(other => other != cutter) }
 }
 
 // The cutter has been found broken, and may have been since just after its last good check. The
 // operations after its first unchecked one go too, since they counted on material being gone.
 pub fn Job.doubt(edit self, cutter: CutterId) {
+  // **Doubt.** Nothing stands that it cut unchecked, and nothing stands out of order.
+  claim every cut in @cuts { not cut.unchecked.has(cutter) }
+  claim @cuts.size <= (old @cuts).size and @cuts == (old @cuts)[..@cuts.size]
+
+  // Good work before that isn't thrown away.
+  claim @cuts.size == (old @cuts).size or (old @cuts)[@cuts.size].unchecked.has(cutter)
+
   first = @cuts.find_where(cut => cut.unchecked.has(cutter)) else return
   @doubted += @cuts.size - first
   @cuts.truncate(first)

@@ -35,6 +35,11 @@ pub type Magazine {
     every b, second in @cutters { a == b or first.id != second.id }
   }
 
+  // Only loading and unloading change which cutter belongs to a pocket.
+  claim every method except [load, unload] {
+    every pocket: Pocket { @cutters.get(pocket)?.id == (old @cutters).get(pocket)?.id }
+  }
+
 pub Magazine is store.Row
 
 pub fn Magazine.new() -> Magazine { Magazine {} }
@@ -43,6 +48,13 @@ pub fn Magazine.new() -> Magazine { Magazine {} }
 pub fn Magazine.pockets(self) -> List<Pocket> { @cutters.keys().sorted() }
 
 pub fn Magazine.load(edit self, pocket: Pocket, kind: Name, life: Wear) -> CutterId {
+  claim succeeds == not (old @cutters).has(pocket)
+  claim if succeeds {
+    @cutters[pocket].id == result and Int(result) == old @loaded + 1
+  }
+
+  claim every other, cutter in old @cutters { @cutters.get(other) == cutter }
+
   if @cutters.has(pocket) { fail Rejection.occupied }
   @loaded += 1
   id = CutterId(@loaded)
@@ -53,6 +65,10 @@ pub fn Magazine.load(edit self, pocket: Pocket, kind: Name, life: Wear) -> Cutte
 // Takes a cutter out of the mill, from its pocket or from the spindle.
 pub fn Magazine.unload(edit self, pocket: Pocket) -> Cutter {
   require @cutters.has(pocket)
+  claim result == (old @cutters)[pocket] and not @cutters.has(pocket)
+  claim every other: Pocket {
+    other == pocket or @cutters.get(other) == (old @cutters).get(other)
+  }
 
   if @spindle == pocket { @spindle = none }
   @cutters.swap_remove(pocket) else panic("the pocket has a cutter")
@@ -105,10 +121,37 @@ pub fn Magazine.shortage(self, operations: [Operation]) -> Name? {
 // Wears the cutters for an operation, and leaves enough life for the job's later ones. There must
 // be no shortage.
 pub fn Magazine.cut(edit self, operation: Operation, later: [Operation]) -> List<Stint> {
+  // **Finishing.** One cutter does the whole of a finishing pass, and had the life for it.
+  claim if operation.pass is :finish {
+    result is [only]
+      and only.wear == operation.wear()
+      and (old @cutters)[only.pocket].life >= only.wear
+  }
+
+  // Any pass is cut to its end, by cutters of the kind that it asked for.
+  claim result.sum(stint => stint.wear) == operation.wear()
+  claim every stint in result { (old @cutters)[stint.pocket].kind == operation.kind }
+
+  // Each cutter loses just the life that it used.
+  claim every pocket, cutter in old @cutters {
+    @cutters[pocket].life
+      == cutter.life - result.sum(it => if it.pocket == pocket { it.wear } else { 0 })
+  }
+
   pockets = @duplicates(operation.kind)
   shares = budget.share_out(@lives(pockets), need(operation), needs(later, operation.kind))
   stints = shares.map(share => Stint { pocket: pockets[share.index], wear: share.wear })
-  for stint in stints { @cutters[stint.pocket].life -= stint.wear }
+  for at, stint in stints {
+    invariant every pocket, cutter in old @cutters {
+      @cutters.get(pocket) is some(now)
+        and now.id == cutter.id
+        and now.life
+          == cutter.life - stints[..at].sum(it => if it.pocket == pocket { it.wear } else { 0 })
+    }
+
+    @cutters[stint.pocket].life -= stint.wear
+  }
+
   stints
 }
 
