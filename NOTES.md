@@ -12,3 +12,16 @@
 4. A job that's reported done was cut whole and in order, by cutters that hadn't broken.
 5. A job is skipped only if the cutters in the mill can't finish it, and it doesn't hold up the others.
 6. A job that the mill has accepted isn't lost or queued twice, even if the power fails.
+
+## Other rules
+- Jobs are cut in the order they came, so a recut goes ahead of later jobs. They aren't regrouped to save disc swaps, and no life is held back for a later job.
+- A job isn't begun, or continued, unless the cutters have the life for all the rest of it. One that's skipped partway keeps its good cuts.
+- A skipped job waits for the next `START`, even if a cutter is loaded meanwhile.
+- Each pass takes the most worn cutters that leave enough for the rest of its job, and the lowest pocket in a tie. No cutter is run past its life.
+- Besides `--check-every`, a cutter that has cut is checked when it wears out and when the queue is empty. It's scrapped at once if it's broken or has no life left.
+- Cutters only break while they cut, and a check is never wrong.
+- A disc never runs out of room, so a recut needs only cutters and time.
+- Each step is saved and shown as it begins, and its time passes afterward. A `STOP` or a restart cuts that time short, but never leaves an operation half cut. The checks that `STOP` and `REMOVE` make take no real time.
+- The mill's clock counts only working time. A disc swap takes 45 s, a tool change 15 s and a check 20 s. It cuts 3,000 mm a minute in wax, 2,000 in PMMA, 1,200 in zirconia, 600 in titanium and 400 in cobalt-chrome.
+- A job keeps its name and its place among the 1,000 until it's dropped, even once it's done. Sending it again unchanged doesn't cut it again.
+- A connection that's silent for ten minutes is closed.

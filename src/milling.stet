@@ -12,7 +12,7 @@ pub fn State.start(edit self) {
   for id in @jobs_that_are(:skipped).keys() { @edit_job(id, job => job.retry()) }
 }
 
-// Checks the cutters first, so that a stopped mill has no work in doubt.
+// Checks the cutters first, so that a stopped mill has no unchecked work.
 pub fn State.stop(edit self) {
   if not @is_running { return }
   for pocket in @magazine.unchecked() { @check_cutter(pocket) }
