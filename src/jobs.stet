@@ -11,7 +11,17 @@ pub type Pass = rough | finish
 
 pub data Operation { pass: Pass, disc: Name, material: Material, kind: Name, length: Length }
 
-pub fn Operation.wear(self) -> Wear { @length * @material.wear_per_mm }
+pub fn Operation.wear(self) -> Wear {
+  // These are README.md's rates. They're written out, so that a slip in the table is noticed.
+  claim result == match @material {
+    :wax | :pmma => @length
+    :zirconia => 2 * @length
+    :titanium => 5 * @length
+    :cocr => 8 * @length
+  }
+
+  @length * @material.wear_per_mm
+}
 
 // The kinds of cutter that these operations use, in the order of their first use.
 pub fn kinds(operations: [Operation]) -> List<Name> {

@@ -19,6 +19,9 @@ pub Cutter is store.Row, Equal
 
 pub fn Cutter.unchecked_wear(self) -> Int { @checked_life - @life }
 
+// Whether it has really snapped, which the mill may not know yet.
+pub spec fn Cutter.has_snapped(self) -> Bool { @life < @snaps_below }
+
 // A cutter keeps its pocket for life. It's in that pocket unless `spindle` names the pocket, so it
 // can't be in both, and it always has somewhere to go back to.
 pub type Magazine {
@@ -40,6 +43,33 @@ pub type Magazine {
     every pocket: Pocket { @cutters.get(pocket)?.id == (old @cutters).get(pocket)?.id }
   }
 
+  // A cutter never gets life back, never changes its kind, and is never mended.
+  claim every method {
+    every pocket, was in old @cutters {
+      if @cutters.get(pocket) is some(now) {
+        now.life <= was.life
+          and now.kind == was.kind
+          and (now.has_snapped() or not was.has_snapped())
+      }
+    }
+  }
+
+  // Only cutting wears a cutter or snaps it.
+  claim every method except [cut] {
+    every pocket, was in old @cutters {
+      if @cutters.get(pocket) is some(now) {
+        now.life == was.life and now.has_snapped() == was.has_snapped()
+      }
+    }
+  }
+
+  // Only a check clears a cutter's unchecked wear.
+  claim every method except [probe] {
+    every pocket, was in old @cutters {
+      if @cutters.get(pocket) is some(now) { now.checked_life == was.checked_life }
+    }
+  }
+
 pub Magazine is store.Row
 
 pub fn Magazine.new() -> Magazine { Magazine {} }
@@ -51,6 +81,11 @@ pub fn Magazine.load(edit self, pocket: Pocket, kind: Name, life: Wear) -> Cutte
   claim succeeds == not (old @cutters).has(pocket)
   claim if succeeds {
     @cutters[pocket].id == result and Int(result) == old @loaded + 1
+  }
+
+  // It has just the life that it was loaded with, and none of that is unchecked.
+  claim if succeeds {
+    @cutters[pocket] == Cutter { id: result, kind, rated_life: life, life, checked_life: life }
   }
 
   claim every other, cutter in old @cutters { @cutters.get(other) == cutter }
@@ -92,6 +127,15 @@ pub fn Magazine.weaken(edit self, pocket: Pocket, after: Life) {
 
 // Checks the cutter that's in the spindle, and returns whether it's whole.
 pub fn Magazine.probe(edit self) -> Bool {
+  // A check is never wrong. A good one clears that cutter's unchecked wear, and no other's.
+  claim @spindle is some(pocket) and result == not (old @cutters)[pocket].has_snapped()
+  claim every pocket, was in old @cutters {
+    is_cleared = result and @spindle == pocket
+    @cutters[pocket].checked_life == if is_cleared { was.life } else { was.checked_life }
+  }
+
+  claim @spindle == old @spindle
+
   pocket = @spindle else panic("there's a cutter in the spindle")
   edit cutter = @cutters[pocket]
   if cutter.life < cutter.snaps_below { return false }
@@ -144,7 +188,7 @@ pub fn Magazine.cut(edit self, operation: Operation, later: [Operation]) -> List
   for at, stint in stints {
     invariant every pocket, cutter in old @cutters {
       @cutters.get(pocket) is some(now)
-        and now.id == cutter.id
+        and now == Cutter { ..cutter, life: now.life }
         and now.life
           == cutter.life - stints[..at].sum(it => if it.pocket == pocket { it.wear } else { 0 })
     }
