@@ -3,6 +3,8 @@
 // A finishing pass needs one cutter from start to end, but a roughing pass may use up one and go
 // on with the next. Each takes the most worn cutters that it can without spoiling the rest of the
 // job, which saves the fresh ones for long finishing passes.
+part proofs/packing
+
 import ./jobs { Pass }
 import ./units { Life, Wear }
 
@@ -84,35 +86,73 @@ fn spread(lives: [Life], spare: [Life], wear: Wear) -> List<Share> {
 
 // ## Packing finishing passes
 
+// Whether each pass can be given whole to some cutter, found by trying every way.
+spec fn fits(lives: [Int], wears: [Wear]) -> Bool {
+  decreases wears.size
+
+  wears.size == 0 or any index in 0..lives.size {
+    wears[0] <= lives[index] and fits(worn(lives, index, wears[0]), wears[1..])
+  }
+}
+
+spec fn worn(lives: [Int], index: Int, wear: Int) -> List<Int> {
+  if 0 <= index < lives.size { lives.with_item_at(index, lives[index] - wear) } else { lives }
+}
+
 // How far a packing has got, when cutters are filled one after another: the index of the cutter
 // that's being filled, and how much of its life is taken.
-type Progress = (Size, Int)
+type Progress = (Size, Life)
 
 // Whether each pass can be given whole to some cutter. This is bin packing, where a greedy choice
 // would skip jobs that could be finished. So it finds the least progress that packs each subset of
 // the passes, since less progress never leaves less room.
 fn can_pack(lives: [Life], wears: [Wear]) -> Bool {
   require wears.size <= jobs.max_finishes_per_kind
+  claim result == fits(lives, wears)
+  claim never panics
 
   total = wears.sum()
+  proof one_cutter_takes_all(lives, wears)
   if lives.any(life => life >= total) { return true }
 
   var least = List<Progress?>.filled(1 << wears.size, none)
   least[0] = (0, 0)
+  proof reaches_nothing(lives, wears)
   for subset in 0..least.size {
+    invariant least.size == 1 << wears.size and is_at_most(least[0], 0, 0)
+    invariant is_sound(lives, wears, least)
+    invariant has_tried_below(lives, wears, least, subset)
+
+    proof every_pass_can_be_added(wears.size, subset)
     progress = least[subset] else continue
     for at, wear in wears {
+      invariant least.size == 1 << wears.size and is_at_most(least[0], 0, 0)
+      invariant is_sound(lives, wears, least) and least[subset] == progress
+      invariant has_tried_below(lives, wears, least, subset)
+      invariant every earlier in 0..at { has_tried(lives, wears, least, subset, earlier) }
+
       larger = subset | (1 << at)
+      proof adding_a_pass(wears.size, subset, at, larger)
       if larger == subset { continue }
       next = pack_one(lives, progress, wear) else continue
+      proof reaches_one_more(lives, wears, subset, at, progress, next)
+      proof still_tried(lives, wears, least, larger, min(next, least[larger] else next))
       least[larger] = min(next, least[larger] else next)
     }
   }
 
+  proof the_last_entry_decides(lives, wears, least)
   least[least.size - 1] is not none
 }
 
 fn pack_one(lives: [Life], progress: Progress, wear: Wear) -> Progress? {
+  claim is_least_step(lives, progress, wear, result)
+  claim if result is some((index, needed)) {
+    progress.0 <= index < lives.size
+      and needed == taken_after(progress, index, wear)
+      and needed <= lives[index]
+  }
+
   (current, taken) = progress
   for index in current..lives.size {
     needed = if index == current { taken + wear } else { wear }
