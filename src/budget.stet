@@ -3,7 +3,7 @@
 // A finishing pass needs one cutter from start to end, but a roughing pass may use up one and go
 // on with the next. Each takes the most worn cutters that it can without spoiling the rest of the
 // job, which saves the fresh ones for long finishing passes.
-part proofs/packing
+part proofs/packing, proofs/possible
 
 import ./jobs { Pass }
 import ./units { Life, Wear }
@@ -13,8 +13,35 @@ pub data Need { pass: Pass, wear: Wear }
 // Part or all of a pass, for the cutter at `index` in the lives.
 pub data Share { index: Size, wear: Wear }
 
-// Whether there's any way for these cutters to meet all of the needs.
+// Whether there's any way for these cutters to make all of the passes, one after another.
+pub spec fn is_possible(lives: [Int], needs: [Need]) -> Bool {
+  opaque
+  any way: Way { meets(lives, needs, way.lives_after) }
+}
+
+// The lives that the cutters have left after each pass.
+spec data Way { lives_after: List<List<Int>> }
+
+spec fn meets(lives: [Int], needs: [Need], after: [List<Int>]) -> Bool {
+  if needs.size == 0 { return true }
+  after.size > 0
+    and can_leave(lives, needs[0], after[0])
+    and meets(after[0], needs[1..], after[1..])
+}
+
+// Whether a pass could leave the cutters with these lives. A finishing pass wears only one.
+spec fn can_leave(lives: [Int], need: Need, left: [Int]) -> Bool {
+  left.size == lives.size
+    and (every index in 0..lives.size { 0 <= left[index] <= lives[index] })
+    and left.sum() == lives.sum() - need.wear
+    and (need.pass is :rough
+      or any index in 0..lives.size { left == worn(lives, index, need.wear) })
+}
+
 pub fn can_meet(lives: [Life], needs: [Need]) -> Bool {
+  claim result == is_possible(lives, needs)
+
+  proof possible_exactly_when(lives, needs)
   needs.sum(need => need.wear) <= lives.sum() and can_pack(lives, finishes(needs))
 }
 

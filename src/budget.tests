@@ -33,14 +33,14 @@ test "finishing passes are packed where the best fit for each would fail" {
 }
 
 // Tries every cutter for every finishing pass. Roughing can have whatever is left.
-fn is_possible(lives: [Int], needs: [Need]) -> Bool {
+fn search_finds_a_way(lives: [Int], needs: [Need]) -> Bool {
   at = needs.find_where(need => need.pass is :finish)
     else return needs.sum(need => need.wear) <= lives.sum()
   for index, life in lives {
     if life < needs[at].wear { continue }
     var left = copy lives, rest = copy needs
     left[index] -= rest.remove(at).wear
-    if is_possible(left, rest) { return true }
+    if search_finds_a_way(left, rest) { return true }
   }
 
   false
@@ -61,7 +61,7 @@ test "a job is accepted exactly when it's possible, and is then cut to its end" 
     var lives = List<Life>.filled(1 + rng.below(4), 0)
     for _ in 1..needs.sum(need => need.wear) + rng.below(5) { lives[rng.below(lives.size)] += 1 }
 
-    expect can_meet(lives, needs) == is_possible(lives.map(life => Int(life)), needs)
+    expect can_meet(lives, needs) == search_finds_a_way(lives.map(life => Int(life)), needs)
     if not can_meet(lives, needs) { continue }
     for at, need in needs {
       shares = share_out(lives, need, needs[at + 1..])
