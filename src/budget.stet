@@ -38,16 +38,46 @@ spec fn can_leave(lives: [Int], need: Need, left: [Int]) -> Bool {
       or any index in 0..lives.size { left == worn(lives, index, need.wear) })
 }
 
+// Within these limits, no sum overflows and the search for a packing is short.
+pub spec fn is_small(lives: [Life], needs: [Need]) -> Bool {
+  lives.size <= 24
+    and needs.size <= jobs.max_operations
+    and needs.count(need => need.pass is :finish) <= jobs.max_finishes_per_kind
+}
+
 pub fn can_meet(lives: [Life], needs: [Need]) -> Bool {
+  proved require is_small(lives, needs)
   claim result == is_possible(lives, needs)
+  claim never panics
 
   proof possible_exactly_when(lives, needs)
   needs.sum(need => need.wear) <= lives.sum() and can_pack(lives, finishes(needs))
 }
 
-// Chooses the cutters for one pass, and leaves enough for the passes that come later. The cutters
-// have to be able to meet all of those needs.
+pub spec fn wear_on(shares: [Share], index: Int) -> Int {
+  shares.sum(share => if share.index == index { share.wear } else { 0 })
+}
+
+pub spec fn lives_after(lives: [Int], shares: [Share]) -> List<Int> {
+  claim result.size == lives.size
+  claim every index in 0..lives.size { result[index] == lives[index] - wear_on(shares, index) }
+  claim if shares.all(share => share.index < lives.size) {
+    result.sum() == lives.sum() - shares.sum(share => share.wear)
+  }
+
+  last = shares.last() else return lives
+  worn(lives_after(lives, shares[..shares.size - 1]), last.index, last.wear)
+}
+
+// Chooses the cutters for one pass.
 pub fn share_out(lives: [Life], need: Need, later: [Need]) -> List<Share> {
+  proved require is_small(lives, later) and is_possible(lives, [need] + later)
+  claim never panics
+
+  // It leaves enough for the passes that come later, and runs no cutter past its life.
+  claim is_possible(lives_after(lives, result), later)
+  claim every life in lives_after(lives, result) { life >= 0 }
+
   claim every share in result {
     share.index < lives.size and share.wear <= lives[share.index]
   }
@@ -55,12 +85,24 @@ pub fn share_out(lives: [Life], need: Need, later: [Need]) -> List<Share> {
   claim result.sum(share => share.wear) == need.wear
   claim if need.pass is :finish { result.size == 1 }
 
-  match need.pass {
+  proof possible_exactly_when(lives, [need] + later)
+  proof first_need([need] + later)
+  prove ([need] + later)[1..] == later
+  prove finishes_of(later).sum() <= total_wear(later)
+  shares: List<Share> = match need.pass {
     :finish => [
       Share { index: choose_finisher(lives, need.wear, finishes(later)), wear: need.wear },
     ]
-    :rough => spread(lives, spare_lives(lives, finishes(later)), need.wear)
+    :rough => {
+      spare = spare_lives(lives, finishes(later))
+      parts = spread(lives, spare, need.wear)
+      proof more_life_fits(held_back(lives, spare), lives_after(lives, parts), finishes_of(later))
+      parts
+    }
   }
+
+  proof possible_exactly_when(lives_after(lives, shares), later)
+  shares
 }
 
 fn finishes(needs: [Need]) -> List<Wear> {
@@ -68,17 +110,24 @@ fn finishes(needs: [Need]) -> List<Wear> {
 }
 
 fn most_worn_first(lives: [Life]) -> List<Size> {
+  claim is_permutation(result, range_list(0, lives.size))
+
   List<Size>.filled_by(lives.size, index => index).sorted_by(index => lives[index])
 }
 
 // The most worn cutter that can complete this finishing pass and leave room for the later ones.
 fn choose_finisher(lives: [Life], wear: Wear, later: [Wear]) -> Size {
+  proved require later.size <= jobs.max_finishes_per_kind and fits(lives, [wear] + later)
+  claim never panics
   claim result < lives.size and wear <= lives[result]
+  claim fits(worn(lives, result, wear), later)
 
+  prove ([wear] + later)[1..] == later
   for index in most_worn_first(lives) {
     if lives[index] < wear { continue }
     var left = copy lives
     left[index] -= wear
+    prove left == worn(lives, index, wear)
     if can_pack(left, later) { return index }
   }
 
@@ -87,11 +136,21 @@ fn choose_finisher(lives: [Life], wear: Wear, later: [Wear]) -> Size {
 
 // What each cutter has left once these finishing passes have been provided for.
 fn spare_lives(lives: [Life], wears: [Wear]) -> List<Life> {
+  proved require wears.size <= jobs.max_finishes_per_kind and fits(lives, wears)
+  claim never panics
   claim result.size == lives.size and every i in 0..lives.size { result[i] <= lives[i] }
+  claim result.sum() == lives.sum() - wears.sum() and fits(held_back(lives, result), wears)
 
   var spare = copy lives
   for at, wear in wears {
+    invariant is_within(spare, lives) and spare.sum() == lives.sum() - wears[..at].sum()
+    invariant fits(spare, wears[at..]) and fits(held_back(lives, spare), wears[..at])
+
+    prove wears[at..] == [wear] + wears[at + 1..]
     index = choose_finisher(spare, wear, wears[at + 1..])
+    proof one_more_fits(held_back(lives, spare), wears[..at], index, wear)
+    prove wears[..at + 1] == wears[..at] + [wear]
+    prove held_back(lives, worn(spare, index, wear)) == worn(held_back(lives, spare), index, -wear)
     spare[index] -= wear
   }
 
@@ -100,8 +159,28 @@ fn spare_lives(lives: [Life], wears: [Wear]) -> List<Life> {
 
 // Spreads a roughing pass over the cutters' spare life.
 fn spread(lives: [Life], spare: [Life], wear: Wear) -> List<Share> {
+  proved require spare.size == lives.size and wear <= spare.sum()
+  claim never panics
+  claim result.sum(share => share.wear) == wear
+  claim every share in result {
+    share.index < spare.size and share.wear <= spare[share.index]
+  }
+
+  claim every index in 0..spare.size { wear_on(result, index) <= spare[index] }
+
   var shares = List<Share>(), left: Life = wear
-  for index in most_worn_first(lives) {
+  order = most_worn_first(lives)
+  proof adds_up_in_any_order(spare, order)
+  for at, index in order {
+    invariant left == max(0, wear - order[..at].sum(it => spare.get(it) else 0))
+    invariant shares.sum(share => share.wear) == wear - left
+    invariant every share in shares {
+      share.index < spare.size and share.wear <= spare[share.index]
+    }
+
+    invariant every it in 0..spare.size { wear_on(shares, it) <= spare[it] }
+    invariant every later in at..order.size { wear_on(shares, order[later]) == 0 }
+
     part = min(left, spare[index])
     if part > 0 { shares.push(Share { index, wear: part }) }
     left -= part

@@ -25,12 +25,30 @@ pub fn Operation.wear(self) -> Wear {
 
 // The kinds of cutter that these operations use, in the order of their first use.
 pub fn kinds(operations: [Operation]) -> List<Name> {
+  claim every operation in operations { result.has(operation.kind) }
+
   Set.of(operations.map(operation => operation.kind)).keys()
 }
 
 pub type Operations = List<Operation> where is_within_limits(it)
 
+// This is true of a job's operations, and of any part of them.
+pub spec fn is_small(operations: [Operation]) -> Bool {
+  operations.size <= max_operations and every kind: Name {
+    operations.count(it => it.pass is :finish and it.kind == kind) <= max_finishes_per_kind
+  }
+}
+
+pub proof fn the_rest_is_small(operations: [Operation], from: Int) {
+  require is_small(operations), 0 <= from <= operations.size
+  claim is_small(operations[from..])
+
+  prove operations == operations[..from] + operations[from..]
+}
+
 fn is_within_limits(operations: [Operation]) -> Bool {
+  claim if result { is_small(operations) }
+
   1 <= operations.size <= max_operations and operations.all(operation => {
     finishes = operations.count(other => other.pass is :finish and other.kind == operation.kind)
     finishes <= max_finishes_per_kind
@@ -58,7 +76,12 @@ pub Job is store.Row, Equal
 
 pub fn Job.new(name: Name, operations: Operations) -> Job { Job { name, operations } }
 
-pub fn Job.remaining(self) -> [Operation] { @operations[@cuts.size..] }
+pub fn Job.remaining(self) -> [Operation] {
+  claim result == @operations[@cuts.size..] and is_small(result)
+
+  proof the_rest_is_small(@operations, @cuts.size)
+  @operations[@cuts.size..]
+}
 
 pub fn Job.status(self) -> Status {
   claim (result is :done)

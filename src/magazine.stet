@@ -1,6 +1,8 @@
 // The tool changer: the pockets, the spindle and the cutters in them.
+part proofs/duplicates
+
 import server/store
-import ./budget { Need }
+import ./budget { Need, Share }
 import ./jobs { Operation }
 import ./rejection { Rejection }
 import ./units { CutterId, Life, Name, Pocket, Wear }
@@ -75,7 +77,14 @@ pub Magazine is store.Row
 pub fn Magazine.new() -> Magazine { Magazine {} }
 
 // The pockets that have a cutter, in order. One of those cutters may be in the spindle.
-pub fn Magazine.pockets(self) -> List<Pocket> { @cutters.keys().sorted() }
+pub fn Magazine.pockets(self) -> List<Pocket> {
+  claim every pocket: Pocket { result.has(pocket) == @cutters.has(pocket) }
+  claim every at in 0..result.size {
+    every earlier in 0..at { result[earlier] < result[at] }
+  }
+
+  @cutters.keys().sorted()
+}
 
 pub fn Magazine.load(edit self, pocket: Pocket, kind: Name, life: Wear) -> CutterId {
   claim succeeds == not (old @cutters).has(pocket)
@@ -155,16 +164,80 @@ pub fn Magazine.unchecked(self) -> List<Pocket> {
 // The part of an operation that one cutter does.
 pub data Stint { pocket: Pocket, wear: Wear }
 
-// The first kind of cutter that can't do its part of these operations, if there is one.
-pub fn Magazine.shortage(self, operations: [Operation]) -> Name? {
-  jobs.kinds(operations).first_where(kind => {
-    not budget.can_meet(@lives(@duplicates(kind)), needs(operations, kind))
-  })
+pub spec fn wear_in(stints: [Stint], pocket: Int) -> Int {
+  stints.sum(stint => if stint.pocket == pocket { stint.wear } else { 0 })
 }
 
-// Wears the cutters for an operation, and leaves enough life for the job's later ones. There must
-// be no shortage.
+spec fn Magazine.cutter_in(self, pocket: Int) -> Cutter? {
+  if 1 <= pocket <= 24 { @cutters.get(pocket) } else { none }
+}
+
+spec fn Magazine.pockets_of(self, kind: Name) -> List<Int> {
+  claim result.size <= 24 and result.all_distinct(it => it) and result.is_sorted()
+  claim every pocket in result { @cutter_in(pocket)?.kind == kind }
+  claim every pocket, cutter in @cutters {
+    if cutter.kind == kind { result.has(pocket) }
+  } by {
+    prove range_list(1, 25)[pocket - 1] == pocket
+  }
+
+  range_list(1, 25).filter(pocket => @cutter_in(pocket)?.kind == kind)
+}
+
+spec fn Magazine.lives_of(self, kind: Name) -> List<Life> {
+  @pockets_of(kind).map(pocket => @cutter_in(pocket)?.life else 0)
+}
+
+spec fn needs_of(operations: [Operation], kind: Name) -> List<Need> {
+  operations.filter(it => it.kind == kind).map(it => Need { pass: it.pass, wear: it.wear() })
+}
+
+// Whether there's any way for the cutters of this kind to do their part of these operations.
+pub spec fn Magazine.has_enough(self, kind: Name, operations: [Operation]) -> Bool {
+  budget.is_possible(@lives_of(kind), needs_of(operations, kind))
+}
+
+pub spec fn Magazine.can_finish(self, operations: [Operation]) -> Bool {
+  every kind: Name { @has_enough(kind, operations) }
+}
+
+// The first kind of cutter that can't do its part of these operations, if there is one.
+pub fn Magazine.shortage(self, operations: [Operation]) -> Name? {
+  proved require jobs.is_small(operations)
+  claim if result is some(kind) {
+    not @has_enough(kind, operations)
+  } else {
+    @can_finish(operations)
+  }
+
+  claim never panics
+
+  prove every kind: Name {
+    if every operation in operations { operation.kind != kind } { @has_enough(kind, operations) }
+  } by {
+    unused_kinds_are_no_shortage(self, operations, kind)
+  }
+
+  jobs.kinds(operations).first_where(kind => not @can_do(kind, operations))
+}
+
+fn Magazine.can_do(self, kind: Name, operations: [Operation]) -> Bool {
+  proved require jobs.is_small(operations)
+  claim result == @has_enough(kind, operations)
+  claim never panics
+
+  proof is_small_for(self, operations, kind)
+  budget.can_meet(@lives(@duplicates(kind)), needs(operations, kind))
+}
+
+// Wears the cutters for an operation.
 pub fn Magazine.cut(edit self, operation: Operation, later: [Operation]) -> List<Stint> {
+  proved require jobs.is_small(later) and @can_finish([operation] + later)
+
+  // **Budget.** Its choice of cutters never strands a job.
+  claim never panics
+  claim @can_finish(later)
+
   // **Finishing.** One cutter does the whole of a finishing pass, and had the life for it.
   claim if operation.pass is :finish {
     result is [only]
@@ -178,32 +251,66 @@ pub fn Magazine.cut(edit self, operation: Operation, later: [Operation]) -> List
 
   // Each cutter loses just the life that it used.
   claim every pocket, cutter in old @cutters {
-    @cutters[pocket].life
-      == cutter.life - result.sum(it => if it.pocket == pocket { it.wear } else { 0 })
+    @cutters[pocket].life == cutter.life - wear_in(result, pocket)
   }
 
+  proof is_small_for(self, later, operation.kind)
+  proof first_operation(operation, later)
+  prove @has_enough(operation.kind, [operation] + later)
   pockets = @duplicates(operation.kind)
   shares = budget.share_out(@lives(pockets), need(operation), needs(later, operation.kind))
+  prove every share in shares { share.index < pockets.size }
   stints = shares.map(share => Stint { pocket: pockets[share.index], wear: share.wear })
+  prove are_stints_for(stints, shares, pockets)
+  prove every stint in stints { @cutters.has(stint.pocket) }
+  prove every index in 0..pockets.size {
+    wear_in(stints, pockets[index]) == budget.wear_on(shares, index)
+  } by {
+    stints_match_shares(stints, shares, pockets, index)
+  }
+
+  prove every pocket, cutter in @cutters { wear_in(stints, pocket) <= cutter.life }
   for at, stint in stints {
     invariant every pocket, cutter in old @cutters {
       @cutters.get(pocket) is some(now)
         and now == Cutter { ..cutter, life: now.life }
-        and now.life
-          == cutter.life - stints[..at].sum(it => if it.pocket == pocket { it.wear } else { 0 })
+        and now.life == cutter.life - wear_in(stints[..at], pocket)
     }
 
-    @cutters[stint.pocket].life -= stint.wear
+    prove wear_in(stints[..at + 1], stint.pocket) <= wear_in(stints, stint.pocket)
+    prove wear_in(stints[..at + 1], stint.pocket)
+      == wear_in(stints[..at], stint.pocket) + stint.wear
+    prove @cutters.has(stint.pocket) and stint.wear <= @cutters[stint.pocket].life
+    edit cutter = @cutters[stint.pocket]
+    prove stint.wear <= cutter.life
+    cutter.life -= stint.wear
+  }
+
+  prove is_worn_by(old self, self, stints)
+  prove every kind: Name { @has_enough(kind, later) } by {
+    worn_lives(old self, self, stints, shares, operation.kind, kind)
+    prove (old self).has_enough(kind, [operation] + later)
   }
 
   stints
 }
 
 fn Magazine.duplicates(self, kind: Name) -> List<Pocket> {
-  @pockets().filter(pocket => @cutters[pocket].kind == kind)
+  claim result == @pockets_of(kind) and every pocket in result { @cutters.has(pocket) }
+  claim never panics
+
+  found = @pockets().filter(pocket => @cutters[pocket].kind == kind)
+  prove every pocket in found { @pockets_of(kind).has(pocket) }
+  prove every pocket in @pockets_of(kind) { found.has(pocket) }
+  proof same_members_sorted(found, @pockets_of(kind), (a, b) => a < b)
+  found
 }
 
 fn Magazine.lives(self, pockets: [Pocket]) -> List<Life> {
+  proved require every pocket in pockets { @cutters.has(pocket) }
+  claim result == pockets.map(pocket => @cutter_in(pocket)?.life else 0)
+  claim never panics
+
   pockets.map(pocket => @cutters[pocket].life)
 }
 

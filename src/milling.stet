@@ -59,6 +59,8 @@ fn State.work_on(edit self, id: JobId) {
   }
 
   operation = job.remaining()[0]
+  proof jobs.the_rest_is_small(job.remaining(), 1)
+  prove job.remaining() == [operation] + job.remaining()[1..]
   @mount(operation.disc)
   var cutters = List<CutterId>()
   for stint in @magazine.cut(operation, job.remaining()[1..]) {

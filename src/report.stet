@@ -45,9 +45,20 @@ fn low_cutters(magazine: Magazine) -> List<Text> {
 // for the work's whole wear, since the cutters' leftovers may be too small for its finishing
 // passes.
 fn shortfalls(magazine: Magazine, work: [List<Operation>]) -> List<Text> {
+  proved require every operations in work { jobs.is_small(operations) }
+
   var by_kind = Map<Name, List<List<Operation>>>()
   for operations in work {
+    invariant every _, parts in by_kind {
+      every each in parts { jobs.is_small(each) }
+    }
+
     for kind, part in operations.group_by(operation => operation.kind) {
+      invariant every _, parts in by_kind {
+        every each in parts { jobs.is_small(each) }
+      }
+
+      prove jobs.is_small(part)
       by_kind.get_or_insert(kind, []).push(part)
     }
   }
@@ -63,10 +74,18 @@ fn shortfalls(magazine: Magazine, work: [List<Operation>]) -> List<Text> {
 
 // Tries the work on a copy of the magazine, just as the mill would cut it.
 fn can_cut_in_turn(magazine: Magazine, work: [List<Operation>]) -> Bool {
+  proved require every operations in work { jobs.is_small(operations) }
+
   var trial = copy magazine
   for operations in work {
     if trial.shortage(operations) is not none { return false }
-    for at, operation in operations { _ = trial.cut(operation, operations[at + 1..]) }
+    for at, operation in operations {
+      invariant trial.can_finish(operations[at..])
+
+      proof jobs.the_rest_is_small(operations, at + 1)
+      prove operations[at..] == [operation] + operations[at + 1..]
+      _ = trial.cut(operation, operations[at + 1..])
+    }
   }
 
   true

@@ -144,3 +144,39 @@ proof fn possible_exactly_when(lives: [Int], needs: [Need]) {
 
   if adds_up_and_fits(lives, needs) { fitting_needs_are_possible(lives, needs) }
 }
+
+// ## Sharing out
+
+spec fn held_back(lives: [Int], spare: [Int]) -> List<Int> {
+  range_list(0, lives.size).map(index => (lives.get(index) else 0) - (spare.get(index) else 0))
+}
+
+proof fn one_more_fits(lives: [Int], wears: [Wear], index: Int, wear: Wear) {
+  require is_within(lives, lives), fits(lives, wears), 0 <= index < lives.size
+  claim fits(worn(lives, index, -wear), wears + [wear])
+  decreases wears.size
+
+  more = worn(lives, index, -wear)
+  if wears.size > 0 {
+    prove (wears + [wear])[1..] == wears[1..] + [wear]
+    prove every first in 0..lives.size {
+      if wears[0] <= lives[first] and fits(worn(lives, first, wears[0]), wears[1..]) {
+        fits(more, wears + [wear])
+      }
+    } by {
+      one_more_fits(worn(lives, first, wears[0]), wears[1..], index, wear)
+      prove worn(worn(lives, first, wears[0]), index, -wear) == worn(more, first, wears[0])
+    }
+  } else {
+    prove wear <= more[index] and fits(worn(more, index, wear), (wears + [wear])[1..])
+  }
+}
+
+proof fn adds_up_in_any_order(spare: [Life], order: [Int]) {
+  require is_permutation(order, range_list(0, spare.size))
+  claim order.sum(it => spare.get(it) else 0) == spare.sum()
+  claim order.all_distinct(it => it) and every it in order { 0 <= it < spare.size }
+
+  permutation_sum(order, range_list(0, spare.size), it => spare.get(it) else 0)
+  permutation_distinct(order, range_list(0, spare.size), it => it)
+}
