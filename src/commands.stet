@@ -3,11 +3,13 @@
 import ./jobs { Operation, Operations }
 import ./protocol { Command, Order }
 import ./rejection { Rejection }
-import ./state { State }
+import ./state { is_safe_change, State }
 import ./units { Percent }
 
 // Returns the reply. `flawed` is the chance that a new cutter will snap before it wears out.
 pub fn run(edit state: State, command: Command, flawed: Percent) -> Text {
+  claim if (old state).is_valid() { is_safe_change(old state, state) }
+
   match command {
     :add_disc(disc, material) => state.add_disc(disc, material)
     :eject(disc) => state.eject_disc(disc)

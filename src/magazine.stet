@@ -45,6 +45,10 @@ pub type Magazine {
     every pocket: Pocket { @cutters.get(pocket)?.id == (old @cutters).get(pocket)?.id }
   }
 
+  claim every method except [load, unload] {
+    @cutters.size == (old @cutters).size and @loaded == old @loaded
+  }
+
   // A cutter never gets life back, never changes its kind, and is never mended.
   claim every method {
     every pocket, was in old @cutters {
@@ -75,6 +79,10 @@ pub type Magazine {
 pub Magazine is store.Row
 
 pub fn Magazine.new() -> Magazine { Magazine {} }
+
+pub spec fn Magazine.holds(self, id: CutterId) -> Bool {
+  any _, cutter in @cutters { cutter.id == id }
+}
 
 // The pockets that have a cutter, in order. One of those cutters may be in the spindle.
 pub fn Magazine.pockets(self) -> List<Pocket> {

@@ -14,8 +14,15 @@ pub fn State.start(edit self) {
 
 // Checks the cutters first, so that a stopped mill has no unchecked work.
 pub fn State.stop(edit self) {
+  claim if (old self).is_valid() { is_safe_change(old self, self) }
+
   if not @is_running { return }
-  for pocket in @magazine.unchecked() { @check_cutter(pocket) }
+  for pocket in @magazine.unchecked() {
+    invariant if (old self).is_valid() { is_safe_change(old self, self) }
+
+    @check_cutter(pocket)
+  }
+
   @is_running = false
   @stops += 1
   @journal.record("stop")
@@ -34,6 +41,8 @@ pub fn State.activity(self) -> Activity {
 // Checks one cutter, or else cuts or skips the next job's next operation. Checks take time, so a
 // cutter only gets one after `check_every` wear, when it's worn out, or when the queue is empty.
 pub fn State.step(edit self, check_every: Wear) {
+  claim if (old self).is_valid() { is_safe_change(old self, self) }
+
   if not @is_running { return }
   next_job = @next_job()
   for pocket in @magazine.unchecked() {
@@ -52,6 +61,8 @@ fn State.next_job(self) -> JobId? { @jobs_that_are(:queued).limit(1).keys().firs
 // The whole rest of the job is budgeted before each operation, so no wear is spent on a job that
 // can't be finished.
 fn State.work_on(edit self, id: JobId) {
+  claim if (old self).is_valid() { is_safe_change(old self, self) }
+
   job = @job(id)
   if @magazine.shortage(job.remaining()) is some(kind) {
     @edit_job(id, skipped => skipped.skip(kind))
@@ -64,6 +75,8 @@ fn State.work_on(edit self, id: JobId) {
   @mount(operation.disc)
   var cutters = List<CutterId>()
   for stint in @magazine.cut(operation, job.remaining()[1..]) {
+    invariant @is_valid() or not (old self).is_valid()
+
     @change_tool(stint.pocket)
     cutter = @magazine.cutters[stint.pocket].id
     cutters.push(cutter)
@@ -78,6 +91,8 @@ fn State.work_on(edit self, id: JobId) {
 
 // Finds out whether a cutter is whole, which settles all that it has cut since its last check.
 fn State.check_cutter(edit self, pocket: Pocket) {
+  claim if (old self).is_valid() { is_safe_change(old self, self) }
+
   @change_tool(pocket)
   cutter = @magazine.cutters[pocket]
   is_whole = @magazine.probe()

@@ -1,5 +1,5 @@
 // The saved state of the mill, and the rules that every change to it has to follow.
-part milling
+part milling, safety
 
 import server/saved_state
 import server/store
@@ -54,18 +54,26 @@ pub fn State.new() -> State { State {} }
 pub State is saved_state.Stored {
   // This runs after every change, and nothing is saved if a rule is broken.
   fn rules(before: State, after: State, edit tx: saved_state.Tx) {
-    tx.guard_rule("every cutter is in exactly one place", keeps_every_cutter(before, after))
+    has_one_place = keeps_every_cutter(before, after)
+    tx.guard_rule("every cutter is in exactly one place", has_one_place)
     tx.guard_rule("a broken cutter's unchecked work is undone", undoes_doubtful_work(before, after))
 
     done_is_final =
       after.jobs.all_changes(before.jobs, (_, was, now) => was?.status() != :done or now is none)
     tx.guard_rule("a job that's done is never reopened", done_is_final)
+
+    // These are proved of every change, including any that's added later.
+    if not tx.skips_proof {
+      proved require if before.is_valid() { is_safe_change(before, after) and has_one_place }
+    }
   }
 }
 
 // The magazine's IDs are distinct, and so are the scrap list's. So if all of them have been issued,
 // none is in both, and their numbers add up, each cutter is in exactly one.
 fn keeps_every_cutter(before: State, after: State) -> Bool {
+  claim if is_safe_change(before, after) { result }
+
   Magazine { cutters, loaded, .. } = after.magazine
   loaded >= before.magazine.loaded
     and after.scrap.all_changes(
@@ -151,6 +159,8 @@ fn State.edit_job(edit self, id: JobId, make_edit: fn(edit Job)) {
 // ## Cutters
 
 pub fn State.load_cutter(edit self, pocket: Pocket, kind: Name, life: Wear) -> CutterId {
+  claim if (old self).is_valid() { is_safe_change(old self, self) }
+
   if @magazine.loaded >= max_cutters { fail Rejection.full }
   @vacancies.swap_remove(pocket)
   @magazine.load(pocket, kind, life)
@@ -163,6 +173,8 @@ pub fn State.weaken_cutter(edit self, pocket: Pocket, after: Life) {
 // The cutter is checked on its way out, or nobody would ever know whether its last cuts were good.
 // If the mill has scrapped it already, this just takes the pocket off the report.
 pub fn State.remove_cutter(edit self, pocket: Pocket) {
+  claim if (old self).is_valid() { is_safe_change(old self, self) }
+
   if @vacancies.swap_remove(pocket) is not none { return }
   cutter = @magazine.cutters.get(pocket) else fail Rejection.empty
   if cutter.unchecked_wear() > 0 { @check_cutter(pocket) }
@@ -170,6 +182,9 @@ pub fn State.remove_cutter(edit self, pocket: Pocket) {
 }
 
 fn State.scrap_cutter(edit self, pocket: Pocket, reason: ScrapReason) {
+  claim if (old self).has_each_cutter_once() { @has_each_cutter_once() }
+  claim keeps_scrap(old self, self)
+
   cutter = @magazine.unload(pocket)
   @scrap.insert(cutter.id, Scrapped { cutter, pocket, reason })
   if reason is not :removed { @vacancies[pocket] = cutter.id }
