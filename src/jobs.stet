@@ -94,6 +94,15 @@ pub fn Job.status(self) -> Status {
   if @cuts.all(cut => cut.unchecked.is_empty()) { :done } else { :unchecked }
 }
 
+// Whether this cut was made by that cutter, which hasn't been checked since.
+pub spec fn Job.waits_on(self, at: Int, cutter: CutterId) -> Bool {
+  0 <= at < @cuts.size and @cuts[at].unchecked.has(cutter)
+}
+
+pub spec fn Job.awaits(self, cutter: CutterId) -> Bool {
+  @cuts.any(cut => cut.unchecked.has(cutter))
+}
+
 pub fn Job.record_cut(edit self, cutters: List<CutterId>) { @cuts.push(Cut { unchecked: cutters }) }
 
 // The cutter has passed a check, so it was whole for all that it has cut.

@@ -69,6 +69,10 @@ pub type Magazine {
     }
   }
 
+  claim every method {
+    if (old self).counts_wear_since_checks() { @counts_wear_since_checks() }
+  }
+
   // Only a check clears a cutter's unchecked wear.
   claim every method except [probe] {
     every pocket, was in old @cutters {
@@ -80,8 +84,25 @@ pub Magazine is store.Row
 
 pub fn Magazine.new() -> Magazine { Magazine {} }
 
+pub spec fn Magazine.total_life(self) -> Int {
+  @cutters.entry_list().sum(entry => entry.value.life)
+}
+
 pub spec fn Magazine.holds(self, id: CutterId) -> Bool {
   any _, cutter in @cutters { cutter.id == id }
+}
+
+pub spec fn Magazine.has_snapped(self, id: CutterId) -> Bool {
+  any _, cutter in @cutters { cutter.id == id and cutter.has_snapped() }
+}
+
+pub spec fn Magazine.owes_check(self, id: CutterId) -> Bool {
+  any _, cutter in @cutters { cutter.id == id and cutter.life < cutter.checked_life }
+}
+
+// Every cutter was whole at its last good check, and has gained no life since.
+pub spec fn Magazine.counts_wear_since_checks(self) -> Bool {
+  every _, cutter in @cutters { max(cutter.life, cutter.snaps_below) <= cutter.checked_life }
 }
 
 // The pockets that have a cutter, in order. One of those cutters may be in the spindle.
@@ -258,6 +279,7 @@ pub fn Magazine.cut(edit self, operation: Operation, later: [Operation]) -> List
   claim every stint in result { (old @cutters)[stint.pocket].kind == operation.kind }
 
   // Each cutter loses just the life that it used.
+  claim @total_life() == (old self).total_life() - operation.wear()
   claim every pocket, cutter in old @cutters {
     @cutters[pocket].life == cutter.life - wear_in(result, pocket)
   }
@@ -279,6 +301,7 @@ pub fn Magazine.cut(edit self, operation: Operation, later: [Operation]) -> List
 
   prove every pocket, cutter in @cutters { wear_in(stints, pocket) <= cutter.life }
   for at, stint in stints {
+    invariant @total_life() == (old self).total_life() - stints[..at].sum(it => it.wear)
     invariant every pocket, cutter in old @cutters {
       @cutters.get(pocket) is some(now)
         and now == Cutter { ..cutter, life: now.life }

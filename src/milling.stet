@@ -7,9 +7,16 @@ const check_seconds = 20
 
 // Also puts the skipped jobs back in the queue, since there may be new cutters for them.
 pub fn State.start(edit self) {
+  claim if (old self).is_valid() { is_safe_change(old self, self) }
+
   @is_running = true
   @journal.record("start")
-  for id in @jobs_that_are(:skipped).keys() { @edit_job(id, job => job.retry()) }
+  for id in @jobs_that_are(:skipped).keys() {
+    invariant if (old self).is_valid() { is_safe_change(old self, self) }
+    invariant every other: JobId { @jobs.row(other)?.cuts == (old @jobs).row(other)?.cuts }
+
+    @edit_job(id, job => job.retry())
+  }
 }
 
 // Checks the cutters first, so that a stopped mill has no unchecked work.
@@ -19,8 +26,11 @@ pub fn State.stop(edit self) {
   if not @is_running { return }
   for pocket in @magazine.unchecked() {
     invariant if (old self).is_valid() { is_safe_change(old self, self) }
+    invariant only_checks(old self, self)
 
+    spec earlier = self
     @check_cutter(pocket)
+    proof one_check_after_another(old self, earlier, self)
   }
 
   @is_running = false
@@ -69,13 +79,62 @@ fn State.work_on(edit self, id: JobId) {
     return @journal.record("skip {job.name} short of {kind}")
   }
 
+  @cut_next(id, job)
+}
+
+fn State.cut_next(edit self, id: JobId, job: Job) {
+  proved require @jobs.row(id) == job and @magazine.can_finish(job.remaining())
+  claim @jobs.row(id) is some(now) and has_cut_the_next(job, now, old @magazine, @magazine)
+  claim if (old self).is_valid() { is_safe_change(old self, self) }
+
   operation = job.remaining()[0]
   proof jobs.the_rest_is_small(job.remaining(), 1)
   prove job.remaining() == [operation] + job.remaining()[1..]
   @mount(operation.disc)
+  stints = @magazine.cut(operation, job.remaining()[1..])
+  cutters = @run_stints(job, operation, stints)
+  @edit_job(id, advanced => advanced.record_cut(cutters))
+
+  spec now = @jobs.row(id) else job
+  prove now.cuts == job.cuts + [jobs.Cut { unchecked: cutters }]
+    and now.operations == job.operations
+  prove every pocket, cutter in old @magazine.cutters {
+    cutters.has(cutter.id) == stints.any(stint => stint.pocket == pocket)
+  }
+
+  prove every pocket, cutter in old @magazine.cutters {
+    now.waits_on(job.cuts.size, cutter.id) == (@magazine.cutters[pocket].life != cutter.life)
+  }
+
+  prove (old @magazine).total_life() - @magazine.total_life() == operation.wear()
+  prove job.operations.get(job.cuts.size) == operation
+  prove has_cut_the_next(job, now, old @magazine, @magazine)
+  prove if (old self).is_valid() {
+    @will_check_every_cut() and keeps_jobs_honest(old self, self)
+  } by {
+    prove keeps_debts(old @magazine, @magazine)
+    recording_a_cut(job, now, old @magazine, @magazine, jobs.Cut { unchecked: cutters })
+    editing_one_job(old self, self, id)
+  }
+
+  prove if (old self).is_valid() { @has_each_cutter_once() }
+}
+
+// Puts each stint's cutter in the spindle and logs its work. Returns those cutters.
+fn State.run_stints(edit self, job: Job, operation: Operation, stints: [Stint]) -> List<CutterId> {
+  claim result.size == stints.size
+  claim every at in 0..stints.size { @magazine.cutters.get(stints[at].pocket)?.id == result[at] }
+  claim identical(@magazine.cutters, old @magazine.cutters)
+    and @magazine.loaded == old @magazine.loaded
+
   var cutters = List<CutterId>()
-  for stint in @magazine.cut(operation, job.remaining()[1..]) {
-    invariant @is_valid() or not (old self).is_valid()
+  for at, stint in stints {
+    invariant identical(@magazine.cutters, old @magazine.cutters)
+      and @magazine.loaded == old @magazine.loaded
+    invariant cutters.size == at
+    invariant every done in 0..at {
+      @magazine.cutters.get(stints[done].pocket)?.id == cutters[done]
+    }
 
     @change_tool(stint.pocket)
     cutter = @magazine.cutters[stint.pocket].id
@@ -86,11 +145,24 @@ fn State.work_on(edit self, id: JobId) {
     )
   }
 
-  @edit_job(id, advanced => advanced.record_cut(cutters))
+  cutters
 }
 
 // Finds out whether a cutter is whole, which settles all that it has cut since its last check.
 fn State.check_cutter(edit self, pocket: Pocket) {
+  // **Doubt.** Its cuts are trusted if it hasn't snapped, and otherwise undone, in every job.
+  spec was = (old @magazine.cutters)[pocket]
+  claim settles_every_job(old self, self, was.id, not was.has_snapped())
+
+  // A cutter that has snapped is scrapped as broken. One that stays has no unchecked wear.
+  claim (@scrap.row(was.id)?.reason == :broken) == was.has_snapped()
+    or (old @scrap).row(was.id) is not none
+  claim if @magazine.cutters.get(pocket) is some(now) {
+    now.id == was.id and now.checked_life == now.life and not now.has_snapped()
+  }
+
+  claim only_checks(old self, self)
+
   claim if (old self).is_valid() { is_safe_change(old self, self) }
 
   @change_tool(pocket)
@@ -101,23 +173,47 @@ fn State.check_cutter(edit self, pocket: Pocket) {
     check_seconds,
   )
 
-  for id in @jobs.all_with_key(it => it.unchecked, cutter.id).keys() {
-    var job = @job(id)
-    if is_whole {
-      job.trust(cutter.id)
-      if job.status() is :done { @journal.record("done {job.name}") }
-    } else {
-      job.doubt(cutter.id)
-      @journal.record("doubt {job.name} from operation {job.cuts.size + 1}")
-    }
-
-    @jobs.put(id, job)
-  }
-
+  @settle_cuts(cutter.id, is_whole)
   if not is_whole {
     @scrap_cutter(pocket, :broken)
   } else if cutter.life == 0 {
     @scrap_cutter(pocket, :worn_out)
+  }
+
+  proof checking_a_cutter(old self, self, pocket)
+  prove if (old self).is_valid() { @magazine.counts_wear_since_checks() }
+  prove if (old self).is_valid() { @has_each_cutter_once() and keeps_scrap(old self, self) }
+}
+
+fn State.settle_cuts(edit self, cutter: CutterId, is_whole: Bool) {
+  claim settles_every_job(old self, self, cutter, is_whole)
+
+  ids = @jobs.all_with_key(it => it.unchecked, cutter).keys()
+  prove every id: JobId {
+    ids.has(id) == (@jobs.row(id) is some(job) and job.awaits(cutter))
+  }
+
+  for at, id in ids {
+    invariant every other: JobId {
+      if ids[..at].has(other) {
+        is_row_settled((old @jobs).row(other), @jobs.row(other), cutter, is_whole)
+      } else {
+        identical(@jobs.row(other), (old @jobs).row(other))
+      }
+    }
+
+    var job = @job(id)
+    spec was = job
+    if is_whole {
+      job.trust(cutter)
+      if job.status() is :done { @journal.record("done {job.name}") }
+    } else {
+      job.doubt(cutter)
+      @journal.record("doubt {job.name} from operation {job.cuts.size + 1}")
+    }
+
+    prove is_settled(was, job, cutter, is_whole)
+    @jobs.put(id, job)
   }
 }
 

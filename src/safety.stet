@@ -2,13 +2,13 @@
 part of state
 
 // What's true of a new mill, and stays true.
-pub spec fn State.is_valid(self) -> Bool { @has_each_cutter_once() }
+pub spec fn State.is_valid(self) -> Bool { @has_each_cutter_once() and @will_check_every_cut() }
 
 pub proof fn a_new_mill_is_valid() { claim State.new().is_valid() }
 
 // What every change to a valid mill has to do.
 pub spec fn is_safe_change(before: State, after: State) -> Bool {
-  after.is_valid() and keeps_scrap(before, after)
+  after.is_valid() and keeps_scrap(before, after) and keeps_jobs_honest(before, after)
 }
 
 // ## Rule 3: one place for each cutter
@@ -30,5 +30,100 @@ spec fn State.has_each_cutter_once(self) -> Bool {
 spec fn keeps_scrap(before: State, after: State) -> Bool {
   before.magazine.loaded <= after.magazine.loaded and every id: CutterId {
     before.scrap.row(id) is none or identical(after.scrap.row(id), before.scrap.row(id))
+  }
+}
+
+// ## Rules 2 and 4: doubt
+
+// Each cutter that a cut waits on is still in the mill, and is known to be owed a check.
+spec fn State.will_check_every_cut(self) -> Bool {
+  @magazine.counts_wear_since_checks() and every id: JobId {
+    if @jobs.row(id) is some(job) { will_be_checked(job, @magazine) }
+  }
+}
+
+spec fn will_be_checked(job: Job, magazine: Magazine) -> Bool {
+  every at in 0..job.cuts.size {
+    every cutter: CutterId {
+      if job.waits_on(at, cutter) { magazine.owes_check(cutter) }
+    }
+  }
+}
+
+// A job begins uncut, and each cut records its cutters. One that was made by a cutter which has
+// snapped is never forgotten while it stands. So no job with a spoiled cut is ever done.
+spec fn keeps_jobs_honest(before: State, after: State) -> Bool {
+  every id: JobId {
+    if after.jobs.row(id) is some(now) {
+      if before.jobs.row(id) is some(was) {
+        is_honest(was, now, before.magazine, after.magazine)
+      } else {
+        now.cuts.size == 0
+      }
+    }
+  }
+}
+
+spec fn is_honest(was: Job, now: Job, before: Magazine, after: Magazine) -> Bool {
+  now.operations == was.operations
+    and keeps_doubt(was, now, before, after)
+    and (now.cuts.size <= was.cuts.size or has_cut_the_next(was, now, before, after))
+}
+
+spec fn keeps_doubt(was: Job, now: Job, before: Magazine, after: Magazine) -> Bool {
+  every at in 0..now.cuts.size {
+    every cutter: CutterId {
+      if was.waits_on(at, cutter) and before.has_snapped(cutter) {
+        now.waits_on(at, cutter) and after.has_snapped(cutter)
+      }
+    }
+  }
+}
+
+// The cutters lost all of the next operation's wear, and its record names just those that lost any.
+// A finishing pass was all on one cutter, which had the life for it.
+spec fn has_cut_the_next(was: Job, now: Job, before: Magazine, after: Magazine) -> Bool {
+  opaque
+  at = was.cuts.size
+  operation = was.operations.get(at) else return false
+  now.cuts.size == at + 1
+    and before.total_life() - after.total_life() == operation.wear()
+    and every pocket, cutter in before.cutters {
+      after.cutters.get(pocket) is some(worn)
+        and worn.id == cutter.id
+        and now.waits_on(at, cutter.id) == (worn.life != cutter.life)
+        and if worn.life != cutter.life {
+          cutter.kind == operation.kind
+            and (operation.pass is :rough or cutter.life - worn.life == operation.wear())
+        }
+    }
+}
+
+// What a check of this cutter has to make of a job.
+spec fn is_settled(was: Job, now: Job, cutter: CutterId, is_whole: Bool) -> Bool {
+  now.name == was.name
+    and now.operations == was.operations
+    and now.short_of == was.short_of
+    and now.cuts.size <= was.cuts.size
+    and (now.cuts.size == was.cuts.size or (not is_whole and was.waits_on(now.cuts.size, cutter)))
+    and every at in 0..now.cuts.size {
+      (is_whole or not was.waits_on(at, cutter)) and every other: CutterId {
+        now.waits_on(at, other) == (other != cutter and was.waits_on(at, other))
+      }
+    }
+}
+
+// A check reaches every job that waits on the cutter, and no other.
+spec fn settles_every_job(before: State, after: State, cutter: CutterId, is_whole: Bool) -> Bool {
+  every id: JobId {
+    is_row_settled(before.jobs.row(id), after.jobs.row(id), cutter, is_whole)
+  }
+}
+
+spec fn is_row_settled(was: Job?, now: Job?, cutter: CutterId, is_whole: Bool) -> Bool {
+  if was is some(job) and job.awaits(cutter) {
+    now is some(settled) and is_settled(job, settled, cutter, is_whole)
+  } else {
+    identical(now, was)
   }
 }

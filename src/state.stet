@@ -1,11 +1,11 @@
 // The saved state of the mill, and the rules that every change to it has to follow.
-part milling, safety
+part milling, safety, proofs/changes
 
 import server/saved_state
 import server/store
-import ./jobs { Job, Operations, Status }
+import ./jobs { Job, Operation, Operations, Status }
 import ./journal { Journal }
-import ./magazine { Cutter, Magazine }
+import ./magazine { Cutter, Magazine, Stint }
 import ./rejection { Rejection }
 import ./units { CutterId, JobId, Life, Material, Name, Pocket, Wear }
 
@@ -24,9 +24,21 @@ pub data JobIndexes {
 
 JobIndexes is store.Indexes<JobId, Job> {
   fn add_keys(edit self, _id: JobId, job: Job) {
+    claim every cutter: CutterId {
+      @unchecked.has(cutter) == ((old @unchecked).has(cutter) or job.awaits(cutter))
+    }
+
     @name.add_unique(job.name)
     @status.add(job.status().name)
-    for cutter in Set.of(job.cuts.flat_map(cut => cut.unchecked)) { @unchecked.add(cutter) }
+    cutters = Set.of(job.cuts.flat_map(cut => cut.unchecked))
+    for cutter in cutters {
+      invariant every other: CutterId {
+        @unchecked.has(other)
+          == ((old @unchecked).has(other) or (cutters.has(other) and not _rest.has(other)))
+      }
+
+      @unchecked.add(cutter)
+    }
   }
 }
 
@@ -98,6 +110,8 @@ fn undoes_doubtful_work(before: State, after: State) -> Bool {
 
 // Adding the same disc again does nothing, so a client may retry.
 pub fn State.add_disc(edit self, disc: Name, material: Material) {
+  claim if (old self).is_valid() { is_safe_change(old self, self) }
+
   if @discs.get(disc) is some(existing) {
     if existing != material { fail Rejection.taken }
     return
@@ -108,6 +122,8 @@ pub fn State.add_disc(edit self, disc: Name, material: Material) {
 }
 
 pub fn State.eject_disc(edit self, disc: Name) {
+  claim if (old self).is_valid() { is_safe_change(old self, self) }
+
   if not @discs.has(disc) { fail Rejection.no_disc }
   for row in @jobs.all() {
     job = row.value()
@@ -124,6 +140,8 @@ pub fn State.eject_disc(edit self, disc: Name) {
 
 // Submitting the same job again returns its ID, so a client may retry.
 pub fn State.submit(edit self, name: Name, operations: Operations) -> JobId {
+  claim if (old self).is_valid() { is_safe_change(old self, self) }
+
   if @jobs.find(it => it.name, name) is some((id, existing)) {
     if existing.operations != operations { fail Rejection.taken }
     return id
@@ -137,6 +155,8 @@ pub fn State.submit(edit self, name: Name, operations: Operations) -> JobId {
 }
 
 pub fn State.drop_job(edit self, name: Name) {
+  claim if (old self).is_valid() { is_safe_change(old self, self) }
+
   (id, _) = @jobs.find(it => it.name, name) else fail Rejection.no_job
   @jobs.remove(id)
 }
@@ -163,11 +183,16 @@ pub fn State.load_cutter(edit self, pocket: Pocket, kind: Name, life: Wear) -> C
 
   if @magazine.loaded >= max_cutters { fail Rejection.full }
   @vacancies.swap_remove(pocket)
-  @magazine.load(pocket, kind, life)
+  id = @magazine.load(pocket, kind, life)
+  proof leaving_the_jobs_alone(old self, self)
+  id
 }
 
 pub fn State.weaken_cutter(edit self, pocket: Pocket, after: Life) {
+  claim if (old self).is_valid() { is_safe_change(old self, self) }
+
   @magazine.weaken(pocket, after)
+  proof leaving_the_jobs_alone(old self, self)
 }
 
 // The cutter is checked on its way out, or nobody would ever know whether its last cuts were good.
@@ -178,7 +203,14 @@ pub fn State.remove_cutter(edit self, pocket: Pocket) {
   if @vacancies.swap_remove(pocket) is not none { return }
   cutter = @magazine.cutters.get(pocket) else fail Rejection.empty
   if cutter.unchecked_wear() > 0 { @check_cutter(pocket) }
-  if @magazine.cutters.has(pocket) { @scrap_cutter(pocket, :removed) }
+  if @magazine.cutters.has(pocket) {
+    spec checked = self
+    prove if (old self).is_valid() { not @magazine.owes_check(@magazine.cutters[pocket].id) }
+    @scrap_cutter(pocket, :removed)
+    proof leaving_the_jobs_alone(checked, self)
+    prove if (old self).is_valid() { is_safe_change(checked, self) }
+    proof one_check_after_another(old self, checked, self)
+  }
 }
 
 fn State.scrap_cutter(edit self, pocket: Pocket, reason: ScrapReason) {

@@ -1,0 +1,137 @@
+// Lemmas that put a change together from its parts.
+part of state
+
+// No job is added, removed, cut further or skipped.
+spec fn only_checks(before: State, after: State) -> Bool {
+  opaque
+  every id: JobId {
+    if before.jobs.row(id) is some(was) {
+      after.jobs.row(id) is some(now)
+        and now.cuts.size <= was.cuts.size
+        and now.short_of == was.short_of
+    } else {
+      after.jobs.row(id) is none
+    }
+  }
+}
+
+proof fn one_check_after_another(first: State, second: State, third: State) {
+  require only_checks(first, second), only_checks(second, third)
+  claim only_checks(first, third)
+  claim if is_safe_change(first, second) and is_safe_change(second, third) {
+    is_safe_change(first, third)
+  }
+}
+
+// Every cutter that's owed a check still is, and every one that has snapped still has.
+spec fn keeps_debts(before: Magazine, after: Magazine) -> Bool {
+  after.counts_wear_since_checks() and every cutter: CutterId {
+    if before.owes_check(cutter) {
+      after.owes_check(cutter) and (after.has_snapped(cutter) or not before.has_snapped(cutter))
+    }
+  }
+}
+
+proof fn leaving_the_jobs_alone(before: State, after: State) {
+  require identical(before.jobs, after.jobs)
+  claim only_checks(before, after)
+  claim if before.is_valid() and keeps_debts(before.magazine, after.magazine) {
+    after.will_check_every_cut() and keeps_jobs_honest(before, after)
+  }
+}
+
+// ## Checking a cutter
+
+// `after` is the magazine once the cutter in this pocket has been checked, and maybe scrapped.
+spec fn leaves_the_others(before: Magazine, after: Magazine, pocket: Pocket) -> Bool {
+  every other, cutter in before.cutters { other == pocket or after.cutters.get(other) == cutter }
+}
+
+proof fn settling_a_job(was: Job, now: Job, before: Magazine, after: Magazine, pocket: Pocket) {
+  require before.cutters.has(pocket), leaves_the_others(before, after, pocket)
+  require is_row_settled(
+    was,
+    now,
+    before.cutters[pocket].id,
+    not before.cutters[pocket].has_snapped(),
+  )
+  require will_be_checked(was, before)
+  claim will_be_checked(now, after) and is_honest(was, now, before, after)
+
+  checked = before.cutters[pocket]
+  prove before.has_snapped(checked.id) == checked.has_snapped()
+  prove every cutter: CutterId {
+    cutter == checked.id or (after.owes_check(cutter) or not before.owes_check(cutter))
+  }
+
+  prove every cutter: CutterId {
+    cutter == checked.id or (after.has_snapped(cutter) or not before.has_snapped(cutter))
+  }
+
+  prove every at in 0..now.cuts.size { not now.waits_on(at, checked.id) }
+}
+
+proof fn checking_a_cutter(before: State, after: State, pocket: Pocket) {
+  require before.magazine.cutters.has(pocket),
+    leaves_the_others(before.magazine, after.magazine, pocket)
+  require settles_every_job(
+    before,
+    after,
+    before.magazine.cutters[pocket].id,
+    not before.magazine.cutters[pocket].has_snapped(),
+  )
+  claim only_checks(before, after)
+  claim if before.is_valid() and after.magazine.counts_wear_since_checks() {
+    after.will_check_every_cut() and keeps_jobs_honest(before, after)
+  }
+
+  prove every id: JobId {
+    if before.is_valid() and before.jobs.row(id) is some(was) and after.jobs.row(id) is some(now) {
+      will_be_checked(now, after.magazine) and is_honest(was, now, before.magazine, after.magazine)
+    }
+  } by {
+    if before.jobs.row(id) is some(earlier) and after.jobs.row(id) is some(later) {
+      settling_a_job(earlier, later, before.magazine, after.magazine, pocket)
+    }
+  }
+}
+
+// ## Cutting an operation
+
+proof fn an_untouched_job(job: Job, before: Magazine, after: Magazine) {
+  require keeps_debts(before, after), will_be_checked(job, before)
+  claim will_be_checked(job, after) and is_honest(job, job, before, after)
+}
+
+proof fn recording_a_cut(was: Job, now: Job, before: Magazine, after: Magazine, cut: jobs.Cut) {
+  require keeps_debts(before, after), will_be_checked(was, before)
+  require now.cuts == was.cuts + [cut], now.operations == was.operations
+  require has_cut_the_next(was, now, before, after)
+  require every cutter in cut.unchecked { after.owes_check(cutter) }
+  claim will_be_checked(now, after) and is_honest(was, now, before, after)
+
+  an_untouched_job(was, before, after)
+  prove every at in 0..was.cuts.size {
+    every cutter: CutterId { now.waits_on(at, cutter) == was.waits_on(at, cutter) }
+  }
+}
+
+proof fn editing_one_job(before: State, after: State, id: JobId) {
+  require before.is_valid(), keeps_debts(before.magazine, after.magazine)
+  require after.jobs.differs_only_at(before.jobs, id)
+  require before.jobs.row(id) is some(was)
+    and after.jobs.row(id) is some(now)
+    and will_be_checked(now, after.magazine)
+    and is_honest(was, now, before.magazine, after.magazine)
+  claim after.will_check_every_cut() and keeps_jobs_honest(before, after)
+
+  prove every other: JobId {
+    if before.jobs.row(other) is some(job) {
+      will_be_checked(job, after.magazine) and is_honest(job, job, before.magazine, after.magazine)
+    }
+  } by {
+    if before.jobs.row(other) is some(each) {
+      an_untouched_job(each, before.magazine, after.magazine)
+    }
+  }
+}
