@@ -83,9 +83,14 @@ pub fn Job.remaining(self) -> [Operation] {
   @operations[@cuts.size..]
 }
 
+pub spec fn Job.is_done(self) -> Bool {
+  @cuts.size == @operations.size and every cut in @cuts { cut.unchecked.size == 0 }
+}
+
 pub fn Job.status(self) -> Status {
-  claim (result is :done)
-    == (@cuts.size == @operations.size and every cut in @cuts { cut.unchecked.size == 0 })
+  claim (result is :done) == @is_done()
+  claim (result is :queued) == (@cuts.size < @operations.size and @short_of is none)
+  claim (result is :skipped) == (@cuts.size < @operations.size and @short_of is not none)
 
   if not @remaining().is_empty() {
     return if @short_of is none { :queued } else { :skipped }

@@ -66,11 +66,29 @@ pub fn State.step(edit self, check_every: Wear) {
 }
 
 // The oldest job that has something left to cut, so a recut goes ahead of later jobs.
-fn State.next_job(self) -> JobId? { @jobs_that_are(:queued).limit(1).keys().first() }
+fn State.next_job(self) -> JobId? {
+  claim if result is some(id) { @is_queued(id) }
+
+  @jobs_that_are(:queued).limit(1).keys().first()
+}
+
+spec fn State.is_queued(self, id: JobId) -> Bool { @jobs.row(id)?.status() == :queued }
 
 // The whole rest of the job is budgeted before each operation, so no wear is spent on a job that
 // can't be finished.
 fn State.work_on(edit self, id: JobId) {
+  proved require @is_queued(id)
+
+  // **Skipping.** The job gets its next cut if there's any way to finish it, and otherwise leaves
+  // the queue.
+  claim (old @jobs).row(id) is some(was)
+    and @jobs.row(id) is some(now)
+    and if (old @magazine).can_finish(was.remaining()) {
+      now.cuts.size == was.cuts.size + 1 and now.short_of is none
+    } else {
+      now.cuts == was.cuts and now.status() is :skipped
+    }
+
   claim if (old self).is_valid() { is_safe_change(old self, self) }
 
   job = @job(id)
@@ -84,7 +102,9 @@ fn State.work_on(edit self, id: JobId) {
 
 fn State.cut_next(edit self, id: JobId, job: Job) {
   proved require @jobs.row(id) == job and @magazine.can_finish(job.remaining())
-  claim @jobs.row(id) is some(now) and has_cut_the_next(job, now, old @magazine, @magazine)
+  claim @jobs.row(id) is some(now)
+    and now.short_of == job.short_of
+    and has_cut_the_next(job, now, old @magazine, @magazine)
   claim if (old self).is_valid() { is_safe_change(old self, self) }
 
   operation = job.remaining()[0]
@@ -182,6 +202,8 @@ fn State.check_cutter(edit self, pocket: Pocket) {
 
   proof checking_a_cutter(old self, self, pocket)
   prove if (old self).is_valid() { @magazine.counts_wear_since_checks() }
+  prove (old @magazine).has_snapped(was.id) == was.has_snapped()
+  prove scraps_for_cause(old self, self)
   prove if (old self).is_valid() { @has_each_cutter_once() and keeps_scrap(old self, self) }
 }
 

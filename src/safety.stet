@@ -8,7 +8,12 @@ pub proof fn a_new_mill_is_valid() { claim State.new().is_valid() }
 
 // What every change to a valid mill has to do.
 pub spec fn is_safe_change(before: State, after: State) -> Bool {
-  after.is_valid() and keeps_scrap(before, after) and keeps_jobs_honest(before, after)
+  after.is_valid()
+    and keeps_scrap(before, after)
+    and keeps_jobs_honest(before, after)
+    and scraps_for_cause(before, after)
+    and keeps_done_jobs(before, after)
+    and skips_only_for_shortage(before, after)
 }
 
 // ## Rule 3: one place for each cutter
@@ -125,5 +130,33 @@ spec fn is_row_settled(was: Job?, now: Job?, cutter: CutterId, is_whole: Bool) -
     now is some(settled) and is_settled(job, settled, cutter, is_whole)
   } else {
     identical(now, was)
+  }
+}
+
+// A cutter is scrapped as broken exactly if it had snapped.
+spec fn scraps_for_cause(before: State, after: State) -> Bool {
+  every id: CutterId {
+    if before.scrap.row(id) is none and after.scrap.row(id) is some(scrapped) {
+      (scrapped.reason is :broken) == before.magazine.has_snapped(id)
+    }
+  }
+}
+
+spec fn keeps_done_jobs(before: State, after: State) -> Bool {
+  every id: JobId {
+    if before.jobs.row(id) is some(was) and after.jobs.row(id) is some(now) and was.is_done() {
+      identical(now, was)
+    }
+  }
+}
+
+// ## Rule 5: skipping
+
+spec fn skips_only_for_shortage(before: State, after: State) -> Bool {
+  every id: JobId {
+    if after.jobs.row(id)?.short_of is some(kind) {
+      before.jobs.row(id) is some(was)
+        and (was.short_of == kind or not before.magazine.has_enough(kind, was.remaining()))
+    }
   }
 }

@@ -24,6 +24,14 @@ pub data JobIndexes {
 
 JobIndexes is store.Indexes<JobId, Job> {
   fn add_keys(edit self, _id: JobId, job: Job) {
+    claim every name: Text {
+      @name.has(name) == ((old @name).has(name) or name == job.name)
+    }
+
+    claim every name: Text {
+      @status.has(name) == ((old @status).has(name) or name == job.status().name)
+    }
+
     claim every cutter: CutterId {
       @unchecked.has(cutter) == ((old @unchecked).has(cutter) or job.awaits(cutter))
     }
@@ -68,7 +76,8 @@ pub State is saved_state.Stored {
   fn rules(before: State, after: State, edit tx: saved_state.Tx) {
     has_one_place = keeps_every_cutter(before, after)
     tx.guard_rule("every cutter is in exactly one place", has_one_place)
-    tx.guard_rule("a broken cutter's unchecked work is undone", undoes_doubtful_work(before, after))
+    is_undone = undoes_doubtful_work(before, after)
+    tx.guard_rule("a broken cutter's unchecked work is undone", is_undone)
 
     done_is_final =
       after.jobs.all_changes(before.jobs, (_, was, now) => was?.status() != :done or now is none)
@@ -76,7 +85,9 @@ pub State is saved_state.Stored {
 
     // These are proved of every change, including any that's added later.
     if not tx.skips_proof {
-      proved require if before.is_valid() { is_safe_change(before, after) and has_one_place }
+      proved require if before.is_valid() {
+        is_safe_change(before, after) and has_one_place and is_undone and done_is_final
+      }
     }
   }
 }
@@ -97,6 +108,9 @@ fn keeps_every_cutter(before: State, after: State) -> Bool {
 }
 
 fn undoes_doubtful_work(before: State, after: State) -> Bool {
+  claim if before.is_valid() and is_safe_change(before, after) { result }
+
+  proof broken_cutters_leave_no_cuts(before, after)
   after.scrap.all_changes(before.scrap, (cutter, _, scrapped) => {
     if scrapped?.reason != :broken { return true }
     before.jobs.all_with_key(it => it.unchecked, cutter).to_list().all(((id, job)) => {
@@ -208,6 +222,8 @@ pub fn State.remove_cutter(edit self, pocket: Pocket) {
     prove if (old self).is_valid() { not @magazine.owes_check(@magazine.cutters[pocket].id) }
     @scrap_cutter(pocket, :removed)
     proof leaving_the_jobs_alone(checked, self)
+    prove only_checks(checked, self)
+    prove if (old self).is_valid() { scraps_for_cause(checked, self) }
     prove if (old self).is_valid() { is_safe_change(checked, self) }
     proof one_check_after_another(old self, checked, self)
   }

@@ -1,18 +1,24 @@
 // Lemmas that put a change together from its parts.
 part of state
 
-// No job is added, removed, cut further or skipped.
+// No cutter is loaded or snaps, and no job is added, removed, cut further or skipped.
 spec fn only_checks(before: State, after: State) -> Bool {
   opaque
-  every id: JobId {
-    if before.jobs.row(id) is some(was) {
-      after.jobs.row(id) is some(now)
-        and now.cuts.size <= was.cuts.size
-        and now.short_of == was.short_of
-    } else {
-      after.jobs.row(id) is none
+  after.magazine.loaded == before.magazine.loaded
+    and (every pocket, cutter in after.magazine.cutters {
+      before.magazine.cutters.get(pocket) is some(was)
+        and was.id == cutter.id
+        and was.has_snapped() == cutter.has_snapped()
+    })
+    and every id: JobId {
+      if before.jobs.row(id) is some(was) {
+        after.jobs.row(id) is some(now)
+          and now.cuts.size <= was.cuts.size
+          and now.short_of == was.short_of
+      } else {
+        after.jobs.row(id) is none
+      }
     }
-  }
 }
 
 proof fn one_check_after_another(first: State, second: State, third: State) {
@@ -20,6 +26,19 @@ proof fn one_check_after_another(first: State, second: State, third: State) {
   claim only_checks(first, third)
   claim if is_safe_change(first, second) and is_safe_change(second, third) {
     is_safe_change(first, third)
+  }
+
+  prove every id: CutterId {
+    if second.magazine.holds(id) {
+      second.magazine.has_snapped(id) == first.magazine.has_snapped(id)
+    }
+  }
+
+  if is_safe_change(first, second) and is_safe_change(second, third) {
+    prove scraps_for_cause(first, third)
+    prove keeps_done_jobs(first, third)
+    prove skips_only_for_shortage(first, third)
+    prove keeps_jobs_honest(first, third)
   }
 }
 
@@ -34,7 +53,6 @@ spec fn keeps_debts(before: Magazine, after: Magazine) -> Bool {
 
 proof fn leaving_the_jobs_alone(before: State, after: State) {
   require identical(before.jobs, after.jobs)
-  claim only_checks(before, after)
   claim if before.is_valid() and keeps_debts(before.magazine, after.magazine) {
     after.will_check_every_cut() and keeps_jobs_honest(before, after)
   }
@@ -80,7 +98,7 @@ proof fn checking_a_cutter(before: State, after: State, pocket: Pocket) {
     before.magazine.cutters[pocket].id,
     not before.magazine.cutters[pocket].has_snapped(),
   )
-  claim only_checks(before, after)
+  claim keeps_done_jobs(before, after) and skips_only_for_shortage(before, after)
   claim if before.is_valid() and after.magazine.counts_wear_since_checks() {
     after.will_check_every_cut() and keeps_jobs_honest(before, after)
   }
@@ -132,6 +150,22 @@ proof fn editing_one_job(before: State, after: State, id: JobId) {
   } by {
     if before.jobs.row(other) is some(each) {
       an_untouched_job(each, before.magazine, after.magazine)
+    }
+  }
+}
+
+// ## The rules that are also checked at run time
+
+proof fn broken_cutters_leave_no_cuts(before: State, after: State) {
+  claim if before.is_valid() and is_safe_change(before, after) {
+    every cutter: CutterId {
+      if before.scrap.row(cutter) is none and after.scrap.row(cutter)?.reason == :broken {
+        every id: JobId {
+          if before.jobs.row(id) is some(was) and after.jobs.row(id) is some(now) {
+            every at in 0..now.cuts.size { not was.waits_on(at, cutter) }
+          }
+        }
+      }
     }
   }
 }
