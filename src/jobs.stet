@@ -108,7 +108,11 @@ pub spec fn Job.awaits(self, cutter: CutterId) -> Bool {
   @cuts.any(cut => cut.unchecked.has(cutter))
 }
 
-pub fn Job.record_cut(edit self, cutters: List<CutterId>) { @cuts.push(Cut { unchecked: cutters }) }
+pub fn Job.record_cut(edit self, cutters: List<CutterId>) {
+  proved require @cuts.size < @operations.size
+
+  @cuts.push(Cut { unchecked: cutters })
+}
 
 // The cutter has passed a check, so it was whole for all that it has cut.
 pub fn Job.trust(edit self, cutter: CutterId) {

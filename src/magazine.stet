@@ -100,6 +100,10 @@ pub spec fn Magazine.owes_check(self, id: CutterId) -> Bool {
   any _, cutter in @cutters { cutter.id == id and cutter.life < cutter.checked_life }
 }
 
+pub spec fn Magazine.is_all_checked(self) -> Bool {
+  every _, cutter in @cutters { cutter.life >= cutter.checked_life }
+}
+
 // Every cutter was whole at its last good check, and has gained no life since.
 pub spec fn Magazine.counts_wear_since_checks(self) -> Bool {
   every _, cutter in @cutters { max(cutter.life, cutter.snaps_below) <= cutter.checked_life }
@@ -165,6 +169,8 @@ pub fn Magazine.weaken(edit self, pocket: Pocket, after: Life) {
 
 // Checks the cutter that's in the spindle, and returns whether it's whole.
 pub fn Magazine.probe(edit self) -> Bool {
+  proved require @spindle is not none
+
   // A check is never wrong. A good one clears that cutter's unchecked wear, and no other's.
   claim @spindle is some(pocket) and result == not (old @cutters)[pocket].has_snapped()
   claim every pocket, was in old @cutters {
@@ -183,6 +189,12 @@ pub fn Magazine.probe(edit self) -> Bool {
 
 // The cutters that have cut since their last check. The spindle's is first, to save a change.
 pub fn Magazine.unchecked(self) -> List<Pocket> {
+  claim result.all_distinct(it => it)
+  claim every pocket: Pocket {
+    result.has(pocket)
+      == (@cutters.get(pocket) is some(cutter) and cutter.life < cutter.checked_life)
+  }
+
   @pockets()
     .filter(pocket => @cutters[pocket].unchecked_wear() > 0)
     .sorted_by(pocket => @spindle != pocket)
@@ -276,7 +288,9 @@ pub fn Magazine.cut(edit self, operation: Operation, later: [Operation]) -> List
 
   // Any pass is cut to its end, by cutters of the kind that it asked for.
   claim result.sum(stint => stint.wear) == operation.wear()
-  claim every stint in result { (old @cutters)[stint.pocket].kind == operation.kind }
+  claim every stint in result {
+    @cutters.has(stint.pocket) and (old @cutters)[stint.pocket].kind == operation.kind
+  }
 
   // Each cutter loses just the life that it used.
   claim @total_life() == (old self).total_life() - operation.wear()

@@ -21,24 +21,42 @@ pub fn State.start(edit self) {
 
 // Checks the cutters first, so that a stopped mill has no unchecked work.
 pub fn State.stop(edit self) {
+  claim if (old self).is_valid() and old @is_running { @has_no_unchecked_cuts() }
   claim if (old self).is_valid() { is_safe_change(old self, self) }
 
   if not @is_running { return }
-  for pocket in @magazine.unchecked() {
+  pockets = @magazine.unchecked()
+  for at, pocket in pockets {
+    invariant every later in at..pockets.size { @magazine.cutters.has(pockets[later]) }
     invariant if (old self).is_valid() { is_safe_change(old self, self) }
     invariant only_checks(old self, self)
+    invariant every other, cutter in @magazine.cutters {
+      cutter.life >= cutter.checked_life or pockets[at..].has(other)
+    }
 
     spec earlier = self
     @check_cutter(pocket)
     proof one_check_after_another(old self, earlier, self)
   }
 
+  prove if (old self).is_valid() { @has_no_unchecked_cuts() } by { nothing_waits(self) }
   @is_running = false
   @stops += 1
   @journal.record("stop")
 }
 
 pub fn State.has_work(self) -> Bool {
+  // A running mill only rests once every job is done or skipped.
+  claim if @is_valid() and @is_running and not result {
+    every id: JobId {
+      if @jobs.row(id) is some(job) { job.status() is :done | :skipped }
+    }
+  }
+
+  prove if @is_valid() and @magazine.is_all_checked() { @has_no_unchecked_cuts() } by {
+    nothing_waits(self)
+  }
+
   @is_running and (@next_job() is not none or not @magazine.unchecked().is_empty())
 }
 
@@ -51,6 +69,24 @@ pub fn State.activity(self) -> Activity {
 // Checks one cutter, or else cuts or skips the next job's next operation. Checks take time, so a
 // cutter only gets one after `check_every` wear, when it's worn out, or when the queue is empty.
 pub fn State.step(edit self, check_every: Wear) {
+  // A panic would hold up the whole queue. Only a count that overflows or the store can cause one.
+  claim never panics except [
+    Journal.record,
+    Job.doubt,
+    store.panic_row_is_left_out,
+    store.panic_key_is_taken,
+    store.panic_index_is_not_built,
+    store.RawIndexes.check_has_all_entries,
+    store.panic_too_many_rows,
+    store.panic_key_has_wrong_type,
+  ]
+
+  // If there's work it does some, and it never checks a cutter twice for the same wear.
+  claim if (old self).has_work() { State.work_on called or State.check_cutter called }
+  claim before State.check_cutter(_, pocket) {
+    (old @magazine.cutters).get(pocket) is some(cutter) and cutter.life < cutter.checked_life
+  }
+
   claim if (old self).is_valid() { is_safe_change(old self, self) }
 
   if not @is_running { return }
@@ -67,7 +103,11 @@ pub fn State.step(edit self, check_every: Wear) {
 
 // The oldest job that has something left to cut, so a recut goes ahead of later jobs.
 fn State.next_job(self) -> JobId? {
-  claim if result is some(id) { @is_queued(id) }
+  claim if result is some(id) {
+    @is_queued(id)
+  } else {
+    every id: JobId { not @is_queued(id) }
+  }
 
   @jobs_that_are(:queued).limit(1).keys().first()
 }
@@ -101,6 +141,7 @@ fn State.work_on(edit self, id: JobId) {
 }
 
 fn State.cut_next(edit self, id: JobId, job: Job) {
+  proved require job.cuts.size < job.operations.size
   proved require @jobs.row(id) == job and @magazine.can_finish(job.remaining())
   claim @jobs.row(id) is some(now)
     and now.short_of == job.short_of
@@ -142,6 +183,7 @@ fn State.cut_next(edit self, id: JobId, job: Job) {
 
 // Puts each stint's cutter in the spindle and logs its work. Returns those cutters.
 fn State.run_stints(edit self, job: Job, operation: Operation, stints: [Stint]) -> List<CutterId> {
+  proved require every stint in stints { @magazine.cutters.has(stint.pocket) }
   claim result.size == stints.size
   claim every at in 0..stints.size { @magazine.cutters.get(stints[at].pocket)?.id == result[at] }
   claim identical(@magazine.cutters, old @magazine.cutters)
@@ -170,6 +212,8 @@ fn State.run_stints(edit self, job: Job, operation: Operation, stints: [Stint]) 
 
 // Finds out whether a cutter is whole, which settles all that it has cut since its last check.
 fn State.check_cutter(edit self, pocket: Pocket) {
+  proved require @magazine.cutters.has(pocket)
+
   // **Doubt.** Its cuts are trusted if it hasn't snapped, and otherwise undone, in every job.
   spec was = (old @magazine.cutters)[pocket]
   claim settles_every_job(old self, self, was.id, not was.has_snapped())
@@ -181,6 +225,7 @@ fn State.check_cutter(edit self, pocket: Pocket) {
     now.id == was.id and now.checked_life == now.life and not now.has_snapped()
   }
 
+  claim leaves_the_others(old @magazine, @magazine, pocket)
   claim only_checks(old self, self)
 
   claim if (old self).is_valid() { is_safe_change(old self, self) }
@@ -246,6 +291,8 @@ fn State.mount(edit self, disc: Name) {
 }
 
 fn State.change_tool(edit self, pocket: Pocket) {
+  proved require @magazine.cutters.has(pocket)
+
   if @magazine.spindle == pocket { return }
   @magazine.pick_up(pocket)
   @journal.record("change to cutter {@magazine.cutters[pocket].id}", tool_change_seconds)

@@ -47,6 +47,14 @@ spec fn State.will_check_every_cut(self) -> Bool {
   }
 }
 
+spec fn State.has_no_unchecked_cuts(self) -> Bool {
+  every id: JobId {
+    if @jobs.row(id) is some(job) {
+      every cut in job.cuts { cut.unchecked.size == 0 }
+    }
+  }
+}
+
 spec fn will_be_checked(job: Job, magazine: Magazine) -> Bool {
   every at in 0..job.cuts.size {
     every cutter: CutterId {

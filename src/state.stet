@@ -182,9 +182,16 @@ fn State.jobs_that_are(
   @jobs.all_with_key(it => it.status, status.name)
 }
 
-fn State.job(self, id: JobId) -> Job { @jobs.get(id) else panic("the ID came from the table") }
+fn State.job(self, id: JobId) -> Job {
+  proved require @jobs.row(id) is not none
+  claim identical(@jobs.row(id), some(result))
+
+  @jobs.get(id) else panic("the ID came from the table")
+}
 
 fn State.edit_job(edit self, id: JobId, make_edit: fn(edit Job)) {
+  proved require @jobs.row(id) is not none
+
   var job = @job(id)
   make_edit(edit job)
   @jobs.put(id, job)
@@ -230,6 +237,7 @@ pub fn State.remove_cutter(edit self, pocket: Pocket) {
 }
 
 fn State.scrap_cutter(edit self, pocket: Pocket, reason: ScrapReason) {
+  proved require @magazine.cutters.has(pocket)
   claim if (old self).has_each_cutter_once() { @has_each_cutter_once() }
   claim keeps_scrap(old self, self)
 

@@ -114,6 +114,19 @@ proof fn checking_a_cutter(before: State, after: State, pocket: Pocket) {
   }
 }
 
+proof fn nothing_waits(state: State) {
+  require state.is_valid(), state.magazine.is_all_checked()
+  claim state.has_no_unchecked_cuts()
+
+  prove every id: JobId {
+    if state.jobs.row(id) is some(job) {
+      every at in 0..job.cuts.size {
+        if job.cuts[at].unchecked.first() is some(cutter) { not job.waits_on(at, cutter) }
+      }
+    }
+  }
+}
+
 // ## Cutting an operation
 
 proof fn an_untouched_job(job: Job, before: Magazine, after: Magazine) {
