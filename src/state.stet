@@ -200,6 +200,13 @@ fn State.edit_job(edit self, id: JobId, make_edit: fn(edit Job)) {
 // ## Cutters
 
 pub fn State.load_cutter(edit self, pocket: Pocket, kind: Name, life: Wear) -> CutterId {
+  // Any empty pocket takes a cutter, until the mill has had its million.
+  claim if old @magazine.loaded >= 1_000_000 {
+    fails :full and identical(self, old self)
+  } else {
+    succeeds == not (old @magazine.cutters).has(pocket)
+  }
+
   claim if (old self).is_valid() { is_safe_change(old self, self) }
 
   if @magazine.loaded >= max_cutters { fail Rejection.full }

@@ -1,5 +1,5 @@
 // These tests break each rule in `State.rules` on purpose, which the commands never do.
-import ./helpers { broken_rule, given, run_night, step }
+import ./helpers { ask, broken_rule, given, run_night, step }
 
 // Returns whether the rules allow this edit. Cutter 2 is scrapped, job 1 is done, and job 2 is
 // waiting for cutter 1 to be checked.
@@ -37,4 +37,17 @@ test "a cutter can't be scrapped as broken while its unchecked work stands" {
 test "a job that's done can be dropped, but not changed" {
   expect is_allowed(state => state.jobs.remove(JobId(1)))
   expect not is_allowed(state => state.edit_job(JobId(1), job => job.skip("ball")))
+}
+
+// slow/cutter_quota.py does this through the built server, with a real scrap list.
+test "the millionth cutter is the last" {
+  var state = State.new()
+  for _ in 1..1_000_000 {
+    _ = state.magazine.load(1, "ball", 5)
+    _ = state.magazine.unload(1)
+  }
+
+  expect state.load_cutter(1, "ball", 5) == CutterId(1_000_000)
+  expect ask(edit state, "LOAD 2 ball 5") == "ERR full"
+  expect ask(edit state, "CUTTERS") == "OK 1\ncutter 1000000 ball life 5/5 in pocket 1"
 }
