@@ -7,12 +7,14 @@ const check_seconds = 20
 
 // Also puts the skipped jobs back in the queue, since there may be new cutters for them.
 pub fn State.start(edit self) {
+  claim keeps_every_job(old self, self)
   claim if (old self).is_valid() { is_safe_change(old self, self) }
 
   @is_running = true
   @journal.record("start")
   for id in @jobs_that_are(:skipped).keys() {
     invariant if (old self).is_valid() { is_safe_change(old self, self) }
+    invariant keeps_every_job(old self, self)
     invariant every other: JobId { @jobs.row(other)?.cuts == (old @jobs).row(other)?.cuts }
 
     @edit_job(id, job => job.retry())
@@ -22,6 +24,7 @@ pub fn State.start(edit self) {
 // Checks the cutters first, so that a stopped mill has no unchecked work.
 pub fn State.stop(edit self) {
   claim if (old self).is_valid() and old @is_running { @has_no_unchecked_cuts() }
+  claim keeps_every_job(old self, self)
   claim if (old self).is_valid() { is_safe_change(old self, self) }
 
   if not @is_running { return }
@@ -29,7 +32,7 @@ pub fn State.stop(edit self) {
   for at, pocket in pockets {
     invariant every later in at..pockets.size { @magazine.cutters.has(pockets[later]) }
     invariant if (old self).is_valid() { is_safe_change(old self, self) }
-    invariant only_checks(old self, self)
+    invariant only_checks(old self, self) and keeps_every_job(old self, self)
     invariant every other, cutter in @magazine.cutters {
       cutter.life >= cutter.checked_life or pockets[at..].has(other)
     }
@@ -87,6 +90,7 @@ pub fn State.step(edit self, check_every: Wear) {
     (old @magazine.cutters).get(pocket) is some(cutter) and cutter.life < cutter.checked_life
   }
 
+  claim keeps_every_job(old self, self)
   claim if (old self).is_valid() { is_safe_change(old self, self) }
 
   if not @is_running { return }
@@ -129,6 +133,7 @@ fn State.work_on(edit self, id: JobId) {
       now.cuts == was.cuts and now.status() is :skipped
     }
 
+  claim keeps_every_job(old self, self)
   claim if (old self).is_valid() { is_safe_change(old self, self) }
 
   job = @job(id)
@@ -146,6 +151,7 @@ fn State.cut_next(edit self, id: JobId, job: Job) {
   claim @jobs.row(id) is some(now)
     and now.short_of == job.short_of
     and has_cut_the_next(job, now, old @magazine, @magazine)
+  claim keeps_every_job(old self, self)
   claim if (old self).is_valid() { is_safe_change(old self, self) }
 
   operation = job.remaining()[0]
@@ -228,6 +234,7 @@ fn State.check_cutter(edit self, pocket: Pocket) {
   claim leaves_the_others(old @magazine, @magazine, pocket)
   claim only_checks(old self, self)
 
+  claim keeps_every_job(old self, self)
   claim if (old self).is_valid() { is_safe_change(old self, self) }
 
   @change_tool(pocket)

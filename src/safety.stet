@@ -168,3 +168,13 @@ spec fn skips_only_for_shortage(before: State, after: State) -> Bool {
     }
   }
 }
+
+// ## Rule 6: no job is lost or queued twice
+
+pub spec fn keeps_every_job(before: State, after: State) -> Bool {
+  every id: JobId {
+    if before.jobs.row(id) is some(was) {
+      after.jobs.row(id) is some(now) and now.name == was.name and now.operations == was.operations
+    }
+  }
+}

@@ -154,6 +154,23 @@ pub fn State.eject_disc(edit self, disc: Name) {
 
 // Submitting the same job again returns its ID, so a client may retry.
 pub fn State.submit(edit self, name: Name, operations: Operations) -> JobId {
+  claim keeps_every_job(old self, self)
+  claim if succeeds {
+    @jobs.row(result) is some(job) and job.name == name and job.operations == operations
+  }
+
+  // A job that's sent again is accepted, and changes nothing. A new one is accepted if there's
+  // room.
+  claim every id: JobId {
+    if (old @jobs).row(id) is some(job) and job.name == name {
+      identical(self, old self) and succeeds == (job.operations == operations)
+    }
+  }
+
+  claim if (old @jobs).size() < 1_000 and (every id: JobId { (old @jobs).row(id)?.name != name }) {
+    succeeds
+  }
+
   claim if (old self).is_valid() { is_safe_change(old self, self) }
 
   if @jobs.find(it => it.name, name) is some((id, existing)) {
@@ -169,6 +186,10 @@ pub fn State.submit(edit self, name: Name, operations: Operations) -> JobId {
 }
 
 pub fn State.drop_job(edit self, name: Name) {
+  claim every id: JobId {
+    (old @jobs).row(id)?.name == name or identical(@jobs.row(id), (old @jobs).row(id))
+  }
+
   claim if (old self).is_valid() { is_safe_change(old self, self) }
 
   (id, _) = @jobs.find(it => it.name, name) else fail Rejection.no_job
@@ -226,6 +247,7 @@ pub fn State.weaken_cutter(edit self, pocket: Pocket, after: Life) {
 // The cutter is checked on its way out, or nobody would ever know whether its last cuts were good.
 // If the mill has scrapped it already, this just takes the pocket off the report.
 pub fn State.remove_cutter(edit self, pocket: Pocket) {
+  claim keeps_every_job(old self, self)
   claim if (old self).is_valid() { is_safe_change(old self, self) }
 
   if @vacancies.swap_remove(pocket) is not none { return }
