@@ -47,6 +47,12 @@ fn is_possible(lives: [Int], passes: [Pass]) -> Bool {
   false
 }
 
+// Whether the cutters of this kind could do their part of what's left of the order.
+fn Auditor.has_enough(self, kind: Str, order: Order) -> Bool {
+  lives = @tools.values().filter(tool => tool.kind == kind).map(tool => tool.life)
+  is_possible(lives, order.passes[order.whole_passes()..].filter(pass => pass.kind == kind))
+}
+
 fn Auditor.see_cut(edit self, name: Str, operation: Int, id: Int, wear: Int) {
   edit order = @orders[name]
   edit tool = @tools[id]
@@ -60,6 +66,10 @@ fn Auditor.see_cut(edit self, name: Str, operation: Int, id: Int, wear: Int) {
   tool.wear_to_snap -= wear
   is_spoiled = tool.wear_to_snap < 0
   order.strokes.push(Stroke { event: @seen, operation, tool: id, wear, is_spoiled })
+
+  // Each operation leaves a way to finish its job, even if a spare or a breakage hides that later.
+  cut = @orders[name]
+  if cut.whole_passes() > operation { expect cut.passes.all(each => @has_enough(each.kind, cut)) }
 }
 
 fn Auditor.see_check(edit self, id: Int, is_good: Bool) {
@@ -111,11 +121,7 @@ fn Auditor.see(edit self, line: Str) {
       // The mill's own choice of cutters never strands a job that it has begun.
       expect order.strokes.all(stroke => stroke.event < @last_upset)
 
-      lives = @tools.values().filter(tool => tool.kind == kind).map(tool => tool.life)
-      expect not is_possible(
-        lives,
-        order.passes[order.whole_passes()..].filter(it => it.kind == kind),
-      )
+      expect not @has_enough(kind, order)
     }
     ["doubt", name, "from", "operation", operation] =>
       expect @orders[name].whole_passes() == number(operation) - 1
@@ -238,4 +244,40 @@ test "a random night keeps every rule, and following its report finishes every j
 
   while auditor.follow_report(edit state, check_every) {}
   expect auditor.orders.all((_, order) => order.is_done)
+}
+
+// A random night seldom has just enough life for a job, and only then does the choice of cutters
+// matter. So these cutters are made to measure, by dealing the job's own passes out among them.
+test "a job is finished by cutters that have no life to spare" (seed: u32) {
+  var rng = random.new(seed)
+  for _ in 0..40 {
+    var state = State.new(), auditor = Auditor {}
+    given(edit state, ["DISC w wax", "DISC z zirconia"])
+    auditor.submit(edit state, edit rng, "tight")
+    for kind, passes in auditor.orders["tight"].passes.group_by(pass => pass.kind) {
+      for life in deal_out(passes, edit rng) {
+        tool = Tool { kind, life, wear_to_snap: life }
+        expect auditor.load(edit state, auditor.tools.size + 1, tool)
+      }
+    }
+
+    run_night(edit state)
+    auditor.catch_up(edit state)
+    expect auditor.orders["tight"].is_done
+    expect auditor.tools.is_empty()
+  }
+}
+
+// The lives of up to three cutters that can just make these passes.
+fn deal_out(passes: [Pass], edit rng: random.Rng) -> List<Int> {
+  var lives: List<Int> = [0, 0, 0]
+  for pass in passes {
+    if pass.is_finish {
+      lives[rng.below(3)] += pass.wear
+    } else {
+      for _ in 0..pass.wear { lives[rng.below(3)] += 1 }
+    }
+  }
+
+  lives.filter(life => life > 0)
 }
