@@ -122,12 +122,10 @@ fn choose_finisher(lives: [Life], wear: Wear, later: [Wear]) -> Size {
   claim result < lives.size and wear <= lives[result]
   claim fits(worn(lives, result, wear), later)
 
-  prove ([wear] + later)[1..] == later
   for index in most_worn_first(lives) {
     if lives[index] < wear { continue }
     var left = copy lives
     left[index] -= wear
-    prove left == worn(lives, index, wear)
     if can_pack(left, later) { return index }
   }
 
@@ -143,14 +141,11 @@ fn spare_lives(lives: [Life], wears: [Wear]) -> List<Life> {
 
   var spare = copy lives
   for at, wear in wears {
-    invariant is_within(spare, lives) and spare.sum() == lives.sum() - wears[..at].sum()
-    invariant fits(spare, wears[at..]) and fits(held_back(lives, spare), wears[..at])
+    // The passes so far fit in what's held back, and the rest fit in what's spare.
+    invariant fits(held_back(lives, spare), wears[..at]) and fits(spare, wears[at..])
 
-    prove wears[at..] == [wear] + wears[at + 1..]
     index = choose_finisher(spare, wear, wears[at + 1..])
     proof one_more_fits(held_back(lives, spare), wears[..at], index, wear)
-    prove wears[..at + 1] == wears[..at] + [wear]
-    prove held_back(lives, worn(spare, index, wear)) == worn(held_back(lives, spare), index, -wear)
     spare[index] -= wear
   }
 
@@ -170,15 +165,9 @@ fn spread(lives: [Life], spare: [Life], wear: Wear) -> List<Share> {
 
   var shares = List<Share>(), left: Life = wear
   order = most_worn_first(lives)
-  proof adds_up_in_any_order(spare, order)
   for at, index in order {
     invariant left == max(0, wear - order[..at].sum(it => spare.get(it) else 0))
     invariant shares.sum(share => share.wear) == wear - left
-    invariant every share in shares {
-      share.index < spare.size and share.wear <= spare[share.index]
-    }
-
-    invariant every it in 0..spare.size { wear_on(shares, it) <= spare[it] }
     invariant every later in at..order.size { wear_on(shares, order[later]) == 0 }
 
     part = min(left, spare[index])
@@ -232,7 +221,6 @@ fn can_pack(lives: [Life], wears: [Wear]) -> Bool {
     proof every_pass_can_be_added(wears.size, subset)
     progress = least[subset] else continue
     for at, wear in wears {
-      invariant least.size == 1 << wears.size and is_at_most(least[0], 0, 0)
       invariant is_sound(lives, wears, least) and least[subset] == progress
       invariant has_tried_below(lives, wears, least, subset)
       invariant every earlier in 0..at { has_tried(lives, wears, least, subset, earlier) }

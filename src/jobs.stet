@@ -42,8 +42,6 @@ pub spec fn is_small(operations: [Operation]) -> Bool {
 pub proof fn the_rest_is_small(operations: [Operation], from: Int) {
   require is_small(operations), 0 <= from <= operations.size
   claim is_small(operations[from..])
-
-  prove operations == operations[..from] + operations[from..]
 }
 
 fn is_within_limits(operations: [Operation]) -> Bool {
@@ -79,7 +77,6 @@ pub fn Job.new(name: Name, operations: Operations) -> Job { Job { name, operatio
 pub fn Job.remaining(self) -> [Operation] {
   claim result == @operations[@cuts.size..] and is_small(result)
 
-  proof the_rest_is_small(@operations, @cuts.size)
   @operations[@cuts.size..]
 }
 

@@ -255,8 +255,6 @@ pub fn Magazine.shortage(self, operations: [Operation]) -> Name? {
 
   prove every kind: Name {
     if every operation in operations { operation.kind != kind } { @has_enough(kind, operations) }
-  } by {
-    unused_kinds_are_no_shortage(self, operations, kind)
   }
 
   jobs.kinds(operations).first_where(kind => not @can_do(kind, operations))
@@ -313,7 +311,15 @@ pub fn Magazine.cut(edit self, operation: Operation, later: [Operation]) -> List
     stints_match_shares(stints, shares, pockets, index)
   }
 
-  prove every pocket, cutter in @cutters { wear_in(stints, pocket) <= cutter.life }
+  prove every pocket, cutter in @cutters { wear_in(stints, pocket) <= cutter.life } by {
+    // Either it's one of the duplicates, or it has no stint.
+    if pockets.find(pocket) is some(index) {
+      prove budget.lives_after(@lives_of(operation.kind), shares)[index] >= 0
+    } else {
+      prove wear_in(stints, pocket) == 0
+    }
+  }
+
   for at, stint in stints {
     invariant @total_life() == (old self).total_life() - stints[..at].sum(it => it.wear)
     invariant every pocket, cutter in old @cutters {

@@ -155,8 +155,6 @@ fn State.cut_next(edit self, id: JobId, job: Job) {
   claim if (old self).is_valid() { is_safe_change(old self, self) }
 
   operation = job.remaining()[0]
-  proof jobs.the_rest_is_small(job.remaining(), 1)
-  prove job.remaining() == [operation] + job.remaining()[1..]
   @mount(operation.disc)
   stints = @magazine.cut(operation, job.remaining()[1..])
   cutters = @run_stints(job, operation, stints)
@@ -173,15 +171,11 @@ fn State.cut_next(edit self, id: JobId, job: Job) {
     now.waits_on(job.cuts.size, cutter.id) == (@magazine.cutters[pocket].life != cutter.life)
   }
 
-  prove (old @magazine).total_life() - @magazine.total_life() == operation.wear()
-  prove job.operations.get(job.cuts.size) == operation
   prove has_cut_the_next(job, now, old @magazine, @magazine)
   prove if (old self).is_valid() {
     @will_check_every_cut() and keeps_jobs_honest(old self, self)
   } by {
-    prove keeps_debts(old @magazine, @magazine)
     recording_a_cut(job, now, old @magazine, @magazine, jobs.Cut { unchecked: cutters })
-    editing_one_job(old self, self, id)
   }
 
   prove if (old self).is_valid() { @has_each_cutter_once() }
@@ -197,12 +191,7 @@ fn State.run_stints(edit self, job: Job, operation: Operation, stints: [Stint]) 
 
   var cutters = List<CutterId>()
   for at, stint in stints {
-    invariant identical(@magazine.cutters, old @magazine.cutters)
-      and @magazine.loaded == old @magazine.loaded
     invariant cutters.size == at
-    invariant every done in 0..at {
-      @magazine.cutters.get(stints[done].pocket)?.id == cutters[done]
-    }
 
     @change_tool(stint.pocket)
     cutter = @magazine.cutters[stint.pocket].id
@@ -277,7 +266,6 @@ fn State.settle_cuts(edit self, cutter: CutterId, is_whole: Bool) {
     }
 
     var job = @job(id)
-    spec was = job
     if is_whole {
       job.trust(cutter)
       if job.status() is :done { @journal.record("done {job.name}") }
@@ -286,7 +274,6 @@ fn State.settle_cuts(edit self, cutter: CutterId, is_whole: Bool) {
       @journal.record("doubt {job.name} from operation {job.cuts.size + 1}")
     }
 
-    prove is_settled(was, job, cutter, is_whole)
     @jobs.put(id, job)
   }
 }

@@ -58,7 +58,6 @@ fn shortfalls(magazine: Magazine, work: [List<Operation>]) -> List<Text> {
         every each in parts { jobs.is_small(each) }
       }
 
-      prove jobs.is_small(part)
       by_kind.get_or_insert(kind, []).push(part)
     }
   }
@@ -80,10 +79,9 @@ fn can_cut_in_turn(magazine: Magazine, work: [List<Operation>]) -> Bool {
   for operations in work {
     if trial.shortage(operations) is not none { return false }
     for at, operation in operations {
+      // One test for a shortage is enough, since each cut leaves a way to finish.
       invariant trial.can_finish(operations[at..])
 
-      proof jobs.the_rest_is_small(operations, at + 1)
-      prove operations[at..] == [operation] + operations[at + 1..]
       _ = trial.cut(operation, operations[at + 1..])
     }
   }

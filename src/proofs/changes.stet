@@ -28,17 +28,10 @@ proof fn one_check_after_another(first: State, second: State, third: State) {
     is_safe_change(first, third)
   }
 
-  prove every id: CutterId {
-    if second.magazine.holds(id) {
-      second.magazine.has_snapped(id) == first.magazine.has_snapped(id)
-    }
-  }
-
   if is_safe_change(first, second) and is_safe_change(second, third) {
     prove scraps_for_cause(first, third)
     prove keeps_done_jobs(first, third)
     prove skips_only_for_shortage(first, third)
-    prove keeps_jobs_honest(first, third)
   }
 }
 
@@ -77,16 +70,9 @@ proof fn settling_a_job(was: Job, now: Job, before: Magazine, after: Magazine, p
   claim will_be_checked(now, after) and is_honest(was, now, before, after)
 
   checked = before.cutters[pocket]
-  prove before.has_snapped(checked.id) == checked.has_snapped()
   prove every cutter: CutterId {
     cutter == checked.id or (after.owes_check(cutter) or not before.owes_check(cutter))
   }
-
-  prove every cutter: CutterId {
-    cutter == checked.id or (after.has_snapped(cutter) or not before.has_snapped(cutter))
-  }
-
-  prove every at in 0..now.cuts.size { not now.waits_on(at, checked.id) }
 }
 
 proof fn checking_a_cutter(before: State, after: State, pocket: Pocket) {
@@ -129,42 +115,12 @@ proof fn nothing_waits(state: State) {
 
 // ## Cutting an operation
 
-proof fn an_untouched_job(job: Job, before: Magazine, after: Magazine) {
-  require keeps_debts(before, after), will_be_checked(job, before)
-  claim will_be_checked(job, after) and is_honest(job, job, before, after)
-}
-
 proof fn recording_a_cut(was: Job, now: Job, before: Magazine, after: Magazine, cut: jobs.Cut) {
   require keeps_debts(before, after), will_be_checked(was, before)
   require now.cuts == was.cuts + [cut], now.operations == was.operations
   require has_cut_the_next(was, now, before, after)
   require every cutter in cut.unchecked { after.owes_check(cutter) }
   claim will_be_checked(now, after) and is_honest(was, now, before, after)
-
-  an_untouched_job(was, before, after)
-  prove every at in 0..was.cuts.size {
-    every cutter: CutterId { now.waits_on(at, cutter) == was.waits_on(at, cutter) }
-  }
-}
-
-proof fn editing_one_job(before: State, after: State, id: JobId) {
-  require before.is_valid(), keeps_debts(before.magazine, after.magazine)
-  require after.jobs.differs_only_at(before.jobs, id)
-  require before.jobs.row(id) is some(was)
-    and after.jobs.row(id) is some(now)
-    and will_be_checked(now, after.magazine)
-    and is_honest(was, now, before.magazine, after.magazine)
-  claim after.will_check_every_cut() and keeps_jobs_honest(before, after)
-
-  prove every other: JobId {
-    if before.jobs.row(other) is some(job) {
-      will_be_checked(job, after.magazine) and is_honest(job, job, before.magazine, after.magazine)
-    }
-  } by {
-    if before.jobs.row(other) is some(each) {
-      an_untouched_job(each, before.magazine, after.magazine)
-    }
-  }
 }
 
 // ## The rules that are also checked at run time

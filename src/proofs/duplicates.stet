@@ -17,14 +17,7 @@ proof fn first_operation(operation: Operation, later: [Operation]) {
   }
 }
 
-proof fn unused_kinds_are_no_shortage(magazine: Magazine, operations: [Operation], kind: Name) {
-  require every operation in operations { operation.kind != kind }
-  claim magazine.has_enough(kind, operations)
-
-  prove needs_of(operations, kind).size == 0
-}
-
-// `after` is `before` once each of these shares has been cut by its cutter of this kind.
+// `after` is `before` once these stints have been cut.
 spec fn is_worn_by(before: Magazine, after: Magazine, stints: [Stint]) -> Bool {
   every pocket: Pocket {
     if before.cutters.get(pocket) is some(was) {
@@ -67,7 +60,15 @@ proof fn worn_lives(
     }
 
   pockets = before.pockets_of(kind)
-  prove after.pockets_of(kind) == pockets
+  prove after.pockets_of(kind) == pockets by {
+    // Wear doesn't change a cutter's kind.
+    filter_same(
+      range_list(1, 25),
+      it => after.cutter_in(it)?.kind == kind,
+      it => before.cutter_in(it)?.kind == kind,
+    )
+  }
+
   if kind == used {
     prove every index in 0..pockets.size {
       wear_in(stints, pockets[index]) == budget.wear_on(shares, index)

@@ -65,12 +65,7 @@ proof fn moving_a_pass(wears: [Wear], plan: [Int], at: Int, to: Int, cutter: Int
       + (if to == cutter { wears[at] } else { 0 })
       - (if plan[at] == cutter { wears[at] } else { 0 })
 
-  if at > 0 {
-    moving_a_pass(wears[1..], plan[1..], at - 1, to, cutter)
-    prove plan.with_item_at(at, to)[1..] == plan[1..].with_item_at(at - 1, to)
-  } else {
-    prove plan.with_item_at(at, to)[1..] == plan[1..]
-  }
+  if at > 0 { moving_a_pass(wears[1..], plan[1..], at - 1, to, cutter) }
 }
 
 spec fn is_full_plan(lives: [Int], wears: [Wear], plan: [Int]) -> Bool {
@@ -272,8 +267,6 @@ proof fn no_plan_beats_the_table(
 
     no_plan_beats_the_table(lives, wears, least, shorter, smaller, current)
     prove has_tried(lives, wears, least, smaller, at)
-    prove is_least_step(lives, least[smaller], wears[at], least[subset])
-    prove load(wears, plan, current) <= lives[current]
   } else if current > 0 {
     no_plan_beats_the_table(lives, wears, least, plan, subset, current - 1)
   } else if subset > 0 {

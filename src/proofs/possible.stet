@@ -29,8 +29,6 @@ proof fn first_need(needs: [Need]) {
   }
 
   claim finishes_of(needs).sum() <= total_wear(needs)
-
-  prove needs == [needs[0]] + needs[1..]
 }
 
 proof fn more_life_fits(less: [Int], more: [Int], wears: [Wear]) {
@@ -127,8 +125,6 @@ proof fn fitting_needs_are_possible(lives: [Int], needs: [Need]) {
       fitting_needs_are_possible(left, needs[1..])
       possible_after(lives, needs, left)
     }
-  } else {
-    possible_by(lives, needs, Way { lives_after: [] })
   }
 }
 
@@ -158,25 +154,12 @@ proof fn one_more_fits(lives: [Int], wears: [Wear], index: Int, wear: Wear) {
 
   more = worn(lives, index, -wear)
   if wears.size > 0 {
-    prove (wears + [wear])[1..] == wears[1..] + [wear]
     prove every first in 0..lives.size {
       if wears[0] <= lives[first] and fits(worn(lives, first, wears[0]), wears[1..]) {
         fits(more, wears + [wear])
       }
     } by {
       one_more_fits(worn(lives, first, wears[0]), wears[1..], index, wear)
-      prove worn(worn(lives, first, wears[0]), index, -wear) == worn(more, first, wears[0])
     }
-  } else {
-    prove wear <= more[index] and fits(worn(more, index, wear), (wears + [wear])[1..])
   }
-}
-
-proof fn adds_up_in_any_order(spare: [Life], order: [Int]) {
-  require is_permutation(order, range_list(0, spare.size))
-  claim order.sum(it => spare.get(it) else 0) == spare.sum()
-  claim order.all_distinct(it => it) and every it in order { 0 <= it < spare.size }
-
-  permutation_sum(order, range_list(0, spare.size), it => spare.get(it) else 0)
-  permutation_distinct(order, range_list(0, spare.size), it => it)
 }
