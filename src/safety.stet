@@ -9,11 +9,21 @@ pub proof fn a_new_mill_is_valid() { claim State.new().is_valid() }
 // What every change to a valid mill has to do.
 pub spec fn is_safe_change(before: State, after: State) -> Bool {
   after.is_valid()
+    and renews_no_cutter(before.magazine, after.magazine)
     and keeps_scrap(before, after)
     and keeps_jobs_honest(before, after)
     and scraps_for_cause(before, after)
     and keeps_done_jobs(before, after)
     and skips_only_for_shortage(before, after)
+}
+
+// ## Rule 1: life
+
+// `has_cut_the_next` has the rule itself. This says that the life which it counts on is real.
+spec fn renews_no_cutter(before: Magazine, after: Magazine) -> Bool {
+  every _, was in before.cutters {
+    every _, now in after.cutters { now.id != was.id or now.life <= was.life }
+  }
 }
 
 // ## Rule 3: one place for each cutter
@@ -63,8 +73,7 @@ spec fn will_be_checked(job: Job, magazine: Magazine) -> Bool {
   }
 }
 
-// A job begins uncut, and each cut records its cutters. One that was made by a cutter which has
-// snapped is never forgotten while it stands. So no job with a spoiled cut is ever done.
+// A job begins uncut, and is cut one whole operation at a time, in order.
 spec fn keeps_jobs_honest(before: State, after: State) -> Bool {
   every id: JobId {
     if after.jobs.row(id) is some(now) {
@@ -83,11 +92,16 @@ spec fn is_honest(was: Job, now: Job, before: Magazine, after: Magazine) -> Bool
     and (now.cuts.size <= was.cuts.size or has_cut_the_next(was, now, before, after))
 }
 
+// A cut that stands only stops waiting on a cutter if that's whole, and has no unchecked wear left.
 spec fn keeps_doubt(was: Job, now: Job, before: Magazine, after: Magazine) -> Bool {
   every at in 0..now.cuts.size {
     every cutter: CutterId {
-      if was.waits_on(at, cutter) and before.has_snapped(cutter) {
-        now.waits_on(at, cutter) and after.has_snapped(cutter)
+      if was.waits_on(at, cutter) {
+        if before.has_snapped(cutter) {
+          now.waits_on(at, cutter) and after.has_snapped(cutter)
+        } else {
+          now.waits_on(at, cutter) or not after.owes_check(cutter)
+        }
       }
     }
   }
@@ -110,6 +124,32 @@ spec fn has_cut_the_next(was: Job, now: Job, before: Magazine, after: Magazine) 
             and (operation.pass is :rough or cutter.life - worn.life == operation.wear())
         }
     }
+}
+
+// **The harm.** Say that a cutter works on a job's cut, and has snapped by the end of it. However
+// the night goes on, the job isn't done for as long as that cut stands.
+pub proof fn a_spoiled_job_is_never_done(
+  start: State,
+  night: [State],
+  id: JobId,
+  at: Int,
+  pocket: Pocket,
+) {
+  require night.size > 0, is_safe_change(start, night[0])
+  require every step in 1..night.size { is_safe_change(night[step - 1], night[step]) }
+  require start.jobs.row(id)?.cuts.size == at
+  require every state in night { state.jobs.row(id) is some(job) and job.cuts.size > at }
+  require start.magazine.cutters.get(pocket) is some(was)
+    and night[0].magazine.cutters.get(pocket) is some(now)
+    and now.life < was.life
+    and now.has_snapped()
+  claim every state in night { state.jobs.row(id) is some(job) and not job.is_done() }
+
+  cutter = start.magazine.cutters[pocket].id
+  prove is_spoiled(night[0], id, at, cutter)
+  prove every step in 0..night.size { is_spoiled(night[step], id, at, cutter) } by {
+    stays_spoiled(night, id, at, cutter, step)
+  }
 }
 
 // What a check of this cutter has to make of a job.

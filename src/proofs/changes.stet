@@ -1,7 +1,7 @@
 // Lemmas that put a change together from its parts.
 part of state
 
-// No cutter is loaded or snaps, and no job is added, removed, cut further or skipped.
+// No cutter is loaded or worn, and no job is added, removed, cut further or skipped.
 spec fn only_checks(before: State, after: State) -> Bool {
   opaque
   after.magazine.loaded == before.magazine.loaded
@@ -9,6 +9,8 @@ spec fn only_checks(before: State, after: State) -> Bool {
       before.magazine.cutters.get(pocket) is some(was)
         and was.id == cutter.id
         and was.has_snapped() == cutter.has_snapped()
+        and was.life == cutter.life
+        and (was.life < was.checked_life or cutter.life >= cutter.checked_life)
     })
     and every id: JobId {
       if before.jobs.row(id) is some(was) {
@@ -29,6 +31,12 @@ proof fn one_check_after_another(first: State, second: State, third: State) {
   }
 
   if is_safe_change(first, second) and is_safe_change(second, third) {
+    prove every cutter: CutterId {
+      second.magazine.owes_check(cutter) or not third.magazine.owes_check(cutter)
+    }
+
+    prove renews_no_cutter(first.magazine, third.magazine)
+    prove keeps_jobs_honest(first, third)
     prove scraps_for_cause(first, third)
     prove keeps_done_jobs(first, third)
     prove skips_only_for_shortage(first, third)
@@ -66,7 +74,7 @@ proof fn settling_a_job(was: Job, now: Job, before: Magazine, after: Magazine, p
     before.cutters[pocket].id,
     not before.cutters[pocket].has_snapped(),
   )
-  require will_be_checked(was, before)
+  require will_be_checked(was, before), not after.owes_check(before.cutters[pocket].id)
   claim will_be_checked(now, after) and is_honest(was, now, before, after)
 
   checked = before.cutters[pocket]
@@ -84,6 +92,7 @@ proof fn checking_a_cutter(before: State, after: State, pocket: Pocket) {
     before.magazine.cutters[pocket].id,
     not before.magazine.cutters[pocket].has_snapped(),
   )
+  require not after.magazine.owes_check(before.magazine.cutters[pocket].id)
   claim keeps_done_jobs(before, after) and skips_only_for_shortage(before, after)
   claim if before.is_valid() and after.magazine.counts_wear_since_checks() {
     after.will_check_every_cut() and keeps_jobs_honest(before, after)
@@ -136,5 +145,25 @@ proof fn broken_cutters_leave_no_cuts(before: State, after: State) {
         }
       }
     }
+  }
+}
+
+// ## A whole night
+
+spec fn is_spoiled(state: State, id: JobId, at: Int, cutter: CutterId) -> Bool {
+  state.jobs.row(id) is some(job)
+    and job.waits_on(at, cutter)
+    and state.magazine.has_snapped(cutter)
+}
+
+proof fn stays_spoiled(night: [State], id: JobId, at: Int, cutter: CutterId, end: Int) {
+  require 0 <= end < night.size, is_spoiled(night[0], id, at, cutter)
+  require every step in 1..night.size { is_safe_change(night[step - 1], night[step]) }
+  require every state in night { state.jobs.row(id) is some(job) and job.cuts.size > at }
+  claim is_spoiled(night[end], id, at, cutter)
+
+  if end > 0 {
+    stays_spoiled(night, id, at, cutter, end - 1)
+    prove keeps_jobs_honest(night[end - 1], night[end])
   }
 }
