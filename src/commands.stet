@@ -4,12 +4,20 @@ import ./jobs { Operation, Operations }
 import ./protocol { Command, Order }
 import ./rejection { Rejection }
 import ./state { is_safe_change, keeps_every_job, State }
-import ./units { Percent }
+import ./units { JobId, Percent }
 
 // Returns the reply. `flawed` is the chance that a new cutter will snap before it wears out.
 pub fn run(edit state: State, command: Command, flawed: Percent) -> Text {
-  // Only a DROP takes a job away.
-  claim command is :drop(_) or keeps_every_job(old state, state)
+  // Only a job's own DROP takes it away.
+  claim if command is :drop(name) {
+    every id: JobId {
+      (old state).jobs.row(id)?.name == name
+        or identical(state.jobs.row(id), (old state).jobs.row(id))
+    }
+  } else {
+    keeps_every_job(old state, state)
+  }
+
   claim if (old state).is_valid() { is_safe_change(old state, state) }
 
   match command {

@@ -151,13 +151,16 @@ fn State.cut_next(edit self, id: JobId, job: Job) {
   claim @jobs.row(id) is some(now)
     and now.short_of == job.short_of
     and has_cut_the_next(job, now, old @magazine, @magazine)
+  claim @magazine.can_finish(job.remaining()[1..])
   claim keeps_every_job(old self, self)
   claim if (old self).is_valid() { is_safe_change(old self, self) }
 
   operation = job.remaining()[0]
   @mount(operation.disc)
   stints = @magazine.cut(operation, job.remaining()[1..])
+  spec worn = @magazine
   cutters = @run_stints(job, operation, stints)
+  proof magazine.changing_tools_costs_no_life(worn, @magazine, job.remaining()[1..])
   @edit_job(id, advanced => advanced.record_cut(cutters))
 
   spec now = @jobs.row(id) else job

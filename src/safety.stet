@@ -1,4 +1,4 @@
-// The rules of NOTES.md, as they're proved of every change that's saved. None of this runs.
+// The rules of NOTES.md, for the prover. `State.rules` has every change prove `is_safe_change`.
 part of state
 
 // What's true of a new mill, and stays true.

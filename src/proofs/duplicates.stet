@@ -79,3 +79,17 @@ proof fn worn_lives(
     prove every pocket in pockets { wear_in(stints, pocket) == 0 }
   }
 }
+
+pub proof fn changing_tools_costs_no_life(
+  before: Magazine,
+  after: Magazine,
+  operations: [Operation],
+) {
+  require identical(before.cutters, after.cutters), before.can_finish(operations)
+  claim after.can_finish(operations)
+
+  prove every kind: Name { after.has_enough(kind, operations) } by {
+    worn_lives(before, after, [], [], kind, kind)
+    prove before.has_enough(kind, operations)
+  }
+}
