@@ -76,17 +76,28 @@ In the report, `replace` is a pocket whose cutter broke or wore out, and `low` i
 The mill holds 1,000 jobs, 1,000 discs and its last 100,000 events, and takes a million cutters over its life. A job may have 32 operations, with at most 10 finishing passes for each cutter type. A name is up to 64 letters, digits, dots, dashes and underscores.
 
 ## What's proved
-These are about the functions in src/magazine.stet, src/budget.stet and src/jobs.stet. Other modules can't write a cutter's or a job's fields.
-- Whenever a finishing pass is cut, it's by one cutter that had the life for all of it. Any pass is cut to its end by cutters of the type that it names, and each loses just the life that it used. Working out a pass's wear from its length is only tested, as is that a job which was budgeted can always be cut.
-- When a job is told that a cutter broke, it loses that cutter's first unchecked cut and every cut after it, and keeps the earlier ones. A good check vouches for that cutter alone. A job is done exactly when every operation is cut and none has an unchecked cutter. Recording which cutters made each cut is only tested.
-- No cutter has two pockets, and the spindle's cutter has a pocket to go back to. Loading or unloading one pocket leaves the others alone, and nothing else changes which cutter a pocket has.
+The numbers are those of the rules in NOTES.md. `is_safe_change` in src/safety.stet is proved of every change to the saved state, including any that's added later. The rest below is claimed by the functions that do the work.
 
-**Checked on every change,** which isn't saved if it breaks one: every cutter that was ever loaded is either in the mill or on the scrap list, and not both; no job keeps a cut that's recorded as unchecked for a cutter that's scrapped as broken; and a job that's done never changes.
+1. **Life.** A finishing pass is cut by one cutter that had the life for all of it. Any pass is cut to its end by cutters of the type that it names, and they lose just its wear, at the rates above. No cutter ever gets life back.
+2. **Doubt.** Each cut records just the cutters that it wore. A check is never wrong, and reaches every job that has an unchecked cut by that cutter. A good one vouches for that cutter alone. A bad one costs each of those jobs that cutter's first unchecked cut and every cut after it, and keeps the earlier ones. A cutter never leaves the mill while a cut waits on it, and is scrapped as broken exactly if it had snapped.
+3. **One place.** Every cutter that was ever loaded is either in the mill or on the scrap list, and not both, and none comes back from scrap. No cutter has two pockets, and the spindle's cutter has a pocket to go back to. An empty pocket takes a cutter until the mill has had its million.
+4. **Done.** A job is cut one whole operation at a time, in order, and is done exactly when every operation is cut and checked. It's never done while it has a cut by a cutter that had snapped. A job that's done never changes, unless it's dropped.
+5. **Skipping.** When its turn comes, a job is skipped if there's no way at all for the mill's cutters to finish it, and otherwise gets its next cut. The mill's choice of cutters always leaves a way to cut the rest. While there's work, each step checks a cutter that has unchecked wear, or cuts or skips a job. A running mill only rests once every job is done or skipped, and stopping it leaves no cut unchecked. A step can't panic, apart from a count that overflows, a key of the log that's taken, or one of the store's own checks on its tables.
+6. **Accepted jobs.** A job that's accepted is in the queue as it was submitted, and submitting it again changes nothing. A new job isn't refused while there's room. No step, and no command but that job's `DROP`, takes it away or alters its operations. This is proved of `commands.run` and `State.step`, which make all of today's changes.
 
-**The rest is only tested.** In random nights, an auditor that knows when each cutter really snapped reads the log, and checks that no spoiled job is called done, that exactly the doubtful work is undone, that no job is skipped which could be finished, and that following the report finishes every job. Simulations cover crashes, power failures, full disks and clients that act at once. test/full_night.py runs a full queue of the largest jobs through the built server, and kills it partway.
+**Where the proofs stop.** They're about the state, and not about the lines that are read or sent. They take the store's word for its tables, its indexes and its saving. Most of them start from a valid state: a new mill is one, and each change keeps it so, but data that's read from the disk is only partly tested for that. They don't say that the oldest job goes first, that the most worn cutter is chosen, that the right disc is mounted, how soon a check comes, or that a night ends.
+
+**Checked on every change as well,** which isn't saved if it breaks one: every cutter is either in the mill or on the scrap list; no job keeps an unchecked cut by a cutter that's scrapped as broken; and a job that's done never changes. It's proved that no change to a valid state breaks these. The store checks that no two jobs have one name.
+
+**The rest is only tested,** including the parser, turning a request into a job's operations or another call on the state, the listings, the log, the report, and what survives a power failure.
+- In random nights, an auditor that knows when each cutter really snapped reads the log. It checks that no spoiled job is called done, that exactly the doubtful work is undone, that no job is skipped which could be finished, that each cut leaves a way to finish its job, and that following the report finishes every job. It also audits jobs whose cutters have no life to spare.
+- Simulations cover crashes, power failures, full disks and clients that act at once.
+- test/full_night.py runs a full queue of the largest jobs through the built server, and kills it partway.
+- `slow/cutter_quota.py tmp/main` loads a million cutters into the built server, restarts it, and checks the refusal and the whole scrap list. It takes two minutes, so it's run by hand.
 
 ## The code
 - main.stet reads the options, talk.stet serves a connection, and runner.stet drives the mill in the background. Nothing else waits.
 - protocol.stet parses a request, and commands.stet, queries.stet and report.stet answer it.
 - state.stet has the saved state and its rules, and milling.stet has the mill's steps.
+- safety.stet states the rules for the prover, and src/proofs/ has the lemmas. Neither is built into the program.
 - magazine.stet has the cutters, budget.stet chooses among duplicates, jobs.stet tracks what's cut and what's in doubt, and journal.stet keeps the log and the clock.
