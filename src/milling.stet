@@ -32,6 +32,8 @@ pub fn State.stop(edit self) {
   for at, pocket in pockets {
     invariant every later in at..pockets.size { @magazine.cutters.has(pockets[later]) }
     invariant if (old self).is_valid() { is_safe_change(old self, self) }
+
+    // Two safe changes needn't make one, but two checks do.
     invariant only_checks(old self, self) and keeps_every_job(old self, self)
     invariant every other, cutter in @magazine.cutters {
       cutter.life >= cutter.checked_life or pockets[at..].has(other)
@@ -158,9 +160,7 @@ fn State.cut_next(edit self, id: JobId, job: Job) {
   operation = job.remaining()[0]
   @mount(operation.disc)
   stints = @magazine.cut(operation, job.remaining()[1..])
-  spec worn = @magazine
   cutters = @run_stints(job, operation, stints)
-  proof magazine.changing_tools_costs_no_life(worn, @magazine, job.remaining()[1..])
   @edit_job(id, advanced => advanced.record_cut(cutters))
 
   spec now = @jobs.row(id) else job
@@ -245,8 +245,6 @@ fn State.check_cutter(edit self, pocket: Pocket) {
   }
 
   proof checking_a_cutter(old self, self, pocket)
-  prove if (old self).is_valid() { @magazine.counts_wear_since_checks() }
-  prove (old @magazine).has_snapped(was.id) == was.has_snapped()
   prove scraps_for_cause(old self, self)
   prove if (old self).is_valid() { @has_each_cutter_once() and keeps_scrap(old self, self) }
 }

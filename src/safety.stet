@@ -146,7 +146,6 @@ pub proof fn a_spoiled_job_is_never_done(
   claim every state in night { state.jobs.row(id) is some(job) and not job.is_done() }
 
   cutter = start.magazine.cutters[pocket].id
-  prove is_spoiled(night[0], id, at, cutter)
   prove every step in 0..night.size { is_spoiled(night[step], id, at, cutter) } by {
     stays_spoiled(night, id, at, cutter, step)
   }

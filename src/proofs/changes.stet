@@ -35,7 +35,6 @@ proof fn one_check_after_another(first: State, second: State, third: State) {
       second.magazine.owes_check(cutter) or not third.magazine.owes_check(cutter)
     }
 
-    prove renews_no_cutter(first.magazine, third.magazine)
     prove keeps_jobs_honest(first, third)
     prove scraps_for_cause(first, third)
     prove keeps_done_jobs(first, third)
@@ -76,11 +75,6 @@ proof fn settling_a_job(was: Job, now: Job, before: Magazine, after: Magazine, p
   )
   require will_be_checked(was, before), not after.owes_check(before.cutters[pocket].id)
   claim will_be_checked(now, after) and is_honest(was, now, before, after)
-
-  checked = before.cutters[pocket]
-  prove every cutter: CutterId {
-    cutter == checked.id or (after.owes_check(cutter) or not before.owes_check(cutter))
-  }
 }
 
 proof fn checking_a_cutter(before: State, after: State, pocket: Pocket) {
@@ -162,8 +156,5 @@ proof fn stays_spoiled(night: [State], id: JobId, at: Int, cutter: CutterId, end
   require every state in night { state.jobs.row(id) is some(job) and job.cuts.size > at }
   claim is_spoiled(night[end], id, at, cutter)
 
-  if end > 0 {
-    stays_spoiled(night, id, at, cutter, end - 1)
-    prove keeps_jobs_honest(night[end - 1], night[end])
-  }
+  if end > 0 { stays_spoiled(night, id, at, cutter, end - 1) }
 }

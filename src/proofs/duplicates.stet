@@ -72,24 +72,8 @@ proof fn worn_lives(
   if kind == used {
     prove every index in 0..pockets.size {
       wear_in(stints, pockets[index]) == budget.wear_on(shares, index)
-    } by {
-      stints_match_shares(stints, shares, pockets, index)
     }
   } else {
     prove every pocket in pockets { wear_in(stints, pocket) == 0 }
-  }
-}
-
-pub proof fn changing_tools_costs_no_life(
-  before: Magazine,
-  after: Magazine,
-  operations: [Operation],
-) {
-  require identical(before.cutters, after.cutters), before.can_finish(operations)
-  claim after.can_finish(operations)
-
-  prove every kind: Name { after.has_enough(kind, operations) } by {
-    worn_lives(before, after, [], [], kind, kind)
-    prove before.has_enough(kind, operations)
   }
 }
