@@ -41,3 +41,18 @@ test "before the start, it warns of a cutter that's enough for each job but not 
   given(edit state, ["JOB b rough:w:flat:100"])
   expect listing(edit state, "REPORT")[2..] == ["need flat life 200"]
 }
+
+// If the bridge were cut, the first crown would go to another cutter, and all the rest would fit.
+test "before the start, it warns of a cutter that only runs out because a job will be skipped" {
+  var state = State.new()
+  given(edit state, ["DISC w wax", "LOAD 1 ball 7", "LOAD 2 ball 12", "LOAD 3 ball 13"])
+  given(edit state, ["JOB bridge finish:w:ball:2 finish:w:fine:1"])
+  for at, length in [6, 8, 5, 6, 5] { given(edit state, ["JOB crown-{at} finish:w:ball:{length}"]) }
+  forecast = listing(edit state, "REPORT")
+
+  run_night(edit state)
+  expect listing(edit state, "REPORT")[2..4]
+    == ["skipped bridge short of fine", "skipped crown-4 short of ball"]
+  expect forecast[2..]
+    == ["need ball life 32 longest finish 8", "need fine life 1 longest finish 1"]
+}
