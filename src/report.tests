@@ -1,3 +1,4 @@
+import random
 import ./helpers { given, listing, run_night }
 
 test "the report names what broke, wore out, is low or is missing" {
@@ -55,4 +56,43 @@ test "before the start, it warns of a cutter that only runs out because a job wi
     == ["skipped bridge short of fine", "skipped crown-4 short of ball"]
   expect forecast[2..]
     == ["need ball life 32 longest finish 8", "need fine life 1 longest finish 1"]
+}
+
+// The second word of each of the report's `need` lines.
+fn needed_kinds(edit state: State) -> List<Text> {
+  listing(edit state, "REPORT").filter_map(line => {
+    ["need", kind, ..] = line.words().list()[..] else return none
+    "{kind}"
+  })
+}
+
+// A warning is only hard to get right when there's no life to spare. So this queue has as many jobs
+// as the report says that the ball cutters can take. The first also needs a cutter that's missing.
+fn packed_queue(edit rng: random.Rng) -> State {
+  var state = State.new()
+  given(edit state, ["DISC w wax", "JOB first finish:w:ball:{1 + rng.below(5)} finish:w:fine:1"])
+  for pocket in 1..=5 {
+    given(edit state, ["LOAD {pocket} ball {10 + rng.below(11)}"])
+  }
+
+  for number in 0..30 {
+    pass = if rng.chance(0.95) { "finish" } else { "rough" }
+    given(edit state, ["JOB j{number} {pass}:w:ball:{3 + rng.below(8)}"])
+    if needed_kinds(edit state).has("ball") { given(edit state, ["DROP j{number}"]) }
+  }
+
+  state
+}
+
+test "no job is skipped for a cutter that the report didn't ask for" (seed: u32) {
+  var rng = random.new(seed)
+  for _ in 0..100 {
+    var state = packed_queue(edit rng)
+    if rng.chance(0.2) { given(edit state, ["LOAD 6 fine 1"]) }
+    needed = needed_kinds(edit state)
+    run_night(edit state)
+    for line in listing(edit state, "JOBS") {
+      if line.cut_text(" short of ").1 is some(kind) { expect needed.has(kind) }
+    }
+  }
 }
