@@ -71,7 +71,7 @@ A write is on disk before its `OK`. After `ERR unsaved` nothing changed, but aft
 
 A cutter's life is in points. Each millimeter costs 1 point in `wax` or `pmma`, 2 in `zirconia`, 5 in `titanium` and 8 in `cocr`.
 
-In the report, `replace` is a pocket whose cutter broke or wore out, and `low` is a cutter with under a tenth of its life left. `need` is a type that would run out during the work that's left, with all of that work's wear and its longest finishing pass. Adding one cutter with that life is enough, if nothing breaks. Ask before `START` to see what will be short tonight.
+In the report, `replace` is a pocket whose cutter broke or wore out, and `low` is a cutter with under a tenth of its life left. `need` is a type that would run out during the work that's left, either as things stand or once the other needs are met. It comes with all of that work's wear and its longest finishing pass. Adding one cutter with that life is enough, if nothing breaks. Ask before `START` to see what will be short tonight.
 
 The mill holds 1,000 jobs, 1,000 discs and its last 100,000 events, and takes a million cutters over its life. A job may have 32 operations, with at most 10 finishing passes for each cutter type. A name is up to 64 letters, digits, dots, dashes and underscores.
 

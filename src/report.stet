@@ -41,9 +41,10 @@ fn low_cutters(magazine: Magazine) -> List<Text> {
   })
 }
 
-// A line for each kind of cutter that would run out if all of this work were cut, in order. It asks
-// for the work's whole wear, since the cutters' leftovers may be too small for its finishing
-// passes.
+// A line for each kind of cutter that would run out during this work, either as things stand or
+// once the other kinds have been supplied. Neither covers the other, since skipping a job changes
+// which cutters the later ones get. It asks for the work's whole wear, since the cutters' leftovers
+// may be too small for its finishing passes.
 fn shortfalls(magazine: Magazine, work: [List<Operation>]) -> List<Text> {
   proved require every operations in work { jobs.is_small(operations) }
 
@@ -62,8 +63,9 @@ fn shortfalls(magazine: Magazine, work: [List<Operation>]) -> List<Text> {
     }
   }
 
+  short_tonight = shortages(magazine, work)
   by_kind.filter_map((kind, parts) => {
-    if can_cut_in_turn(magazine, parts) { return none }
+    if not short_tonight.has(kind) and shortages(magazine, parts).is_empty() { return none }
     operations = parts.flat_map(part => part)
     total = operations.sum(operation => operation.wear())
     longest = operations.filter(it => it.pass is :finish).map(it => it.wear()).max()
@@ -71,13 +73,18 @@ fn shortfalls(magazine: Magazine, work: [List<Operation>]) -> List<Text> {
   })
 }
 
-// Tries the work on a copy of the magazine, just as the mill would cut it.
-fn can_cut_in_turn(magazine: Magazine, work: [List<Operation>]) -> Bool {
+// Tries the work on a copy of the magazine, just as the mill would cut it. Returns the kinds of
+// cutter that jobs would be skipped for.
+fn shortages(magazine: Magazine, work: [List<Operation>]) -> Set<Name> {
   proved require every operations in work { jobs.is_small(operations) }
 
-  var trial = copy magazine
+  var trial = copy magazine, kinds = Set<Name>()
   for operations in work {
-    if trial.shortage(operations) is not none { return false }
+    if trial.shortage(operations) is some(kind) {
+      kinds.add(kind)
+      continue
+    }
+
     for at, operation in operations {
       // One test for a shortage is enough, since each cut leaves a way to finish.
       invariant trial.can_finish(operations[at..])
@@ -86,5 +93,5 @@ fn can_cut_in_turn(magazine: Magazine, work: [List<Operation>]) -> Bool {
     }
   }
 
-  true
+  kinds
 }
