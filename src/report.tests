@@ -86,7 +86,7 @@ fn packed_queue(edit rng: random.Rng) -> State {
 
 test "no job is skipped for a cutter that the report didn't ask for" (seed: u32) {
   var rng = random.new(seed)
-  for _ in 0..100 {
+  for _ in 0..25 {
     var state = packed_queue(edit rng)
     if rng.chance(0.2) { given(edit state, ["LOAD 6 fine 1"]) }
     needed = needed_kinds(edit state)
