@@ -52,6 +52,20 @@ test "jobs are listed in the order they came, and a repeat isn't queued twice" {
   expect ask(edit state, "JOB molar rough:z1:flat:800") == "OK 3"
 }
 
+test "a job that's sent again after its disc was ejected gets its number, and isn't cut again" {
+  var state = State.new()
+  given(edit state, ["DISC z1 zirconia", "LOAD 1 ball 900", "JOB molar finish:z1:ball:300"])
+  run_night(edit state)
+  given(edit state, ["EJECT z1"])
+  expect ask(edit state, "JOB molar finish:z1:ball:300") == "OK 1"
+  expect ask(edit state, "JOB inlay finish:z1:ball:300") == "ERR no_disc"
+
+  // The same words now ask for a wax crown, which hasn't been cut.
+  given(edit state, ["DISC z1 wax"])
+  expect ask(edit state, "JOB molar finish:z1:ball:300") == "ERR taken"
+  expect listing(edit state, "JOBS") == ["job molar done cut 1/1"]
+}
+
 test "a job with a bad operation is refused" {
   var state = State.new()
   given(edit state, ["DISC z1 zirconia"])
