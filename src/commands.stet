@@ -18,6 +18,32 @@ pub fn run(edit state: State, command: Command, flawed: Percent) -> Text {
     keeps_every_job(old state, state)
   }
 
+  // A job that's sent again is accepted and changes nothing, whatever has become of it since.
+  claim if command is :submit(name, orders) {
+    every id: JobId {
+      if (old state).jobs.row(id) is some(job)
+          and job.name == name
+          and asks_for(orders, job.operations, old state) {
+        succeeds and identical(state, old state)
+      }
+    }
+  }
+
+  // No job is accepted as anything but what was asked for.
+  claim if command is :submit(name, orders) and succeeds {
+    any id: JobId {
+      state.jobs.row(id) is some(job)
+        and job.name == name
+        and asks_for(orders, job.operations, old state)
+    }
+  }
+
+  // A new job is only queued if its discs are in the rack.
+  claim if command is :submit(_, orders) {
+    identical(state, old state)
+      or every order in orders { (old state).discs.row(order.disc) is not none }
+  }
+
   claim if (old state).is_valid() { is_safe_change(old state, state) }
 
   match command {
@@ -41,6 +67,16 @@ pub fn run(edit state: State, command: Command, flawed: Percent) -> Text {
   }
 
   "OK"
+}
+
+// Whether these are the operations that were ordered, on the material of any disc that's in the
+// rack.
+spec fn asks_for(orders: [Order], operations: [Operation], state: State) -> Bool {
+  orders.size == operations.size and every at in 0..orders.size {
+    Operation { pass, disc, material, kind, length } = operations[at]
+    orders[at] == Order { pass, disc, kind, length }
+      and (state.discs.row(disc) else material) == material
+  }
 }
 
 fn look_up(state: State, order: Order) -> Operation {
