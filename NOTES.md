@@ -23,6 +23,6 @@
 - A disc never runs out of room, so a recut needs only cutters and time.
 - Each step is saved and shown as it begins, and its time passes afterward. A `STOP` or a restart cuts that time short, but never leaves an operation half cut. The checks that `STOP` and `REMOVE` make take no real time.
 - The mill's clock counts only working time. A disc swap takes 45 s, a tool change 15 s and a check 20 s. It cuts 3,000 mm a minute in wax, 2,000 in PMMA, 1,200 in zirconia, 600 in titanium and 400 in cobalt-chrome.
-- A job keeps its name and its place among the 1,000 until it's dropped, even once it's done. Sending it again unchanged doesn't cut it again.
+- A job keeps its name and its place among the 1,000 until it's dropped, even once it's done. Sending it again unchanged gets its number and doesn't cut it again, even if its disc has been ejected. If that disc's name has gone to another material, it's a different job, and gets `ERR taken`.
 - The quota of a million cutters counts scrapped ones too. After it, every `LOAD` gets `ERR full`, and the mill works on with the cutters that it has.
 - A connection that's silent for ten minutes is closed.

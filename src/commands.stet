@@ -50,8 +50,10 @@ pub fn run(edit state: State, command: Command, flawed: Percent) -> Text {
     :add_disc(disc, material) => state.add_disc(disc, material)
     :eject(disc) => state.eject_disc(disc)
     :submit(job, orders) => {
-      operations =
-        Operations.of(orders.map(order => look_up(state, order))) else fail Rejection.too_many
+      earlier = state.operations_of(job)
+      found = List.filled_by(orders.size, at => look_up(state, orders[at], earlier.get(at)))
+      prove if asks_for(orders, earlier, state) { identical(found, earlier) }
+      operations = Operations.of(found) else fail Rejection.too_many
       return "OK {state.submit(job, operations)}"
     }
     :drop(job) => state.drop_job(job)
@@ -79,8 +81,10 @@ spec fn asks_for(orders: [Order], operations: [Operation], state: State) -> Bool
   }
 }
 
-fn look_up(state: State, order: Order) -> Operation {
+// A job that's sent again may be done and its disc ejected, and then only the `earlier` operation
+// has the material.
+fn look_up(state: State, order: Order, earlier: read Operation?) -> Operation {
   Order { pass, disc, kind, length } = order
-  material = state.discs.get(disc) else fail Rejection.no_disc
+  material = state.discs.get(disc) else earlier?.material else fail Rejection.no_disc
   Operation { pass, disc, material, kind, length }
 }

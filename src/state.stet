@@ -185,6 +185,12 @@ pub fn State.submit(edit self, name: Name, operations: Operations) -> JobId {
   id
 }
 
+// This is empty if no job has that name.
+pub fn State.operations_of(self, name: Name) -> List<Operation> {
+  (_, job) = @jobs.find(it => it.name, name) else return []
+  job.operations
+}
+
 pub fn State.drop_job(edit self, name: Name) {
   claim every id: JobId {
     (old @jobs).row(id)?.name == name or identical(@jobs.row(id), (old @jobs).row(id))
