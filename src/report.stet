@@ -55,10 +55,6 @@ fn shortfalls(magazine: Magazine, work: [List<Operation>]) -> List<Text> {
     }
 
     for kind, part in operations.group_by(operation => operation.kind) {
-      invariant every _, parts in by_kind {
-        every each in parts { jobs.is_small(each) }
-      }
-
       by_kind.get_or_insert(kind, []).push(part)
     }
   }

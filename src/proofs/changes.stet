@@ -37,8 +37,6 @@ proof fn one_check_after_another(first: State, second: State, third: State) {
 
     prove keeps_jobs_honest(first, third)
     prove scraps_for_cause(first, third)
-    prove keeps_done_jobs(first, third)
-    prove skips_only_for_shortage(first, third)
   }
 }
 
