@@ -65,7 +65,7 @@ A request is one line of words. The reply is `OK …` or `ERR word explanation` 
 | `WAIT seconds` | Waits up to that long for the mill to run out of work, and replies `idle`, `stopped` or `working`. |
 | `REPORT` | Lists the jobs that were skipped or doubted, and the cutters to replace. |
 | `JOBS`, `DISCS`, `CUTTERS` | List those. A job is `queued`, `unchecked`, `done` or `skipped`. |
-| `SCRAP [after]`, `LOG [after]` | List the next 1,000 scrapped cutters or events after that number. |
+| `SCRAP [after]`, `LOG [after]` | List the next 1,000 scrapped cutters or events after that number. Cutters are numbered as they're loaded, so follow `LOG` to see what's newly scrapped. |
 
 A write is on disk before its `OK`. After `ERR unsaved` nothing changed, but after `ERR unsure` or no reply it may have. It's safe to send a `JOB` or a `DISC` again.
 
@@ -82,15 +82,16 @@ The numbers are those of the rules in NOTES.md. `is_safe_change` in src/safety.s
 2. **Doubt.** Each cut records just the cutters that it wore. A check is never wrong, and reaches every job that has an unchecked cut by that cutter. A good one vouches for that cutter alone. A bad one costs each of those jobs that cutter's first unchecked cut and every cut after it, and keeps the earlier ones. A cutter never leaves the mill while a cut waits on it, and is scrapped as broken exactly if it had snapped.
 3. **One place.** Every cutter that was ever loaded is either in the mill or on the scrap list, and not both, and none comes back from scrap. No cutter has two pockets, and the spindle's cutter has a pocket to go back to. An empty pocket takes a cutter until the mill has had its million.
 4. **Done.** A job is cut one whole operation at a time, in order, and is done exactly when every operation is cut and checked. It's never done while it has a cut by a cutter that had snapped. A job that's done never changes, unless it's dropped.
-5. **Skipping.** When its turn comes, a job is skipped if there's no way at all for the mill's cutters to finish it, and otherwise gets its next cut. The mill's choice of cutters always leaves a way to cut the rest. While there's work, each step checks a cutter that has unchecked wear, or cuts or skips a job. A running mill only rests once every job is done or skipped, and stopping it leaves no cut unchecked. A step can't panic, apart from a count that overflows, a key of the log that's taken, or one of the store's own checks on its tables.
-6. **Accepted jobs.** A job that's accepted is in the queue as it was submitted, and submitting it again changes nothing. A new job isn't refused while there's room. No step, and no command but that job's `DROP`, takes it away or alters its operations. This is proved of `commands.run` and `State.step`, which make all of today's changes.
+5. **Skipping.** When its turn comes, a job is skipped if there's no way at all for the mill's cutters to finish it, and otherwise gets its next cut. The mill's choice of cutters always leaves a way to cut the rest of that job, though it may leave a later one short. While there's work, each step checks a cutter that has unchecked wear, or cuts or skips a job. A running mill only rests once every job is done or skipped, and stopping it leaves no cut unchecked. A step can't panic, apart from a count that overflows, a key of the log that's taken, or one of the store's own checks on its tables.
+6. **Accepted jobs.** A job that's accepted has just the operations that were asked for, on the materials of the discs in the rack. Sending it again succeeds and changes nothing, unless one of its discs now has another material. No step, and no command but that job's `DROP`, takes it away or alters its operations. This is proved of `commands.run` and `State.step`, which make all of today's changes. The queue is proved to take a new job while there's room, but it's only tested that a good `JOB` gets that far.
 
-**Where the proofs stop.** They're about the state, and not about the lines that are read or sent. They take the store's word for its tables, its indexes and its saving. Most of them start from a valid state: a new mill is one, and each change keeps it so, but data that's read from the disk is only partly tested for that. They don't say that the oldest job goes first, that the most worn cutter is chosen, that the right disc is mounted, how soon a check comes, or that a night ends.
+**Where the proofs stop.** They're about the state, and not about the lines that are read or sent. They take the store's word for its tables, its indexes and its saving. Most of them start from a valid state: a new mill is one, and each change keeps it so, but data that's read from the disk is only partly tested for that. They don't say that the oldest job goes first, that the most worn cutter is chosen, that the right disc is mounted, how soon a check comes, that a stopped mill cuts nothing, that `START` retries the skipped jobs, or that a night ends.
 
 **Checked on every change as well,** which isn't saved if it breaks one: every cutter is either in the mill or on the scrap list; no job keeps an unchecked cut by a cutter that's scrapped as broken; and a job that's done never changes. It's proved that no change to a valid state breaks these. The store checks that no two jobs have one name.
 
-**The rest is only tested,** including the parser, turning a request into a job's operations or another call on the state, the listings, the log, the report, and what survives a power failure.
+**The rest is only tested,** including the parser, that each other command makes the right call on the state, the replies and listings, the log, the report, the loop that keeps the mill stepping in real time, and what survives a power failure.
 - In random nights, an auditor that knows when each cutter really snapped reads the log. It checks that no spoiled job is called done, that exactly the doubtful work is undone, that no job is skipped which could be finished, that each cut leaves a way to finish its job, and that following the report finishes every job. It also audits jobs whose cutters have no life to spare.
+- On random queues that leave no life to spare, no job is skipped for a cutter that the report didn't ask for.
 - Simulations cover crashes, power failures, full disks and clients that act at once.
 - test/full_night.py runs a full queue of the largest jobs through the built server, and kills it partway.
 - `slow/cutter_quota.py tmp/main` loads a million cutters into the built server, restarts it, and checks the refusal and the whole scrap list. It takes two minutes, so it's run by hand.
