@@ -16,6 +16,11 @@ fn send(connection: Str, request: Str) -> Text {
   write_bytes(connection, "{request}\n", 10s).bytes().utf8_lossy().trim_end()
 }
 
+// Sends requests that all have to succeed.
+fn given(requests: [Str]) {
+  for request in requests { expect send("ann", request).starts_with("OK") }
+}
+
 test "clients share the rack, which survives a power failure" {
   with_server(() => {
     expect send("ann", "DISC z1 zirconia") == "OK"
@@ -101,6 +106,24 @@ test "the mill takes its time over a job, and cuts a later one without being sta
     expect send("bo", "WAIT 9") == "OK idle"
     expect send("bo", "JOBS").ends_with("job inlay done cut 1/1")
     expect send("bo", "WAIT 3601").starts_with("ERR bad_wait ")
+  })
+}
+
+test "a repeat says that it is one, and a remake is cut after a DROP" {
+  with_server(() => {
+    given(["DISC z zirconia", "LOAD 1 ball 2000000"])
+    job = "JOB m finish:z:ball:500"
+    expect send("ann", job) == "OK 1"
+    expect send("ann", job) == "OK 1 repeat queued"
+
+    given(["START", "WAIT 9"])
+    expect send("ann", job) == "OK 1 repeat done"
+    expect send("ann", "CUTTERS").contains(" life 1999000/2000000 ")
+
+    given(["DROP m"])
+    expect send("ann", job) == "OK 2"
+    given(["WAIT 9"])
+    expect send("ann", "CUTTERS").contains(" life 1998000/2000000 ")
   })
 }
 
