@@ -38,6 +38,19 @@ pub fn run(edit state: State, command: Command, flawed: Percent) -> Text {
     }
   }
 
+  // The reply is a bare number only for new work, and otherwise says how the earlier job stands.
+  claim if command is :submit(name, _) and succeeds {
+    any id: JobId {
+      state.jobs.row(id) is some(job)
+        and job.name == name
+        and if (old state).jobs.row(id) is none {
+          job.status() is :queued and result == "OK {id}"
+        } else {
+          identical(state, old state) and result == "OK {id} repeat {job.status().name}"
+        }
+    }
+  }
+
   // A new job is only queued if its discs are in the rack.
   claim if command is :submit(_, orders) {
     identical(state, old state)
