@@ -58,7 +58,7 @@ A request is one line of words. The reply is `OK …` or `ERR word explanation` 
 | `LOAD pocket type life` | Puts a new cutter in one of the pockets 1 to 24, and replies with its number. |
 | `REMOVE pocket` | Scraps that pocket's cutter, after checking it if it has unchecked cuts. If the mill has scrapped it already, this takes the pocket off the report. |
 | `BREAK pocket wear` | For experiments: makes that cutter snap, unnoticed, once it has taken more than that much further wear. |
-| `JOB name operation…` | Queues a job, and replies with its number. An operation is `rough:DISC:TYPE:MM` or `finish:DISC:TYPE:MM`, and its disc has to be in the rack. |
+| `JOB name operation…` | Queues a job, and replies `OK NUMBER`. An operation is `rough:DISC:TYPE:MM` or `finish:DISC:TYPE:MM`, and its disc has to be in the rack. |
 | `DROP name` | Cancels a job, or clears away one that's done. |
 | `START` | Starts the mill, and gives the skipped jobs another try. It stays on for jobs that come later. |
 | `STOP` | Checks every cutter that has unchecked cuts, and stops the mill. |
@@ -68,6 +68,8 @@ A request is one line of words. The reply is `OK …` or `ERR word explanation` 
 | `SCRAP [after]`, `LOG [after]` | List the next 1,000 scrapped cutters or events after that number. Cutters are numbered as they're loaded, so follow `LOG` to see what's newly scrapped. |
 
 A write is on disk before its `OK`. After `ERR unsaved` nothing changed, but after `ERR unsure` or no reply it may have. It's safe to send a `JOB` or a `DISC` again.
+
+A `JOB` that's sent again queues nothing, and gets `OK NUMBER repeat STATUS`, such as `OK 1 repeat done`, with the status that `JOBS` gives it. **To order a remake,** send the job under a new name, or `DROP` the old one first.
 
 A cutter's life is in points. Each millimeter costs 1 point in `wax` or `pmma`, 2 in `zirconia`, 5 in `titanium` and 8 in `cocr`.
 
@@ -84,12 +86,13 @@ The numbers are those of the rules in NOTES.md. `is_safe_change` in src/safety.s
 4. **Done.** A job is cut one whole operation at a time, in order, and is done exactly when every operation is cut and checked. It's never done while it has a cut by a cutter that had snapped. A job that's done never changes, unless it's dropped.
 5. **Skipping.** When its turn comes, a job is skipped if there's no way at all for the mill's cutters to finish it, and otherwise gets its next cut. The mill's choice of cutters always leaves a way to cut the rest of that job, though it may leave a later one short. While there's work, each step checks a cutter that has unchecked wear, or cuts or skips a job. A running mill only rests once every job is done or skipped, and stopping it leaves no cut unchecked. A step can't panic, apart from a count that overflows, a key of the log that's taken, or one of the store's own checks on its tables.
 6. **Accepted jobs.** A job that's accepted has just the operations that were asked for, on the materials of the discs in the rack. Sending it again succeeds and changes nothing, unless one of its discs now has another material. No step, and no command but that job's `DROP`, takes it away or alters its operations. This is proved of `commands.run` and `State.step`, which make all of today's changes. The queue is proved to take a new job while there's room, but it's only tested that a good `JOB` gets that far.
+7. **Repeats.** The reply that `commands.run` makes for an accepted `JOB` is `OK` and its number alone if it queued a new job. Otherwise nothing changed, and the reply goes on with `repeat` and that job's status.
 
-**Where the proofs stop.** They're about the state, and not about the lines that are read or sent. They take the store's word for its tables, its indexes and its saving. Most of them start from a valid state: a new mill is one, and each change keeps it so, but data that's read from the disk is only partly tested for that. They don't say that the oldest job goes first, that the most worn cutter is chosen, that the right disc is mounted, how soon a check comes, that a stopped mill cuts nothing, that `START` retries the skipped jobs, or that a night ends.
+**Where the proofs stop.** They're about the state and that one reply, and not about the lines that are read or sent. They take the store's word for its tables, its indexes and its saving. Most of them start from a valid state: a new mill is one, and each change keeps it so, but data that's read from the disk is only partly tested for that. They don't say that the oldest job goes first, that the most worn cutter is chosen, that the right disc is mounted, how soon a check comes, that a stopped mill cuts nothing, that `START` retries the skipped jobs, or that a night ends.
 
 **Checked on every change as well,** which isn't saved if it breaks one: every cutter is either in the mill or on the scrap list; no job keeps an unchecked cut by a cutter that's scrapped as broken; and a job that's done never changes. It's proved that no change to a valid state breaks these. The store checks that no two jobs have one name.
 
-**The rest is only tested,** including the parser, that each other command makes the right call on the state, the replies and listings, the log, the report, the loop that keeps the mill stepping in real time, and what survives a power failure.
+**The rest is only tested,** including the parser, that each other command makes the right call on the state, the other replies and the listings, the log, the report, the loop that keeps the mill stepping in real time, and what survives a power failure.
 - In random nights, an auditor that knows when each cutter really snapped reads the log. It checks that no spoiled job is called done, that exactly the doubtful work is undone, that no job is skipped which could be finished, that each cut leaves a way to finish its job, and that following the report finishes every job. It also audits jobs whose cutters have no life to spare.
 - On random queues that leave no life to spare, no job is skipped for a cutter that the report didn't ask for.
 - Simulations cover crashes, power failures, full disks and clients that act at once.

@@ -63,11 +63,14 @@ pub fn run(edit state: State, command: Command, flawed: Percent) -> Text {
     :add_disc(disc, material) => state.add_disc(disc, material)
     :eject(disc) => state.eject_disc(disc)
     :submit(job, orders) => {
-      earlier = state.operations_of(job)
+      existing = state.job_named(job)
+      earlier = existing?.operations else []
       found = List.filled_by(orders.size, at => look_up(state, orders[at], earlier.get(at)))
       prove if asks_for(orders, earlier, state) { identical(found, earlier) }
       operations = Operations.of(found) else fail Rejection.too_many
-      return "OK {state.submit(job, operations)}"
+      id = state.submit(job, operations)
+      if existing is some(repeated) { return "OK {id} repeat {repeated.status().name}" }
+      return "OK {id}"
     }
     :drop(job) => state.drop_job(job)
     :load(pocket, kind, life) => {

@@ -1,4 +1,4 @@
-import ./helpers { ask, given, listing, run_night }
+import ./helpers { ask, given, listing, run_night, step }
 
 test "a cutter goes from its pocket to the scrap list" {
   var state = State.new()
@@ -43,7 +43,7 @@ test "jobs are listed in the order they came, and a repeat isn't queued twice" {
   given(edit state, ["DISC z1 zirconia"])
   expect ask(edit state, "JOB molar rough:z1:flat:800 finish:z1:ball:300") == "OK 1"
   expect ask(edit state, "JOB bridge finish:z1:ball:900") == "OK 2"
-  expect ask(edit state, "JOB molar rough:z1:flat:800 finish:z1:ball:300") == "OK 1"
+  expect ask(edit state, "JOB molar rough:z1:flat:800 finish:z1:ball:300") == "OK 1 repeat queued"
   expect ask(edit state, "JOB molar rough:z1:flat:800") == "ERR taken"
   expect listing(edit state, "JOBS") == ["job molar queued cut 0/2", "job bridge queued cut 0/1"]
 
@@ -57,13 +57,25 @@ test "a job that's sent again after its disc was ejected gets its number, and is
   given(edit state, ["DISC z1 zirconia", "LOAD 1 ball 900", "JOB molar finish:z1:ball:300"])
   run_night(edit state)
   given(edit state, ["EJECT z1"])
-  expect ask(edit state, "JOB molar finish:z1:ball:300") == "OK 1"
+  expect ask(edit state, "JOB molar finish:z1:ball:300") == "OK 1 repeat done"
   expect ask(edit state, "JOB inlay finish:z1:ball:300") == "ERR no_disc"
 
   // The same words now ask for a wax crown, which hasn't been cut.
   given(edit state, ["DISC z1 wax"])
   expect ask(edit state, "JOB molar finish:z1:ball:300") == "ERR taken"
   expect listing(edit state, "JOBS") == ["job molar done cut 1/1"]
+}
+
+test "a repeat gives the status of a job that's unchecked or skipped, and doesn't retry it" {
+  var state = State.new()
+  given(edit state, ["DISC w wax", "LOAD 1 ball 900"])
+  given(edit state, ["JOB a finish:w:flat:5", "JOB b finish:w:ball:5", "START"])
+  step(edit state)
+  step(edit state)
+  expect ask(edit state, "JOB a finish:w:flat:5") == "OK 1 repeat skipped"
+  expect ask(edit state, "JOB b finish:w:ball:5") == "OK 2 repeat unchecked"
+  expect listing(edit state, "JOBS")
+    == ["job a skipped cut 0/1 short of flat", "job b unchecked cut 1/1"]
 }
 
 test "a job with a bad operation is refused" {

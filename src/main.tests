@@ -80,6 +80,9 @@ test "when clients take one pocket or one job name at once, only one gets it" {
       jobs = tasks.map_index(3, i => send("client-{i}", "JOB crown finish:z1:ball:{i + 1}"))
       expect jobs.count(reply => reply == "OK 1") == 1
       expect jobs.count(reply => reply.starts_with("ERR taken ")) == 2
+
+      twins = tasks.map_index(3, i => send("client-{i}", "JOB inlay finish:z1:ball:5"))
+      expect twins.sorted() == ["OK 2", "OK 2 repeat queued", "OK 2 repeat queued"]
     })
   })
 }
@@ -187,8 +190,10 @@ test "whatever fails, an accepted job is kept, and its breakage and its wear are
       accepted
     })
 
-    if reply == "OK 1" { expect send("bo", "JOBS").starts_with("OK 1\n") }
-    expect send("bo", job) == "OK 1"
+    is_kept = send("bo", "JOBS").starts_with("OK 1\n")
+    if reply == "OK 1" { expect is_kept }
+    again = send("bo", job)
+    if is_kept { expect again.starts_with("OK 1 repeat ") } else { expect again == "OK 1" }
     expect send("bo", "WAIT 9") == "OK idle"
     expect send("bo", "JOBS") == "OK 1\njob crown done cut 2/2 doubted 2"
     expect send("bo", "SCRAP") == "OK 1\ncutter 1 ball life 350/500 broken from pocket 1"

@@ -185,10 +185,9 @@ pub fn State.submit(edit self, name: Name, operations: Operations) -> JobId {
   id
 }
 
-// This is empty if no job has that name.
-pub fn State.operations_of(self, name: Name) -> List<Operation> {
-  (_, job) = @jobs.find(it => it.name, name) else return []
-  job.operations
+pub fn State.job_named(self, name: Name) -> Job? {
+  (_, job) = try @jobs.find(it => it.name, name)
+  job
 }
 
 pub fn State.drop_job(edit self, name: Name) {
