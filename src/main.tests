@@ -145,6 +145,42 @@ test "a stop frees the mill from a very long pass" {
   })
 }
 
+// Takes the mill one second into five hours of cobalt-chrome.
+fn begin_long_pass() {
+  given(["DISC c cocr", "LOAD 1 ball 2000000", "JOB bar finish:c:ball:120000", "START"])
+  wait(1s)
+}
+
+test "dropping its job ends a pass, whose wear and time stay booked" {
+  with_server(() => {
+    begin_long_pass()
+    given(["JOB crown finish:c:ball:400", "DROP bar"])
+    expect send("ann", "WAIT 9") == "OK idle"
+    expect send("ann", "JOBS") == "OK 1\njob crown done cut 1/1"
+    expect send("ann", "CUTTERS").contains(" life 1036800/2000000 ")
+    expect send("ann", "REPORT").lines()[1] == "mill idle after 5:02:40"
+  })
+}
+
+test "removing its cutter ends a pass" {
+  with_server(() => {
+    begin_long_pass()
+    given(["REMOVE 1", "LOAD 1 ball 5000", "JOB crown finish:c:ball:400"])
+    expect send("ann", "WAIT 9") == "OK idle"
+    expect send("ann", "JOBS") == "OK 2\njob bar done cut 1/1\njob crown done cut 1/1"
+  })
+}
+
+test "another job, another cutter or a refused request doesn't end a pass" {
+  with_server(() => {
+    begin_long_pass()
+    given(["LOAD 2 flat 100", "JOB crown finish:c:ball:400", "DROP crown", "REMOVE 2"])
+    expect send("ann", "DROP nobody").starts_with("ERR no_job ")
+    expect send("ann", "WAIT 3") == "OK working"
+    expect send("ann", "JOBS") == "OK 1\njob bar unchecked cut 1/1"
+  })
+}
+
 test "the mill goes on by itself after a full disk" {
   with_server(() => {
     queue_crown()
