@@ -181,6 +181,74 @@ test "another job, another cutter or a refused request doesn't end a pass" {
   })
 }
 
+type JobName = bar | earlier | later | nobody
+type NearPocket = Int where 1 <= it <= 6
+
+type Interruption =
+  | drop(JobName)
+  | submit(JobName)
+  | remove(NearPocket)
+  | load(NearPocket)
+  | weaken(NearPocket)
+  | eject
+  | start
+  | stop_and_start
+
+type Interruptions = List<Interruption> where it.size <= 5
+
+fn Interruption.request(self) -> Text {
+  match self {
+    :drop(job) => "DROP {job.name}"
+    :submit(job) => "JOB {job.name} finish:w:flat:50"
+    :remove(pocket) => "REMOVE {pocket}"
+    :load(pocket) => "LOAD {pocket} ball 900000"
+    :weaken(pocket) => "BREAK {pocket} 0"
+    :eject => "EJECT w"
+    :start => "START"
+    :stop_and_start => "STOP\nSTART"
+  }
+}
+
+fn cuts_logged() -> Int { send("ann", "LOG").count(" wear ") }
+
+// The bar's second pass takes a real minute. Pocket 3 has a spare, pocket 4 has the cutter of its
+// first pass, and the one in pocket 5 has been scrapped. A crown is always waiting.
+test "only a stop, or the loss of its own job or cutter, cuts a pass short" (
+  is_rough: Bool,
+  snapping: NearPocket,
+  interruptions: Interruptions,
+) {
+  with_server(() => {
+    given(["DISC w wax", "LOAD 1 ball 90000", "LOAD 2 ball 180000", "LOAD 3 ball 900000"])
+    given(["LOAD 4 flat 900", "LOAD 5 tiny 50", "LOAD 6 fine 900", "LOAD 7 crown 900"])
+    pass = if is_rough { "rough" } else { "finish" }
+    pockets: List<Int> = if is_rough { [1, 2] } else { [2] }
+    given(["BREAK {snapping} 0", "JOB earlier finish:w:tiny:50"])
+    given(["JOB bar rough:w:flat:50 {pass}:w:ball:180000", "JOB crown finish:w:crown:50"])
+    given(["JOB later finish:w:fine:50", "START"])
+    wait(5s)
+    booked = 2 + pockets.size
+    expect cuts_logged() == booked
+
+    // They're sent together, so a name or a pocket may be in use again before the mill looks.
+    _ = send("ann", (interruptions.map(each => each.request()) + ["JOBS"]).join("\n"))
+    is_ended = interruptions.any(each => match each {
+      :drop(job) => job is :bar
+      :remove(pocket) => pockets.has(pocket)
+      :stop_and_start => true
+      :submit(_) | :load(_) | :weaken(_) | :eject | :start => false
+    })
+
+    if not is_ended {
+      wait(55s)
+      expect cuts_logged() == booked
+    }
+
+    wait(5s)
+    expect cuts_logged() > booked
+  })
+}
+
 test "the mill goes on by itself after a full disk" {
   with_server(() => {
     queue_crown()
