@@ -4,7 +4,6 @@
 - **Whose cuts does a breakage put in doubt?** SPEC.md says "everything cut since that tool's last good check". This is read as everything *that tool* cut, in any job, and every later operation of those jobs, whichever cutter cut it. Other cutters' work on other jobs stands. If it meant all work by all cutters, an idle spare could undo a whole night.
 - **May a roughing pass change cutters partway?** SPEC.md only demands enough life for a finishing pass. Here a roughing pass may use up one cutter and go on with a duplicate. Neither is checked until the operation is over.
 - **When is morning?** SPEC.md gives no hour. The mill works until its queue is empty or it's stopped, and never skips a job for lack of time.
-- **Should a pass be interruptible?** A pass is booked whole as it begins. So a `STOP`, or a `REMOVE` of its cutter, one second into a five-hour pass reports the job done. After that `REMOVE`, or a `DROP` of the job, the cutter's wear is spent and later jobs still wait out the five hours, unless someone sends `STOP` and `START`. The other way is to book a pass as it ends, and have those commands wait for it or abandon it.
 - **Should wear be budgeted across jobs?** It's budgeted for one job at a time. With two cutters of 100 points, and four jobs that are finishing passes of 30, 30, 70 and 70, the last is skipped though all four could fit. The report warns of it. Planning the whole queue would be a much larger search, and a breakage or a new job would undo the plan.
 - **Are ten finishing passes for each cutter type enough?** A 14-unit bridge with a pass for each unit is refused, and has to be split or have passes merged. The limit keeps the exact budget quick, and each further pass can double its time.
 - **Is everyone who can connect trusted?** There's no sign-in, so anyone can drop a job, `BREAK` a cutter, or use up the million cutters for good. A `WAIT` also keeps its connection after its client hangs up, since that looks the same as a client that has only finished sending. With a limit of 1,024 open files, 704 of those shut everyone out, `STOP` included, until they end. Ending them early would cut short the `WAIT` of a client that's still reading.
@@ -17,6 +16,7 @@
 5. A job is skipped only if the cutters in the mill can't finish it, and it doesn't hold up the others.
 6. A job that the mill has accepted isn't lost or queued twice, even if the power fails.
 7. The reply to a `JOB` always says whether it queued new work. Only `ERR unsure` can't, and sending the job again settles it.
+8. The mill never keeps jobs waiting for a pass whose job was dropped, or whose cutter was removed.
 
 ## Other rules
 - Jobs are cut in the order they came, so a recut goes ahead of later jobs. They aren't regrouped to save disc swaps, and no life is held back for a later job.
@@ -27,6 +27,7 @@
 - Cutters only break while they cut, and a check is never wrong.
 - A disc never runs out of room, so a recut needs only cutters and time.
 - Each step is saved and shown as it begins, and its time passes afterward. A `STOP` or a restart cuts that time short, but never leaves an operation half cut. The checks that `STOP` and `REMOVE` make take no real time.
+- A pass that's ended early still counts as cut, so a `STOP`, or a `REMOVE` of its cutter, one second into a job's last pass reports the job done. The disc swap and the tool changes that lead into a pass count as part of it.
 - The mill's clock counts only working time. A disc swap takes 45 s, a tool change 15 s and a check 20 s. It cuts 3,000 mm a minute in wax, 2,000 in PMMA, 1,200 in zirconia, 600 in titanium and 400 in cobalt-chrome.
 - A job keeps its name and its place among the 1,000 until it's dropped, even once it's done. Sending it again unchanged is a repeat, even if its disc has been ejected, and doesn't retry it if it was skipped. If that disc's name has gone to another material, it's a different job, and gets `ERR taken`.
 - The quota of a million cutters counts scrapped ones too. After it, every `LOAD` gets `ERR full`, and the mill works on with the cutters that it has.

@@ -71,6 +71,8 @@ A write is on disk before its `OK`. After `ERR unsaved` nothing changed, but aft
 
 A `JOB` that's sent again queues nothing, and gets `OK NUMBER repeat STATUS`, such as `OK 1 repeat done`, with the status that `JOBS` gives it. **To order a remake,** send the job under a new name, or `DROP` the old one first.
 
+A pass is booked whole as it begins, with its wear and its time on the mill's clock. A `DROP` of its job, or a `REMOVE` of any cutter that it used, ends its real time at once, as `STOP` does, and the mill goes on to its next step.
+
 A cutter's life is in points. Each millimeter costs 1 point in `wax` or `pmma`, 2 in `zirconia`, 5 in `titanium` and 8 in `cocr`.
 
 In the report, `replace` is a pocket whose cutter broke or wore out, and `low` is a cutter with under a tenth of its life left. `need` is a type that would run out during the work that's left, either as things stand or once the other needs are met. It comes with all of that work's wear and its longest finishing pass. Adding one cutter with that life is enough, if nothing breaks. Ask before `START` to see what will be short tonight.
@@ -95,6 +97,7 @@ The numbers are those of the rules in NOTES.md. `is_safe_change` in src/safety.s
 **The rest is only tested,** including the parser, that each other command makes the right call on the state, the other replies and the listings, the log, the report, the loop that keeps the mill stepping in real time, and what survives a power failure.
 - In random nights, an auditor that knows when each cutter really snapped reads the log. It checks that no spoiled job is called done, that exactly the doubtful work is undone, that no job is skipped which could be finished, that each cut leaves a way to finish its job, and that following the report finishes every job. It also audits jobs whose cutters have no life to spare.
 - On random queues that leave no life to spare, no job is skipped for a cutter that the report didn't ask for.
+- Random requests are sent during a pass, which has to end at once if it loses its job or a cutter, or the mill is stopped, and otherwise take its whole time.
 - Simulations cover crashes, power failures, full disks and clients that act at once.
 - test/full_night.py runs a full queue of the largest jobs through the built server, and kills it partway.
 - `slow/cutter_quota.py tmp/main` loads a million cutters into the built server, restarts it, and checks the refusal and the whole scrap list. It takes two minutes, so it's run by hand.

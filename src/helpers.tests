@@ -47,7 +47,7 @@ pub fn run_night(edit state: State, check_every: Wear = 50_000) {
 
 pub fn step(edit state: State, check_every: Wear = 50_000) {
   before = copy state
-  state.step(check_every)
+  _ = state.step(check_every)
   expect broken_rule(before, state) == none
 }
 

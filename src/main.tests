@@ -6,8 +6,8 @@ import server/scenarios {
 
 with scenarios
 
-fn with_server(scenario: fn()) {
-  scenarios.run(main, settings: ["--listen", "127.0.0.1:8090", "--flawed", "0"], scenario)
+fn with_server(flags: [Str] = ["--flawed", "0"], scenario: fn()) {
+  scenarios.run(main, settings: ["--listen", "127.0.0.1:8090"] + flags, scenario)
 }
 
 // Sends a request on the named connection, which stays open. Returns the reply, which is empty if
@@ -178,6 +178,28 @@ test "another job, another cutter or a refused request doesn't end a pass" {
     expect send("ann", "DROP nobody").starts_with("ERR no_job ")
     expect send("ann", "WAIT 3") == "OK working"
     expect send("ann", "JOBS") == "OK 1\njob bar unchecked cut 1/1"
+  })
+}
+
+test "a DROP that can't be saved doesn't end a pass" {
+  with_server(() => {
+    begin_long_pass()
+    set_disk_fault(:full)
+    expect send("ann", "DROP bar").starts_with("ERR unsaved ")
+    set_disk_fault(:ok)
+    expect send("ann", "WAIT 9") == "OK working"
+  })
+}
+
+test "a DROP doesn't shorten the check that follows its job's pass" {
+  with_server(["--flawed", "0", "--speed", "1"], () => {
+    given(["DISC w wax", "LOAD 1 ball 900", "JOB a finish:w:ball:50", "START"])
+    wait(65s)  // The pass is over after 61 s, and the check after 81.
+    given(["DROP a", "JOB b finish:w:ball:50"])
+    wait(10s)
+    expect send("ann", "JOBS") == "OK 1\njob b queued cut 0/1"
+    wait(10s)
+    expect send("ann", "JOBS").ends_with(" cut 1/1")
   })
 }
 

@@ -71,9 +71,19 @@ pub fn State.activity(self) -> Activity {
   if not @is_running { :stopped } else if @has_work() { :working } else { :idle }
 }
 
+// A pass that has been booked, and whose real time may still be passing. It holds IDs, since a name
+// or a pocket may be used again.
+pub data BookedPass { job: JobId, cutters: List<CutterId> }
+
+// Whether the pass's job has been dropped, or one of its cutters has left the mill.
+pub fn State.has_lost(self, pass: BookedPass) -> Bool {
+  not @jobs.has(pass.job) or pass.cutters.any(cutter => @scrap.has(cutter))
+}
+
 // Checks one cutter, or else cuts or skips the next job's next operation. Checks take time, so a
 // cutter only gets one after `check_every` wear, when it's worn out, or when the queue is empty.
-pub fn State.step(edit self, check_every: Wear) {
+// Returns the pass, if it cut one.
+pub fn State.step(edit self, check_every: Wear) -> BookedPass? {
   // A panic would hold up the whole queue. Only a count that overflows or the store can cause one.
   claim never panics except [
     Journal.record,
@@ -95,16 +105,17 @@ pub fn State.step(edit self, check_every: Wear) {
   claim keeps_every_job(old self, self)
   claim if (old self).is_valid() { is_safe_change(old self, self) }
 
-  if not @is_running { return }
+  if not @is_running { return none }
   next_job = @next_job()
   for pocket in @magazine.unchecked() {
     cutter = @magazine.cutters[pocket]
     if cutter.unchecked_wear() >= check_every or cutter.life == 0 or next_job is none {
-      return @check_cutter(pocket)
+      @check_cutter(pocket)
+      return none
     }
   }
 
-  if next_job is some(id) { @work_on(id) }
+  @work_on(try next_job)
 }
 
 // The oldest job that has something left to cut, so a recut goes ahead of later jobs.
@@ -122,7 +133,7 @@ spec fn State.is_queued(self, id: JobId) -> Bool { @jobs.row(id)?.status() == :q
 
 // The whole rest of the job is budgeted before each operation, so no wear is spent on a job that
 // can't be finished.
-fn State.work_on(edit self, id: JobId) {
+fn State.work_on(edit self, id: JobId) -> BookedPass? {
   proved require @is_queued(id)
 
   // **Skipping.** The job gets its next cut if there's any way to finish it, and otherwise leaves
@@ -141,13 +152,14 @@ fn State.work_on(edit self, id: JobId) {
   job = @job(id)
   if @magazine.shortage(job.remaining()) is some(kind) {
     @edit_job(id, skipped => skipped.skip(kind))
-    return @journal.record("skip {job.name} short of {kind}")
+    @journal.record("skip {job.name} short of {kind}")
+    return none
   }
 
   @cut_next(id, job)
 }
 
-fn State.cut_next(edit self, id: JobId, job: Job) {
+fn State.cut_next(edit self, id: JobId, job: Job) -> BookedPass {
   proved require job.cuts.size < job.operations.size
   proved require @jobs.row(id) == job and @magazine.can_finish(job.remaining())
   claim @jobs.row(id) is some(now)
@@ -182,6 +194,7 @@ fn State.cut_next(edit self, id: JobId, job: Job) {
   }
 
   prove if (old self).is_valid() { @has_each_cutter_once() }
+  BookedPass { job: id, cutters }
 }
 
 // Puts each stint's cutter in the spindle and logs its work. Returns those cutters.

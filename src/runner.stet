@@ -21,14 +21,17 @@ pub fn run(speed: Speed, check_every: Wear) {
 
 fn take_step(speed: Speed, check_every: Wear) {
   if not wait_until(forever, state => state.has_work()) { return }
-  (seconds, stops) = database.change(rules.no_caller(), (state, _) => {
+  (seconds, stops, booked) = database.change(rules.no_caller(), (state, _) => {
     began = state.journal.seconds
-    state.step(check_every)
-    (state.journal.seconds - began, state.stops)
+    pass = state.step(check_every)
+    (state.journal.seconds - began, state.stops, pass)
   })
 
   // A stop ends the wait, so that a pass whose length was mistyped can't tie the mill up for days.
-  _ = wait_until(Duration.from_seconds(seconds) / speed, state => state.stops != stops)
+  // So does the loss of the pass's job or cutter, which leaves nothing to wait for.
+  _ = wait_until(Duration.from_seconds(seconds) / speed, state => {
+    state.stops != stops or (booked is some(pass) and state.has_lost(pass))
+  })
 }
 
 // Returns false if the time runs out first, or if the task is canceled.
