@@ -102,6 +102,7 @@ pub fn State.step(edit self, check_every: Wear) -> BookedPass? {
     (old @magazine.cutters).get(pocket) is some(cutter) and cutter.life < cutter.checked_life
   }
 
+  claim names_the_pass(old self, self, result)
   claim keeps_every_job(old self, self)
   claim if (old self).is_valid() { is_safe_change(old self, self) }
 
@@ -146,6 +147,7 @@ fn State.work_on(edit self, id: JobId) -> BookedPass? {
       now.cuts == was.cuts and now.status() is :skipped
     }
 
+  claim names_the_pass(old self, self, result)
   claim keeps_every_job(old self, self)
   claim if (old self).is_valid() { is_safe_change(old self, self) }
 
@@ -166,6 +168,7 @@ fn State.cut_next(edit self, id: JobId, job: Job) -> BookedPass {
     and now.short_of == job.short_of
     and has_cut_the_next(job, now, old @magazine, @magazine)
   claim @magazine.can_finish(job.remaining()[1..])
+  claim names_the_pass(old self, self, result)
   claim keeps_every_job(old self, self)
   claim if (old self).is_valid() { is_safe_change(old self, self) }
 
