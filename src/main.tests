@@ -344,3 +344,28 @@ test "a technician and a designer can both act while the mill is cutting" {
       == "OK 1\ncutter 2 ball life 167000/200000 in spindle from pocket 2"
   })
 }
+
+// ## Waiting
+
+// Has that many more clients send a WAIT, which gets no reply yet.
+fn begin_waits(group: Str, count: Int, seconds: Int) {
+  replies = tasks.map_index(count, i => write_bytes("{group}-{i}", "WAIT {seconds}\n", 100ms))
+  expect replies.all(reply => reply.bytes().is_empty())
+}
+
+// Reads what has been sent to that connection since its last request.
+fn hear(connection: Str) -> Text { write_bytes(connection, "", 100ms).bytes().utf8_lossy() }
+
+test "when 256 clients are waiting, another is refused, and can still stop the mill" {
+  with_server(() => {
+    begin_long_pass()
+    begin_waits("waiter", 256, 3600)
+    expect write_bytes("bo", "WAIT 5\n", 100ms).bytes().starts_with("ERR full ")
+    expect send("bo", "WAIT 0") == "OK working"
+    expect send("bo", "STOP") == "OK"
+    expect tasks.map_index(256, i => hear("waiter-{i}")).all(reply => reply == "OK stopped\n")
+
+    given(["JOB bar2 finish:c:ball:120000", "START"])
+    expect send("bo", "WAIT 1") == "OK working"
+  })
+}
