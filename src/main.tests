@@ -1,7 +1,7 @@
 // These tests run the real main on a simulated network, disk and clock.
 import tasks
 import server/scenarios {
-  checkpoint, power_loss, send_sigterm, set_disk_fault, start, wait, write_bytes,
+  checkpoint, close, power_loss, send_sigterm, set_disk_fault, start, wait, write_bytes,
 }
 
 with scenarios
@@ -347,19 +347,14 @@ test "a technician and a designer can both act while the mill is cutting" {
 
 // ## Waiting
 
-// Has that many more clients send a WAIT, which gets no reply yet.
-fn begin_waits(group: Str, count: Int, seconds: Int) {
-  replies = tasks.map_index(count, i => write_bytes("{group}-{i}", "WAIT {seconds}\n", 100ms))
-  expect replies.all(reply => reply.bytes().is_empty())
-}
-
 // Reads what has been sent to that connection since its last request.
 fn hear(connection: Str) -> Text { write_bytes(connection, "", 100ms).bytes().utf8_lossy() }
 
 test "when 256 clients are waiting, another is refused, and can still stop the mill" {
   with_server(() => {
     begin_long_pass()
-    begin_waits("waiter", 256, 3600)
+    early = tasks.map_index(256, i => write_bytes("waiter-{i}", "WAIT 3600\n", 100ms))
+    expect early.all(reply => reply.bytes().is_empty())
     expect write_bytes("bo", "WAIT 5\n", 100ms).bytes().starts_with("ERR full ")
     expect send("bo", "WAIT 0") == "OK working"
     expect send("bo", "STOP") == "OK"
@@ -367,5 +362,44 @@ test "when 256 clients are waiting, another is refused, and can still stop the m
 
     given(["JOB bar2 finish:c:ball:120000", "START"])
     expect send("bo", "WAIT 1") == "OK working"
+  })
+}
+
+// Has 300 new clients send a WAIT at once. Returns the connections of those that weren't refused.
+fn crowd_in(group: Str, seconds: Int) -> List<Text> {
+  names = List.filled_by(300, i => "{group}-{i}")
+  replies = tasks.map(names, name => write_bytes(name, "WAIT {seconds}\n", 100ms).bytes())
+  var waiting = List<Text>()
+  for at, reply in replies {
+    if reply.is_empty() { waiting.push(names[at]) } else { expect reply.starts_with("ERR full ") }
+  }
+
+  waiting
+}
+
+type WaitEnding = time_up | hang_up_then_time_up | stop | hang_up_then_stop | out_of_work
+
+test "just 256 WAITs get a place, and all give it up, however they end" {
+  ending = each(WaitEnding.all)
+  with_server(() => {
+    begin_long_pass()
+    waiting = crowd_in("first", if ending is :time_up | :hang_up_then_time_up { 3 } else { 3600 })
+    expect waiting.size == 256
+
+    if ending is :hang_up_then_time_up | :hang_up_then_stop {
+      for name in waiting { close(name) }
+    }
+
+    match ending {
+      :time_up | :hang_up_then_time_up => wait(3s)
+      :stop | :hang_up_then_stop => given(["STOP"])
+      :out_of_work => {
+        given(["DROP bar"])
+        wait(1s)
+      }
+    }
+
+    given(["JOB bar2 finish:c:ball:120000", "START"])
+    expect crowd_in("second", 3600).size == 256
   })
 }
