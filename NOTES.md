@@ -6,7 +6,8 @@
 - **When is morning?** SPEC.md gives no hour. The mill works until its queue is empty or it's stopped, and never skips a job for lack of time.
 - **Should wear be budgeted across jobs?** It's budgeted for one job at a time. With two cutters of 100 points, and four jobs that are finishing passes of 30, 30, 70 and 70, the last is skipped though all four could fit. The report warns of it. Planning the whole queue would be a much larger search, and a breakage or a new job would undo the plan.
 - **Are ten finishing passes for each cutter type enough?** A 14-unit bridge with a pass for each unit is refused, and has to be split or have passes merged. The limit keeps the exact budget quick, and each further pass can double its time.
-- **Is everyone who can connect trusted?** There's no sign-in, so anyone can drop a job, `BREAK` a cutter, or use up the million cutters for good. A `WAIT` also keeps its connection after its client hangs up, since that looks the same as a client that has only finished sending. With a limit of 1,024 open files, 704 of those shut everyone out, `STOP` included, until they end. Ending them early would cut short the `WAIT` of a client that's still reading.
+- **Is everyone who can connect trusted?** There's no sign-in, so anyone can drop a job, `BREAK` a cutter, or use up the million cutters for good.
+- **Should a silent connection make way for a `STOP`?** `WAIT`s can't take every connection, but clients that stay connected and silent still can, including those whose `WAIT` got `ERR full`. With 1,024 open files there are 704 connections, and a silent one is kept for ten minutes. A full server could close the silent ones sooner, but their software would have to reconnect.
 
 ## Rules that must always hold
 1. A finishing pass never starts on a cutter with too little life left to complete it.
@@ -17,6 +18,7 @@
 6. A job that the mill has accepted isn't lost or queued twice, even if the power fails.
 7. The reply to a `JOB` always says whether it queued new work. Only `ERR unsure` can't, and sending the job again settles it.
 8. The mill never keeps jobs waiting for a pass whose job was dropped, or whose cutter was removed.
+9. With 1,024 open files or more, `WAIT`s never keep anyone from stopping the mill.
 
 ## Other rules
 - Jobs are cut in the order they came, so a recut goes ahead of later jobs. They aren't regrouped to save disc swaps, and no life is held back for a later job.
@@ -32,4 +34,5 @@
 - A job keeps its name and its place among the 1,000 until it's dropped, even once it's done. Sending it again unchanged is a repeat, even if its disc has been ejected, and doesn't retry it if it was skipped. If that disc's name has gone to another material, it's a different job, and gets `ERR taken`.
 - The quota of a million cutters counts scrapped ones too. After it, every `LOAD` gets `ERR full`, and the mill works on with the cutters that it has.
 - A `need` in the report may be for more life than one cutter can have, or come when no pocket is free. The technician then has to split it or make room, and ask again.
+- A `WAIT` whose client has hung up keeps its place until its time is up or the mill rests, since that looks the same as a client that has only finished sending. A connection that's reset gives it up at once.
 - A connection that's silent for ten minutes is closed.

@@ -62,7 +62,7 @@ A request is one line of words. The reply is `OK …` or `ERR word explanation` 
 | `DROP name` | Cancels a job, or clears away one that's done. |
 | `START` | Starts the mill, and gives the skipped jobs another try. It stays on for jobs that come later. |
 | `STOP` | Checks every cutter that has unchecked cuts, and stops the mill. |
-| `WAIT seconds` | Waits up to that long for the mill to run out of work, and replies `idle`, `stopped` or `working`. |
+| `WAIT seconds` | Waits up to that long for the mill to run out of work, and replies `idle`, `stopped` or `working`. At most 256 may be waiting at once. |
 | `REPORT` | Lists the jobs that were skipped or doubted, and the cutters to replace. |
 | `JOBS`, `DISCS`, `CUTTERS` | List those. A job is `queued`, `unchecked`, `done` or `skipped`. |
 | `SCRAP [after]`, `LOG [after]` | List the next 1,000 scrapped cutters or events after that number. Cutters are numbered as they're loaded, so follow `LOG` to see what's newly scrapped. |
@@ -72,6 +72,8 @@ A write is on disk before its `OK`. After `ERR unsaved` nothing changed, but aft
 A `JOB` that's sent again queues nothing, and gets `OK NUMBER repeat STATUS`, such as `OK 1 repeat done`, with the status that `JOBS` gives it. **To order a remake,** send the job under a new name, or `DROP` the old one first.
 
 A pass is booked whole as it begins, with its wear and its time on the mill's clock. A `DROP` of its job, or a `REMOVE` of any cutter that it used, ends its real time at once, as `STOP` does, and the mill goes on to its next step.
+
+When 256 `WAIT`s are waiting, another that would have to wait gets `ERR full` at once, and its connection stays open. One that's for 0 seconds, or finds the mill idle or stopped, is always answered. `WAIT`s also never get more than seven eighths of the server's connections, so that a `STOP` can get in. That only lowers the limit if the server has under 300 MB of memory, or far fewer than 1,024 open files.
 
 A cutter's life is in points. Each millimeter costs 1 point in `wax` or `pmma`, 2 in `zirconia`, 5 in `titanium` and 8 in `cocr`.
 
@@ -94,12 +96,13 @@ The numbers are those of the rules in NOTES.md. `is_safe_change` in src/safety.s
 
 **Checked on every change as well,** which isn't saved if it breaks one: every cutter is either in the mill or on the scrap list; no job keeps an unchecked cut by a cutter that's scrapped as broken; and a job that's done never changes. It's proved that no change to a valid state breaks these. The store checks that no two jobs have one name.
 
-**The rest is only tested,** including the parser, that each other command makes the right call on the state, the other replies and the listings, the log, the report, the loop that keeps the mill stepping in real time, and what survives a power failure.
+**The rest is only tested,** including the parser, that each other command makes the right call on the state, the other replies and the listings, the log, the report, the loop that keeps the mill stepping in real time, the limit on `WAIT`s, and what survives a power failure.
 - In random nights, an auditor that knows when each cutter really snapped reads the log. It checks that no spoiled job is called done, that exactly the doubtful work is undone, that no job is skipped which could be finished, that each cut leaves a way to finish its job, and that following the report finishes every job. It also audits jobs whose cutters have no life to spare.
 - On random queues that leave no life to spare, no job is skipped for a cutter that the report didn't ask for.
 - Random requests are sent during a pass, which has to end at once if it loses its job or a cutter, or the mill is stopped, and otherwise take its whole time.
 - Simulations cover crashes, power failures, full disks and clients that act at once.
 - test/full_night.py runs a full queue of the largest jobs through the built server, and kills it partway.
+- test/crowded_waits.py crowds the built server with `WAIT`s whose clients hang up, reset or finish sending, under a limit of 1,024 open files, and then stops the mill.
 - `slow/cutter_quota.py tmp/main` loads a million cutters into the built server, restarts it, and checks the refusal and the whole scrap list. It takes two minutes, so it's run by hand.
 
 ## The code

@@ -41,6 +41,6 @@ fn main() {
   options = cli.read<Options>("mill")
   data: Path = options.data?.path() else "data"
   with saved_state.Store = database.open_in(data, saved_state.Options {}) {
-    database.upkeep().run(() => serve(options))
+    with talk.WaitPlaces = talk.new_wait_places() { database.upkeep().run(() => serve(options)) }
   }
 }

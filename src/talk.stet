@@ -2,6 +2,8 @@
 // what's on disk.
 import error
 import net
+import semaphore
+import tasks
 import server/listener
 import server/rules
 import ./commands
@@ -12,6 +14,7 @@ import ./state { Activity, database }
 import ./units { Percent }
 
 const max_line_size = 8_192
+const max_waits = 256
 
 // If every operation names a different missing cutter, the report has 33,000 lines.
 const max_report_memory = 32 << 20
@@ -22,6 +25,17 @@ pub const options: listener.Options = listener.Options {
   shutdown_timeout: 4s,
   files_per_connection: 0,
   memory_per_connection: 512 << 10,  // This is enough for any listing but the report.
+  // Otherwise a burst of WAITs holds later clients in a line, which fills every connection.
+  queues_new_callers: false,
+}
+
+// A WAIT holds one of these permits while it waits, since it keeps its connection even if its
+// client has hung up.
+pub shared port WaitPlaces = semaphore.Semaphore
+
+// With little memory the listener has few connections, and some have to be left for a STOP.
+pub fn new_wait_places() -> semaphore.Semaphore {
+  semaphore.Semaphore.new(min(max_waits, options.effective_max_connections() * 7 / 8))
 }
 
 pub fn handle_connection(edit connection: listener.Connection, flawed: Percent) {
@@ -61,20 +75,32 @@ fn respond(edit connection: listener.Connection, line: [u8], flawed: Percent) ->
   }
 }
 
-// Waits until the mill has nothing to do, the time is up or the server is shutting down. A client
-// that has closed its sending side may still be reading, so that doesn't end the wait.
+// Only a WAIT that has to wait needs a place. A client that has closed its sending side may still
+// be reading, so that doesn't end the wait.
 fn wait_for_mill(edit connection: listener.Connection, timeout: Duration) -> Activity {
-  connection.flush()
   deadline = Clock.monotonic() + timeout
-  loop {
-    activity = database.state().activity()
-    left = deadline - Clock.monotonic()
-    if activity is not :working or left <= 0s or listener.is_draining() { return activity }
+  if answer_to_wait(deadline) is some(activity) { return activity }
 
-    // A shutdown doesn't end this wait, so it's kept short.
-    news = database.watch(state => not state.has_work())
-    _ = connection.wait_for(news.key, min(left, 1s), () => news.is_due())
+  semaphore.with_permit(WaitPlaces, 0s, () => {
+    connection.flush()
+    loop {
+      if answer_to_wait(deadline) is some(activity) { return activity }
+
+      // A shutdown doesn't end this wait, so it's kept short.
+      news = database.watch(state => not state.has_work())
+      _ = connection.wait_for(news.key, min(deadline - Clock.monotonic(), 1s), () => news.is_due())
+    }
+  }) catch tasks.CancelReason(reason) {
+    if reason is :timed_out { fail Rejection.full }
+    fail listener.EndReason.aborted
   }
+}
+
+// This is none until the mill has nothing to do, the time is up or the server is shutting down.
+fn answer_to_wait(deadline: MonotonicTime) -> Activity? {
+  activity = database.state().activity()
+  is_over = activity is not :working or Clock.monotonic() >= deadline or listener.is_draining()
+  if is_over { activity } else { none }
 }
 
 fn refusal(reason: Rejection) -> Text { "ERR {reason.name} {reason.explanation}" }
