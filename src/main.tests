@@ -403,3 +403,34 @@ test "just 256 WAITs get a place, and all give it up, however they end" {
     expect crowd_in("second", 3600).size == 256
   })
 }
+
+// ## The options
+
+// Cuts three jobs of 1,000 points each, with a cutter that snaps during the second. Lists them.
+fn night_with_breakage() -> Text {
+  given(["DISC w wax", "LOAD 1 ball 10000", "LOAD 2 ball 20000", "BREAK 1 1500"])
+  for name in ["a", "b", "c"] { given(["JOB {name} finish:w:ball:1000"]) }
+  given(["START", "WAIT 9"])
+  send("ann", "JOBS")
+}
+
+test "a cutter is checked after the wear that --check-every gives" {
+  with_server(["--flawed", "0", "--check-every", "1000"], () => {
+    expect night_with_breakage().lines()
+      == ["OK 3", "job a done cut 1/1", "job b done cut 1/1 doubted 1", "job c done cut 1/1"]
+  })
+}
+
+test "without --check-every, a breakage puts all of a short night in doubt" {
+  with_server(() => {
+    expect night_with_breakage().count(" done cut 1/1 doubted 1") == 3
+  })
+}
+
+test "with --flawed 100, a new cutter snaps" {
+  with_server(["--flawed", "100"], () => {
+    given(["DISC w wax", "LOAD 1 ball 1000", "JOB a finish:w:ball:1000", "START", "WAIT 9"])
+    expect send("ann", "JOBS") == "OK 1\njob a skipped cut 0/1 doubted 1 short of ball"
+    expect send("ann", "SCRAP") == "OK 1\ncutter 1 ball life 0/1000 broken from pocket 1"
+  })
+}
