@@ -1,17 +1,11 @@
 # Notes
 
 ## Open questions
-- **Whose cuts does a breakage put in doubt?** SPEC.md says "everything cut since that tool's last good check". This is read as everything *that tool* cut, in any job, and every later operation of those jobs, whichever cutter cut it. Other cutters' work on other jobs stands. If it meant all work by all cutters, an idle spare could undo a whole night.
-- **May a roughing pass change cutters partway?** SPEC.md only demands enough life for a finishing pass. Here a roughing pass may use up one cutter and go on with a duplicate. Neither is checked until the operation is over.
-- **When is morning?** SPEC.md gives no hour. The mill works until its queue is empty or it's stopped, and never skips a job for lack of time.
-- **Should wear be budgeted across jobs?** It's budgeted for one job at a time. With two cutters of 100 points, and four jobs that are finishing passes of 30, 30, 70 and 70, the last is skipped though all four could fit. The report warns of it. Planning the whole queue would be a much larger search, and a breakage or a new job would undo the plan.
-- **Are ten finishing passes for each cutter type enough?** A 14-unit bridge with a pass for each unit is refused, and has to be split or have passes merged. The limit keeps the exact budget quick, and each further pass can double its time.
-- **Is everyone who can connect trusted?** There's no sign-in, so anyone can drop a job, `BREAK` a cutter, or use up the million cutters for good.
 - **Should a silent connection make way for a `STOP`?** `WAIT`s can't take every connection, but clients that stay connected and silent still can, including those whose `WAIT` got `ERR full`. With 1,024 open files there are 704 connections, and a silent one is kept for ten minutes. A full server could close the silent ones sooner, but their software would have to reconnect.
 
 ## Rules that must always hold
 1. A finishing pass never starts on a cutter with too little life left to complete it.
-2. After a breakage, everything cut since that tool's last good check is treated as doubtful.
+2. After a breakage, everything cut since that tool's last good check is treated as doubtful. That means its own unchecked cuts, in any job, and the later operations of those jobs, whichever cutter cut them. Other cutters' work on other jobs stands.
 3. Every cutter is always in exactly one pocket, the spindle or the scrap list.
 4. A job that's reported done was cut whole and in order, by cutters that hadn't broken.
 5. A job is skipped only if the cutters in the mill can't finish it, and it doesn't hold up the others.
@@ -21,7 +15,12 @@
 9. With 1,024 open files or more, `WAIT`s never keep anyone from stopping the mill.
 
 ## Other rules
-- Jobs are cut in the order they came, so a recut goes ahead of later jobs. They aren't regrouped to save disc swaps, and no life is held back for a later job.
+- Jobs are cut in the order they came, so a recut goes ahead of later jobs. They aren't regrouped to save disc swaps.
+- Wear is budgeted one job at a time, and no life is held back for a later job. So a job may be skipped though the whole queue could have fit, and the report warns of it.
+- A roughing pass may use up one cutter and go on with a duplicate. Neither is checked until the operation is over.
+- Morning has no hour. The mill works until its queue is empty or it's stopped, and never skips a job for lack of time.
+- A job may have ten finishing passes for each cutter type, so one that needs more has to be split or have passes merged.
+- Everyone who can connect is trusted, and may drop a job, `BREAK` a cutter or use up the million cutters.
 - A job isn't begun, or continued, unless the cutters have the life for all the rest of it. One that's skipped partway keeps its good cuts.
 - A skipped job waits for the next `START`, even if a cutter is loaded meanwhile.
 - Each pass takes the most worn cutters that leave enough for the rest of its job, and the lowest pocket in a tie. No cutter is run past its life.

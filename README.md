@@ -91,6 +91,7 @@ The numbers are those of the rules in NOTES.md. `is_safe_change` in src/safety.s
 5. **Skipping.** When its turn comes, a job is skipped if there's no way at all for the mill's cutters to finish it, and otherwise gets its next cut. The mill's choice of cutters always leaves a way to cut the rest of that job, though it may leave a later one short. While there's work, each step checks a cutter that has unchecked wear, or cuts or skips a job. A running mill only rests once every job is done or skipped, and stopping it leaves no cut unchecked. A step can't panic, apart from a count that overflows, a key of the log that's taken, or one of the store's own checks on its tables.
 6. **Accepted jobs.** A job that's accepted has just the operations that were asked for, on the materials of the discs in the rack. Sending it again succeeds and changes nothing, unless one of its discs now has another material. No step, and no command but that job's `DROP`, takes it away or alters its operations. This is proved of `commands.run` and `State.step`, which make all of today's changes. The queue is proved to take a new job while there's room, but it's only tested that a good `JOB` gets that far.
 7. **Repeats.** The reply that `commands.run` makes for an accepted `JOB` is `OK` and its number alone if it queued a new job. Otherwise nothing changed, and the reply goes on with `repeat` and that job's status.
+8. **The pass under way.** A step that cuts a pass names its job, and just those of the mill's cutters that it wore. A step that names no pass wore no cutter. Ending the pass's real time when one of those goes is only tested.
 
 **Where the proofs stop.** They're about the state and that one reply, and not about the lines that are read or sent. They take the store's word for its tables, its indexes and its saving. Most of them start from a valid state: a new mill is one, and each change keeps it so, but data that's read from the disk is only partly tested for that. They don't say that the oldest job goes first, that the most worn cutter is chosen, that the right disc is mounted, how soon a check comes, that a stopped mill cuts nothing, that `START` retries the skipped jobs, or that a night ends.
 
