@@ -1,7 +1,7 @@
 # Notes
 
 ## Open questions
-- **Should a silent connection make way for a `STOP`?** `WAIT`s can't take every connection, but clients that stay connected and silent still can, including those whose `WAIT` got `ERR full`. With 1,024 open files there are 704 connections, and a silent one is kept for ten minutes. A full server could close the silent ones sooner, but their software would have to reconnect.
+- **Should `PLAN` count down the night's last check?** A check's result is shown as it begins, so during the last one every job is `done`, and `WAIT` and `REPORT` say `idle`. `PLAN` agrees with them, and says `idle in 0:00:00`, though up to 35 s of the mill's time are left. Once there's a job to plan, it counts them.
 
 ## Rules that must always hold
 1. A finishing pass never starts on a cutter with too little life left to complete it.
@@ -13,18 +13,23 @@
 7. The reply to a `JOB` always says whether it queued new work. Only `ERR unsure` can't, and sending the job again settles it.
 8. The mill never keeps jobs waiting for a pass whose job was dropped, or whose cutter was removed.
 9. With 1,024 open files or more, `WAIT`s never keep anyone from stopping the mill.
+10. No pass of an ordinary job begins while a rushed job is queued or unchecked.
+11. If `START` follows a `PLAN`, and no cutter turns out broken and nothing else is changed, every job ends as planned, at the planned time.
+12. `PLAN` changes nothing, and never gives away a flaw or a breakage that the mill hasn't found.
 
 ## Other rules
-- Jobs are cut in the order they came, so a recut goes ahead of later jobs. They aren't regrouped to save disc swaps.
+- Rushed jobs are cut first, in the order they were rushed, and then the others in the order they came. A recut keeps its job's place. Jobs aren't regrouped to save disc swaps.
+- A job that's unrushed and then rushed again goes behind the other rushed jobs. `UNRUSH` doesn't retry a skipped job, and neither command is logged.
 - Wear is budgeted one job at a time, and no life is held back for a later job. So a job may be skipped though the whole queue could have fit, and the report warns of it.
 - A roughing pass may use up one cutter and go on with a duplicate. Neither is checked until the operation is over.
 - Morning has no hour. The mill works until its queue is empty or it's stopped, and never skips a job for lack of time.
 - A job may have ten finishing passes for each cutter type, so one that needs more has to be split or have passes merged.
 - Everyone who can connect is trusted, and may drop a job, `BREAK` a cutter or use up the million cutters.
 - A job isn't begun, or continued, unless the cutters have the life for all the rest of it. One that's skipped partway keeps its good cuts.
-- A skipped job waits for the next `START`, even if a cutter is loaded meanwhile.
+- A skipped job waits for the next `START` or its own `RUSH`, even if a cutter is loaded meanwhile.
 - Each pass takes the most worn cutters that leave enough for the rest of its job, and the lowest pocket in a tie. No cutter is run past its life.
-- Besides `--check-every`, a cutter that has cut is checked when it wears out and when the queue is empty. It's scrapped at once if it's broken or has no life left.
+- Besides `--check-every`, a cutter that has cut is checked when it wears out, when the queue is empty, and when a rushed job that's all cut waits on it. Of those that are due, the spindle's goes first, and then the lowest pocket's. A cutter is scrapped at once if it's broken or has no life left.
+- Rushing a job that's already all cut makes its cutters due too. If one of them is found broken, the recut comes next, and the others are due again once that's cut.
 - Cutters only break while they cut, and a check is never wrong.
 - A disc never runs out of room, so a recut needs only cutters and time.
 - Each step is saved and shown as it begins, and its time passes afterward. A `STOP` or a restart cuts that time short, but never leaves an operation half cut. The checks that `STOP` and `REMOVE` make take no real time.
@@ -33,5 +38,7 @@
 - A job keeps its name and its place among the 1,000 until it's dropped, even once it's done. Sending it again unchanged is a repeat, even if its disc has been ejected, and doesn't retry it if it was skipped. If that disc's name has gone to another material, it's a different job, and gets `ERR taken`.
 - The quota of a million cutters counts scrapped ones too. After it, every `LOAD` gets `ERR full`, and the mill works on with the cutters that it has.
 - A `need` in the report may be for more life than one cutter can have, or come when no pocket is free. The technician then has to split it or make room, and ask again.
+- The report's `need` lines come in the order that the mill would first use their types.
+- `PLAN` goes by the statuses that `JOBS` shows, so a job whose last check has begun is done, and has no line. Its times count from when it was asked.
 - A `WAIT` whose client has hung up keeps its place until its time is up or the mill rests, since that looks the same as a client that has only finished sending. A connection that's reset gives it up at once.
-- A connection that's silent for ten minutes is closed.
+- A connection that's silent for ten minutes is closed. Once it has sent a request, it isn't closed sooner to make room, since everyone who can connect is trusted. So silent clients can take every connection, and keep out a `STOP`.
