@@ -73,6 +73,8 @@ pub fn run(edit state: State, command: Command, flawed: Percent) -> Text {
       return "OK {id}"
     }
     :drop(job) => state.drop_job(job)
+    :rush(job) => state.rush_job(job)
+    :unrush(job) => state.unrush_job(job)
     :load(pocket, kind, life) => {
       id = state.load_cutter(pocket, kind, life)
       if Random.below(100) < flawed { state.weaken_cutter(pocket, after: Random.below(life)) }

@@ -78,6 +78,15 @@ test "a repeat gives the status of a job that's unchecked or skipped, and doesn'
     == ["job a skipped cut 0/1 short of flat", "job b unchecked cut 1/1"]
 }
 
+test "a rush has to name one job" {
+  var state = State.new()
+  word = each("RUSH", "UNRUSH")
+  expect ask(edit state, "{word} x") == "ERR no_job"
+  expect ask(edit state, "{word} a:b") == "ERR bad_name"
+  expect ask(edit state, word) == "ERR arguments"
+  expect ask(edit state, "{word} a b") == "ERR arguments"
+}
+
 test "a job with a bad operation is refused" {
   var state = State.new()
   given(edit state, ["DISC z1 zirconia"])

@@ -68,6 +68,7 @@ pub type Job {
   pub readonly cuts: List<Cut> = [],    // One for each of the first operations.
   pub readonly doubted: Size = 0,       // How many cuts breakages have cost it.
   pub readonly short_of: Name? = none,  // The kind of cutter that it was skipped for.
+  pub readonly rush: Size? = none,      // Its place among the rushed jobs, where lower is sooner.
 } where cuts.size <= operations.size
 
 pub Job is store.Row, Equal
@@ -142,3 +143,8 @@ pub fn Job.doubt(edit self, cutter: CutterId) {
 pub fn Job.skip(edit self, short_of: Name) { @short_of = short_of }
 
 pub fn Job.retry(edit self) { @short_of = none }
+
+// A job that's rushed already keeps its place.
+pub fn Job.mark_rushed(edit self, place: Size) { @rush = @rush else place }
+
+pub fn Job.unmark(edit self) { @rush = none }

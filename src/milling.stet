@@ -62,7 +62,7 @@ pub fn State.has_work(self) -> Bool {
     nothing_waits(self)
   }
 
-  @is_running and (@next_job() is not none or not @magazine.unchecked().is_empty())
+  @is_running and (@oldest_queued_job() is not none or not @magazine.unchecked().is_empty())
 }
 
 pub type Activity = stopped | working | idle
@@ -119,7 +119,8 @@ pub fn State.step(edit self, check_every: Wear) -> BookedPass? {
   @work_on(try next_job)
 }
 
-// The oldest job that has something left to cut, so a recut goes ahead of later jobs.
+// Of the queued jobs, the one that was rushed first, or else the oldest. So a recut goes ahead of
+// later jobs.
 fn State.next_job(self) -> JobId? {
   claim if result is some(id) {
     @is_queued(id)
@@ -127,7 +128,18 @@ fn State.next_job(self) -> JobId? {
     every id: JobId { not @is_queued(id) }
   }
 
-  @jobs_that_are(:queued).limit(1).keys().first()
+  rushed = @rushed_jobs_that_are(:queued).keys()
+  rushed.min_by(id => @place_of(id)) else @oldest_queued_job()
+}
+
+fn State.oldest_queued_job(self) -> JobId? { @jobs_that_are(:queued).limit(1).keys().first() }
+
+fn State.place_of(self, id: JobId) -> Size {
+  proved require @jobs.row(id)?.rush is not none
+  claim @jobs.row(id)?.rush == result
+
+  place = @jobs.read(id, job => job.rush) else panic("the ID came from the table")
+  place else panic("the job is rushed")
 }
 
 spec fn State.is_queued(self, id: JobId) -> Bool { @jobs.row(id)?.status() == :queued }

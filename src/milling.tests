@@ -152,3 +152,66 @@ test "stopping the mill or removing the cutter doesn't hide a breakage" {
   expect listing(edit state, "JOBS") == ["job a queued cut 0/1 doubted 1"]
   expect listing(edit state, "SCRAP") == ["cutter 1 ball life 400/500 broken from pocket 1"]
 }
+
+// ## Rushing
+
+// The jobs of the log's passes, in order, for a mill where no pass is shared.
+fn order_of_cutting(state: State) -> Text {
+  events(state, "finish").map(event => "{event.words().list()[1]}").join(" ")
+}
+
+fn four_crowns() -> State {
+  var state = mill(["LOAD 1 ball 900"])
+  for name in "a b c d".words() { given(edit state, ["JOB {name} finish:w:ball:100"]) }
+  state
+}
+
+test "rushed jobs go first, in the order they were rushed, and the others by arrival" {
+  (requests, order) = each(
+    ("RUSH d,RUSH b", "d b a c"),
+    ("RUSH d,RUSH b,RUSH d", "d b a c"),
+    ("RUSH d,RUSH c,UNRUSH d", "c a b d"),
+    ("RUSH d,RUSH b,UNRUSH d,RUSH d", "b d a c"),
+    ("UNRUSH a", "a b c d"),
+  )
+  var state = four_crowns()
+  for request in requests.split(',') { expect ask(edit state, request) == "OK" }
+  expect state.activity() is :stopped
+
+  run_night(edit state)
+  expect order_of_cutting(state) == order
+}
+
+test "a job that's overtaken keeps its cuts, and is skipped if the rush used up its cutter" {
+  var state = mill(["LOAD 1 ball 250", "JOB a finish:w:ball:100 finish:w:ball:100", "START"])
+  step(edit state)
+  given(edit state, ["JOB b finish:w:ball:100", "RUSH b"])
+  run_night(edit state)
+  expect listing(edit state, "JOBS")
+    == ["job a skipped cut 1/2 short of ball", "job b done cut 1/1 rush"]
+}
+
+test "a rushed job that's skipped holds up nobody, and only a RUSH or a START retries it" {
+  var state = mill(["LOAD 1 ball 900", "JOB a finish:w:ball:5", "JOB b finish:w:fine:5", "RUSH b"])
+  run_night(edit state)
+  expect listing(edit state, "JOBS")
+    == ["job a done cut 1/1", "job b skipped cut 0/1 short of fine rush"]
+
+  given(edit state, ["RUSH b"])
+  expect listing(edit state, "JOBS")[1] == "job b queued cut 0/1 rush"
+  step(edit state)
+  given(edit state, ["UNRUSH b"])
+  expect listing(edit state, "JOBS")[1] == "job b skipped cut 0/1 short of fine"
+}
+
+test "the mark lasts through a repeat, a breakage and being done, and goes with a DROP" {
+  job = "JOB a finish:w:ball:100"
+  var state = mill(["LOAD 1 ball 500", "LOAD 2 ball 900", "BREAK 1 0", job, "RUSH a"])
+  expect ask(edit state, job) == "OK 1 repeat queued"
+  run_night(edit state)
+  expect ask(edit state, "{each("RUSH", "UNRUSH")} a") == "ERR done"
+  expect listing(edit state, "JOBS") == ["job a done cut 1/1 doubted 1 rush"]
+
+  given(edit state, ["DROP a", job])
+  expect listing(edit state, "JOBS") == ["job a queued cut 0/1"]
+}

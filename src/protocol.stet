@@ -14,6 +14,8 @@ pub type Command =
   | eject(disc: Name)
   | submit(job: Name, orders: List<Order>)
   | drop(job: Name)
+  | rush(job: Name)
+  | unrush(job: Name)
   | load(pocket: Pocket, kind: Name, life: Wear)
   | remove(pocket: Pocket)
   | weaken(pocket: Pocket, after: Life)
@@ -32,6 +34,8 @@ pub fn parse(line: [u8]) -> Request {
     ["EJECT", disc] => :command(:eject(parse_name(disc)))
     ["JOB", job, _, ..] => :command(:submit(parse_name(job), words[2..].map(parse_order)))
     ["DROP", job] => :command(:drop(parse_name(job)))
+    ["RUSH", job] => :command(:rush(parse_name(job)))
+    ["UNRUSH", job] => :command(:unrush(parse_name(job)))
     ["JOBS"] => :query(:jobs)
     ["LOAD", pocket, kind, life] =>
       :command(:load(parse_pocket(pocket), parse_name(kind), parse_life(life)))
@@ -53,7 +57,7 @@ pub fn parse(line: [u8]) -> Request {
 
 fn is_command(word: Str) -> Bool {
   word is "DISC" | "DISCS" | "EJECT" | "JOB" | "DROP" | "JOBS" | "LOAD" | "REMOVE" | "CUTTERS"
-    | "SCRAP" | "BREAK" | "START" | "STOP" | "WAIT" | "REPORT" | "LOG"
+    | "SCRAP" | "BREAK" | "START" | "STOP" | "WAIT" | "REPORT" | "LOG" | "RUSH" | "UNRUSH"
 }
 
 fn parse_order(word: Str) -> Order {

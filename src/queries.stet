@@ -35,6 +35,7 @@ fn job_line(job: Job) -> Text {
   var line = "job {job.name} {job.status().name} cut {job.cuts.size}/{job.operations.size}"
   if job.doubted > 0 { line.add(" doubted {job.doubted}") }
   if job.short_of is some(kind) { line.add(" short of {kind}") }
+  if job.rush is not none { line.add(" rush") }
   line
 }
 

@@ -14,6 +14,7 @@ pub table Rejection | explanation: Str {
   too_many          | "a job may have 32 operations, and 10 finishing passes for each cutter type"
   no_disc           | "the rack has no such disc"
   no_job            | "there's no such job"
+  done              | "that job is done"
   in_use            | "a job that isn't done needs that disc"
   occupied          | "that pocket has a cutter"
   empty             | "that pocket has no cutter"

@@ -20,6 +20,7 @@ pub data JobIndexes {
   name: store.Index<Text>,
   status: store.Index<Text>,
   unchecked: store.Index<CutterId>,
+  rushed: store.Index<Text>,  // The status again, for just the rushed jobs.
 }
 
 JobIndexes is store.Indexes<JobId, Job> {
@@ -36,8 +37,14 @@ JobIndexes is store.Indexes<JobId, Job> {
       @unchecked.has(cutter) == ((old @unchecked).has(cutter) or job.awaits(cutter))
     }
 
+    claim every name: Text {
+      @rushed.has(name)
+        == ((old @rushed).has(name) or (job.rush is not none and name == job.status().name))
+    }
+
     @name.add_unique(job.name)
     @status.add(job.status().name)
+    if job.rush is not none { @rushed.add(job.status().name) }
     cutters = Set.of(job.cuts.flat_map(cut => cut.unchecked))
     for cutter in cutters {
       invariant every other: CutterId {
@@ -63,6 +70,7 @@ pub type State {
   pub readonly jobs: store.Table<JobId, Job, store.InMemory, JobIndexes> =
     store.Table(max_rows: max_jobs),
   submitted: Size = 0,  // How many jobs there have ever been. Their IDs count from 1.
+  rushes: Size = 0,     // How many RUSHes there have ever been, which gives each its place.
 }
 
 pub State is store.Tables
@@ -201,11 +209,45 @@ pub fn State.drop_job(edit self, name: Name) {
   @jobs.remove(id)
 }
 
+// Also gives a skipped job another try.
+pub fn State.rush_job(edit self, name: Name) {
+  claim keeps_every_job(old self, self)
+  claim if (old self).is_valid() { is_safe_change(old self, self) }
+
+  id = @unfinished_job(name)
+  @rushes += 1
+  place = @rushes
+  @edit_job(id, job => {
+    job.mark_rushed(place)
+    job.retry()
+  })
+}
+
+pub fn State.unrush_job(edit self, name: Name) {
+  claim keeps_every_job(old self, self)
+  claim if (old self).is_valid() { is_safe_change(old self, self) }
+
+  @edit_job(@unfinished_job(name), job => job.unmark())
+}
+
+fn State.unfinished_job(self, name: Name) -> JobId {
+  (id, job) = @jobs.find(it => it.name, name) else fail Rejection.no_job
+  if job.status() is :done { fail Rejection.done }
+  id
+}
+
 fn State.jobs_that_are(
   self,
   status: Status,
 ) -> store.Iter<JobId, Job, store.InMemory, store.ByIndex<JobId>> {
   @jobs.all_with_key(it => it.status, status.name)
+}
+
+fn State.rushed_jobs_that_are(
+  self,
+  status: Status,
+) -> store.Iter<JobId, Job, store.InMemory, store.ByIndex<JobId>> {
+  @jobs.all_with_key(it => it.rushed, status.name)
 }
 
 fn State.job(self, id: JobId) -> Job {
