@@ -39,6 +39,16 @@ pub fn listing(edit state: State, line: Str) -> List<Text> {
   lines[1..].map(each => "{each}")
 }
 
+// Three jobs that each take a minute of roughing and a minute of finishing.
+pub const three_jobs: [Str] = [
+  "DISC w wax",
+  "LOAD 1 flat 100000",
+  "LOAD 2 ball 100000",
+  "JOB a rough:w:flat:3000 finish:w:ball:3000",
+  "JOB b rough:w:flat:3000 finish:w:ball:3000",
+  "JOB c rough:w:flat:3000 finish:w:ball:3000",
+]
+
 // Starts the mill, and runs it until it has nothing left to do.
 pub fn run_night(edit state: State, check_every: Wear = 50_000) {
   given(edit state, ["START"])

@@ -106,6 +106,12 @@ pub spec fn Job.awaits(self, cutter: CutterId) -> Bool {
   @cuts.any(cut => cut.unchecked.has(cutter))
 }
 
+pub fn Job.needs_check_of(self, cutter: CutterId) -> Bool {
+  claim result == @awaits(cutter)
+
+  @cuts.any(cut => cut.unchecked.has(cutter))
+}
+
 pub fn Job.record_cut(edit self, cutters: List<CutterId>) {
   proved require @cuts.size < @operations.size
 

@@ -209,6 +209,8 @@ type NearPocket = Int where 1 <= it <= 6
 type Interruption =
   | drop(JobName)
   | submit(JobName)
+  | rush(JobName)
+  | unrush(JobName)
   | remove(NearPocket)
   | load(NearPocket)
   | weaken(NearPocket)
@@ -222,6 +224,8 @@ fn Interruption.request(self) -> Text {
   match self {
     :drop(job) => "DROP {job.name}"
     :submit(job) => "JOB {job.name} finish:w:flat:50"
+    :rush(job) => "RUSH {job.name}"
+    :unrush(job) => "UNRUSH {job.name}"
     :remove(pocket) => "REMOVE {pocket}"
     :load(pocket) => "LOAD {pocket} ball 900000"
     :weaken(pocket) => "BREAK {pocket} 0"
@@ -258,7 +262,7 @@ test "only a stop, or the loss of its own job or cutter, cuts a pass short" (
       :drop(job) => job is :bar
       :remove(pocket) => pockets.has(pocket)
       :stop_and_start => true
-      :submit(_) | :load(_) | :weaken(_) | :eject | :start => false
+      :submit(_) | :rush(_) | :unrush(_) | :load(_) | :weaken(_) | :eject | :start => false
     })
 
     if not is_ended {
@@ -342,6 +346,24 @@ test "a technician and a designer can both act while the mill is cutting" {
     expect send("ann", "JOBS").count(" done ") == 2
     expect send("ann", "CUTTERS")
       == "OK 1\ncutter 2 ball life 167000/200000 in spindle from pocket 2"
+  })
+}
+
+// ## Rushing and planning
+
+test "a rush waits for the pass under way, and may use up the life that its job needed" {
+  with_server(() => {
+    given(["DISC c cocr", "LOAD 1 flat 1000000", "LOAD 2 ball 4000"])
+    given(["JOB bar rough:c:flat:1200 finish:c:ball:400", "START"])
+    wait(1s)
+    given(["JOB crown finish:c:ball:400", "RUSH crown"])
+    wait(2s)  // The pass takes four.
+    expect send("ann", "JOBS") == "OK 2\njob bar queued cut 1/2\njob crown queued cut 0/1 rush"
+
+    given(["WAIT 9"])
+    expect send("ann", "JOBS")
+      == "OK 2\njob bar skipped cut 1/2 short of ball\njob crown done cut 1/1 rush"
+    expect send("ann", "REPORT").lines()[1] == "mill idle after 0:06:10"
   })
 }
 

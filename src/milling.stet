@@ -81,8 +81,8 @@ pub fn State.has_lost(self, pass: BookedPass) -> Bool {
 }
 
 // Checks one cutter, or else cuts or skips the next job's next operation. Checks take time, so a
-// cutter only gets one after `check_every` wear, when it's worn out, or when the queue is empty.
-// Returns the pass, if it cut one.
+// cutter only gets one after `check_every` wear, when it's worn out, when the queue is empty, or
+// when a rushed job has nothing else to wait for. Returns the pass, if it cut one.
 pub fn State.step(edit self, check_every: Wear) -> BookedPass? {
   // A panic would hold up the whole queue. Only a count that overflows or the store can cause one.
   claim never panics except [
@@ -108,9 +108,13 @@ pub fn State.step(edit self, check_every: Wear) -> BookedPass? {
 
   if not @is_running { return none }
   next_job = @next_job()
+  all_cut = @rushed_jobs_that_are(:unchecked).values()
   for pocket in @magazine.unchecked() {
     cutter = @magazine.cutters[pocket]
-    if cutter.unchecked_wear() >= check_every or cutter.life == 0 or next_job is none {
+    if cutter.unchecked_wear() >= check_every
+        or cutter.life == 0
+        or next_job is none
+        or all_cut.any(job => job.needs_check_of(cutter.id)) {
       @check_cutter(pocket)
       return none
     }

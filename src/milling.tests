@@ -1,4 +1,4 @@
-import ./helpers { ask, given, listing, run_night, step }
+import ./helpers { ask, given, listing, run_night, step, three_jobs }
 
 // A mill with a wax disc, where a millimeter costs one point of life.
 fn mill(lines: [Str]) -> State {
@@ -214,4 +214,40 @@ test "the mark lasts through a repeat, a breakage and being done, and goes with 
 
   given(edit state, ["DROP a", job])
   expect listing(edit state, "JOBS") == ["job a queued cut 0/1"]
+}
+
+test "a rushed job is recut and checked before any other job is begun" {
+  var state = mill(three_jobs + ["LOAD 3 ball 200000", "BREAK 2 100", "RUSH c"])
+  run_night(edit state)
+  expect listing(edit state, "LOG")[5..16] == [
+    "6 0:02:15 finish c operation 2 cutter 2 wear 3000",
+    "7 0:03:15 check cutter 2 broken",
+    "8 0:03:35 doubt c from operation 2",
+    "9 0:03:35 scrap cutter 2 broken",
+    "10 0:03:35 change to cutter 3",
+    "11 0:03:50 finish c operation 2 cutter 3 wear 3000",
+    "12 0:04:50 check cutter 3 good",
+    "13 0:05:10 change to cutter 1",
+    "14 0:05:25 check cutter 1 good",
+    "15 0:05:45 done c",
+    "16 0:05:45 rough a operation 1 cutter 1 wear 3000",
+  ]
+  expect listing(edit state, "JOBS")
+    == ["job a done cut 2/2", "job b done cut 2/2", "job c done cut 2/2 doubted 1 rush"]
+}
+
+test "rushing a job that's all cut has just its cutters checked, before anything is skipped" {
+  var state = mill(["LOAD 1 w 99", "LOAD 2 x 99", "LOAD 3 y 99", "LOAD 4 z 99"])
+  given(edit state, ["JOB a finish:w:x:5", "JOB b finish:w:y:5 finish:w:w:5 finish:w:z:5"])
+  given(edit state, ["JOB c finish:w:missing:5", "START"])
+  for _ in 0..4 { step(edit state) }
+  given(edit state, ["RUSH b"])
+  for _ in 0..3 { step(edit state) }
+  expect events(state, "check")
+    == ["check cutter 4 good", "check cutter 1 good", "check cutter 3 good"]
+  expect listing(edit state, "JOBS")
+    == ["job a unchecked cut 1/1", "job b done cut 3/3 rush", "job c queued cut 0/1"]
+
+  step(edit state)
+  expect events(state, "skip") == ["skip c short of missing"]
 }
