@@ -49,6 +49,16 @@ pub const three_jobs: [Str] = [
   "JOB c rough:w:flat:3000 finish:w:ball:3000",
 ]
 
+// Three jobs that only fit on the cutters if the first is cut first.
+pub const tight_jobs: [Str] = [
+  "DISC w wax",
+  "LOAD 1 ball 600",
+  "LOAD 2 ball 1000",
+  "JOB a finish:w:ball:600",
+  "JOB b finish:w:ball:500",
+  "JOB c finish:w:ball:500",
+]
+
 // Starts the mill, and runs it until it has nothing left to do.
 pub fn run_night(edit state: State, check_every: Wear = 50_000) {
   given(edit state, ["START"])

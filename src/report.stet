@@ -20,10 +20,12 @@ pub fn lines(state: State) -> List<Text> {
     if job.doubted > 0 { report.push("doubted {job.name} operations {job.doubted}") }
   }
 
+  // The sort is stable, so the ordinary jobs stay in order of arrival.
+  in_cutting_order = all_jobs.sorted_by(job => (job.rush is none, job.rush else 0))
   report
     + replacements(state)
     + low_cutters(state.magazine)
-    + shortfalls(state.magazine, all_jobs.map(job => copy job.remaining()))
+    + shortfalls(state.magazine, in_cutting_order.map(job => copy job.remaining()))
 }
 
 fn replacements(state: State) -> List<Text> {

@@ -1,5 +1,5 @@
 import random
-import ./helpers { given, listing, run_night }
+import ./helpers { ask, given, listing, run_night, tight_jobs }
 
 test "the report names what broke, wore out, is low or is missing" {
   var state = State.new()
@@ -58,6 +58,21 @@ test "before the start, it warns of a cutter that only runs out because a job wi
     == ["need ball life 32 longest finish 8", "need fine life 1 longest finish 1"]
 }
 
+test "it warns of a cutter that only runs out because of a rush" {
+  var state = State.new()
+  given(edit state, tight_jobs)
+  expect listing(edit state, "REPORT")[2..] == []
+
+  given(edit state, ["RUSH b"])
+  expect listing(edit state, "REPORT")[2..] == ["need ball life 1600 longest finish 600"]
+
+  // With both rushed, it's the order of the rushes that counts.
+  given(edit state, ["RUSH a"])
+  expect listing(edit state, "REPORT")[2..] == ["need ball life 1600 longest finish 600"]
+  given(edit state, ["UNRUSH b", "RUSH b"])
+  expect listing(edit state, "REPORT")[2..] == []
+}
+
 // The second word of each of the report's `need` lines.
 fn needed_kinds(edit state: State) -> List<Text> {
   listing(edit state, "REPORT").filter_map(line => {
@@ -89,10 +104,20 @@ test "no job is skipped for a cutter that the report didn't ask for" (seed: u32)
   for _ in 0..25 {
     var state = packed_queue(edit rng)
     if rng.chance(0.2) { given(edit state, ["LOAD 6 fine 1"]) }
-    needed = needed_kinds(edit state)
-    run_night(edit state)
-    for line in listing(edit state, "JOBS") {
-      if line.cut_text(" short of ").1 is some(kind) { expect needed.has(kind) }
+    expect_no_surprises(copy state)
+
+    for _ in 0..3 {
+      expect ask(edit state, "RUSH j{rng.below(12)}") is "OK" | "ERR no_job"
     }
+
+    expect_no_surprises(state)
+  }
+}
+
+fn expect_no_surprises(take state: State) {
+  needed = needed_kinds(edit state)
+  run_night(edit state)
+  for job in state.jobs.all().values() {
+    if job.short_of is some(kind) { expect needed.has(kind) }
   }
 }
