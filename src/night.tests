@@ -7,12 +7,20 @@ import ./state { State }
 data Pass { is_finish: Bool, disc: Text, kind: Text, wear: Int }
 data Tool { kind: Text, life: Int, wear_to_snap: Int, last_good_check: Int = 0 }
 data Stroke { event: Int, operation: Int, tool: Int, wear: Int, is_spoiled: Bool }
-data Order { passes: List<Pass>, strokes: List<Stroke> = [], is_done: Bool = false }
+
+data Order {
+  passes: List<Pass>,
+  strokes: List<Stroke> = [],
+  is_done: Bool = false,
+  is_skipped: Bool = false,
+}
 
 type Auditor {
   tools: Map<Int, Tool> = Map(),
   scrapped: List<Int> = [],
   orders: Map<Text, Order> = Map(),
+  arrivals: List<Text> = [],
+  rushed: List<Text> = [],
   spindle: Int = 0,
   disc: Text = "",
   seen: Int = 0,
@@ -53,7 +61,17 @@ fn Auditor.has_enough(self, kind: Str, order: Order) -> Bool {
   is_possible(lives, order.passes[order.whole_passes()..].filter(pass => pass.kind == kind))
 }
 
+// A job may only be cut or skipped in its turn, and never while a rushed job waits for a check.
+fn Auditor.expect_turn(self, name: Str) {
+  is_all_cut = Set.of(@arrivals.filter(it => @orders[it].whole_passes() == @orders[it].passes.size))
+  expect @rushed.all(it => @orders[it].is_done or not is_all_cut.has(it))
+
+  queue = (@rushed + @arrivals).filter(it => not is_all_cut.has(it) and not @orders[it].is_skipped)
+  expect queue[0] == name
+}
+
 fn Auditor.see_cut(edit self, name: Str, operation: Int, id: Int, wear: Int) {
+  @expect_turn(name)
   edit order = @orders[name]
   edit tool = @tools[id]
   pass = order.passes[operation]
@@ -122,10 +140,15 @@ fn Auditor.see(edit self, line: Str) {
       expect order.strokes.all(stroke => stroke.event < @last_upset)
 
       expect not @has_enough(kind, order)
+      @expect_turn(name)
+      @orders[name].is_skipped = true
     }
     ["doubt", name, "from", "operation", operation] =>
       expect @orders[name].whole_passes() == number(operation) - 1
-    ["start"] => @last_upset = @seen  // Older jobs that were skipped now go first.
+    ["start"] => {
+      @last_upset = @seen  // Older jobs that were skipped now go first.
+      for name in @arrivals { @orders[name].is_skipped = false }
+    }
     ["stop"] => {}
     else => panic("an unknown event")
   }
@@ -136,12 +159,14 @@ fn Auditor.catch_up(edit self, edit state: State) {
   for line in listing(edit state, "LOG {@seen}") { @see(line) }
 
   job_lines = listing(edit state, "JOBS")
-  expect job_lines.size == @orders.size
+  expect job_lines.map(line => "{line.words().list()[1]}") == @arrivals
   for line in job_lines {
     words = line.words().list()
     order = @orders[words[1]]
     expect (words[2] == "done") == order.is_done
     expect words[4] == "{order.whole_passes()}/{order.passes.size}"
+    expect (words[2] == "skipped") == order.is_skipped
+    expect line.ends_with(" rush") == @rushed.any(name => name == words[1])
   }
 
   in_mill = listing(edit state, "CUTTERS")
@@ -186,23 +211,50 @@ fn Auditor.submit(edit self, edit state: State, edit rng: random.Rng, name: Str)
 
   given(edit state, [line])
   @orders[name] = Order { passes }
+  @arrivals.push(name)
+}
+
+fn Auditor.drop(edit self, edit state: State, name: Str) {
+  if @orders.swap_remove(name) is none { return }
+  given(edit state, ["DROP {name}"])
+  @arrivals.retain(it => it != name)
+  @rushed.retain(it => it != name)
+}
+
+fn Auditor.set_rush(edit self, edit state: State, name: Str, is_rushed: Bool) {
+  reply = ask(edit state, "{if is_rushed { "RUSH" } else { "UNRUSH" }} {name}")
+  expect reply == match @orders.get(name)?.is_done {
+    none => "ERR no_job"
+    some(true) => "ERR done"
+    some(false) => "OK"
+  }
+
+  if reply != "OK" { return }
+  @last_upset = @seen + 1  // A job that has been begun may now be overtaken.
+  if is_rushed {
+    @rushed.push_unique(name)
+    @orders[name].is_skipped = false
+  } else {
+    @rushed.retain(it => it != name)
+  }
 }
 
 // One thing that a designer, a technician or the mill might do next.
 fn Auditor.act(edit self, edit state: State, edit rng: random.Rng, check_every: Int) {
   name = "job-{rng.below(12)}"
   pocket = 1 + rng.below(8)
-  match rng.below(30) {
+  match rng.below(34) {
     0..=5 => {
       life = 1 + rng.below(30)
       tool = Tool { kind: random_kind(edit rng), life, wear_to_snap: rng.below(2 * life) }
       _ = @load(edit state, pocket, tool)
     }
     6..=9 => if not @orders.has(name) { @submit(edit state, edit rng, name) }
-    10 => if @orders.swap_remove(name) is not none { given(edit state, ["DROP {name}"]) }
+    10 => @drop(edit state, name)
     11 => expect ask(edit state, "REMOVE {pocket}") is "OK" | "ERR empty"
     12 => given(edit state, ["STOP"])
     13..=15 => given(edit state, ["START"])
+    16..=19 => @set_rush(edit state, name, is_rushed: rng.chance(0.7))
     else => step(edit state, check_every)
   }
 }
