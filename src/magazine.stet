@@ -167,6 +167,13 @@ pub fn Magazine.weaken(edit self, pocket: Pocket, after: Life) {
   cutter.snaps_below = max(cutter.snaps_below, cutter.life - after)
 }
 
+// The magazine as the mill believes it to be, with no cutter that has snapped or will.
+pub fn Magazine.without_flaws(self) -> Magazine {
+  var believed = copy self
+  for pocket in @pockets() { believed.cutters[pocket].snaps_below = 0 }
+  believed
+}
+
 // Checks the cutter that's in the spindle, and returns whether it's whole.
 pub fn Magazine.probe(edit self) -> Bool {
   proved require @spindle is not none

@@ -22,12 +22,13 @@ data Options is cli.Cli {
 
 fn serve(options: Options) {
   address = options.listen
+  settings = talk.Settings { flawed: options.flawed, check_every: options.check_every }
   has_listened = listener.serve(
     address.host,
     address.port,
     talk.options,
     port => Console.line("listening on {address.line_with_port(port)}"),
-    connection => talk.handle_connection(edit connection, options.flawed),
+    connection => talk.handle_connection(edit connection, settings),
     talk.send_goodbye,
     background: () => runner.run(options.speed, options.check_every),
   )

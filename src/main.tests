@@ -3,6 +3,7 @@ import tasks
 import server/scenarios {
   checkpoint, close, power_loss, send_sigterm, set_disk_fault, start, wait, write_bytes,
 }
+import ./helpers { three_jobs }
 
 with scenarios
 
@@ -351,6 +352,24 @@ test "a technician and a designer can both act while the mill is cutting" {
 
 // ## Rushing and planning
 
+test "the marks and the order of the rushes survive a power failure" {
+  with_server(["--flawed", "0", "--speed", "6000"], () => {
+    given(three_jobs + ["RUSH c", "RUSH b", "RUSH c"])
+    for _ in 0..2 {
+      expect send("bo", "PLAN").lines()[1..]
+        == ["done c in 0:04:10", "done b in 0:07:20", "done a in 0:10:30", "idle in 0:10:30"]
+      expect send("bo", "JOBS").lines()[1..]
+        == ["job a queued cut 0/2", "job b queued cut 0/2 rush", "job c queued cut 0/2 rush"]
+      power_loss()
+      start([])
+      close("bo")
+    }
+
+    expect send("bo", "RUSH a") == "OK"
+    expect send("bo", "PLAN").lines()[3] == "done a in 0:10:30"
+  })
+}
+
 test "a rush waits for the pass under way, and may use up the life that its job needed" {
   with_server(() => {
     given(["DISC c cocr", "LOAD 1 flat 1000000", "LOAD 2 ball 4000"])
@@ -440,6 +459,14 @@ test "a cutter is checked after the wear that --check-every gives" {
   with_server(["--flawed", "0", "--check-every", "1000"], () => {
     expect night_with_breakage().lines()
       == ["OK 3", "job a done cut 1/1", "job b done cut 1/1 doubted 1", "job c done cut 1/1"]
+  })
+}
+
+test "a plan counts the checks that --check-every calls for" {
+  with_server(["--flawed", "0", "--check-every", "1000"], () => {
+    given(["DISC w wax", "LOAD 1 ball 9000"])
+    given(["JOB a finish:w:ball:1000", "JOB b finish:w:ball:1000"])
+    expect send("ann", "PLAN") == "OK 3\ndone a in 0:01:40\ndone b in 0:02:20\nidle in 0:02:20"
   })
 }
 

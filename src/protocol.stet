@@ -5,7 +5,7 @@ import ./units { CutterId, Length, Life, Material, Name, Pocket, Wear }
 
 const max_wait_seconds = 3_600
 
-pub type Request = query(Query) | command(Command) | wait(timeout: Duration)
+pub type Request = query(Query) | command(Command) | wait(timeout: Duration) | plan
 
 pub type Query = report | discs | jobs | cutters | scrap(after: CutterId) | log(after: Int)
 
@@ -47,6 +47,7 @@ pub fn parse(line: [u8]) -> Request {
     ["START"] => :command(:start)
     ["STOP"] => :command(:stop)
     ["WAIT", seconds] => :wait(parse_timeout(seconds))
+    ["PLAN"] => :plan
     ["REPORT"] => :query(:report)
     ["LOG"] => :query(:log(0))
     ["LOG", after] => :query(:log(parse_number(after)))
@@ -57,7 +58,7 @@ pub fn parse(line: [u8]) -> Request {
 
 fn is_command(word: Str) -> Bool {
   word is "DISC" | "DISCS" | "EJECT" | "JOB" | "DROP" | "JOBS" | "LOAD" | "REMOVE" | "CUTTERS"
-    | "SCRAP" | "BREAK" | "START" | "STOP" | "WAIT" | "REPORT" | "LOG" | "RUSH" | "UNRUSH"
+    | "SCRAP" | "BREAK" | "START" | "STOP" | "WAIT" | "REPORT" | "LOG" | "RUSH" | "UNRUSH" | "PLAN"
 }
 
 fn parse_order(word: Str) -> Order {

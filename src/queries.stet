@@ -4,12 +4,11 @@ import ./journal { clock_text }
 import ./magazine { Cutter, Magazine }
 import ./protocol { Query }
 import ./report
-import ./state { Scrapped, State }
-import ./units { Material, Name, Pocket }
+import ./state { Outcome, Scrapped, State }
+import ./units { Material, Name, Pocket, Wear }
 
 const page_size = 1_000
 
-// Returns the reply, which says how many lines follow it.
 pub fn run(state: State, query: Query) -> Text {
   lines = match query {
     :report => report.lines(state)
@@ -22,6 +21,16 @@ pub fn run(state: State, query: Query) -> Text {
     })
   }
 
+  listing(lines)
+}
+
+pub fn plan(state: State, check_every: Wear) -> Text {
+  forecast = state.forecast(check_every)
+  listing(forecast.outcomes.map(outcome_line) + ["idle in {clock_text(forecast.seconds_to_rest)}"])
+}
+
+// Returns the reply, which says how many lines follow it.
+fn listing(lines: [Text]) -> Text {
   var reply = "OK {lines.size}"
   for line in lines { reply.add("\n{line}") }
   reply
@@ -37,6 +46,13 @@ fn job_line(job: Job) -> Text {
   if job.short_of is some(kind) { line.add(" short of {kind}") }
   if job.rush is not none { line.add(" rush") }
   line
+}
+
+fn outcome_line(outcome: Outcome) -> Text {
+  match outcome {
+    :done(job, seconds) => "done {job} in {clock_text(seconds)}"
+    :skipped(job, kind) => "skipped {job} short of {kind}"
+  }
 }
 
 fn cutter_line(magazine: Magazine, pocket: Pocket) -> Text {

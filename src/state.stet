@@ -1,5 +1,5 @@
 // The saved state of the mill, and the rules that every change to it has to follow.
-part milling, safety, proofs/changes
+part milling, forecast, safety, proofs/changes
 
 import server/saved_state
 import server/store

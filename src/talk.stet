@@ -1,5 +1,6 @@
 // Handles one connection. A write gets its reply only once it's on disk, and a read sees only
 // what's on disk.
+import cores
 import error
 import net
 import semaphore
@@ -11,7 +12,7 @@ import ./protocol
 import ./queries
 import ./rejection { Rejection }
 import ./state { Activity, database }
-import ./units { Percent }
+import ./units { Percent, Wear }
 
 const max_line_size = 8_192
 const max_waits = 256
@@ -19,12 +20,17 @@ const max_waits = 256
 // If every operation names a different missing cutter, the report has 33,000 lines.
 const max_report_memory = 32 << 20
 
+// A plan works on its own copy of every job.
+const max_plan_memory = 32 << 20
+
+pub data Settings { flawed: Percent, check_every: Wear }
+
 pub const options: listener.Options = listener.Options {
   idle_timeout: 10m,
   request_read_timeout: 30s,
   shutdown_timeout: 4s,
   files_per_connection: 0,
-  memory_per_connection: 512 << 10,  // This is enough for any listing but the report.
+  memory_per_connection: 512 << 10,  // This is enough for any listing but a report or a plan.
   // Otherwise a burst of WAITs holds later clients in a line, which fills every connection.
   queues_new_callers: false,
 }
@@ -38,11 +44,11 @@ pub fn new_wait_places() -> semaphore.Semaphore {
   semaphore.Semaphore.new(min(max_waits, options.effective_max_connections() * 7 / 8))
 }
 
-pub fn handle_connection(edit connection: listener.Connection, flawed: Percent) {
+pub fn handle_connection(edit connection: listener.Connection, settings: Settings) {
   loop {
     connection.mark_idle()  // A shutdown doesn't wait for a connection that is between requests.
     line = connection.read_line(max_line_size)
-    reply = respond(edit connection, line, flawed) catch e {
+    reply = respond(edit connection, line, settings) catch e {
       match e {
         listener.EndReason(reason) => fail reason
         // The client may be speaking another protocol, so its later lines mustn't run as commands.
@@ -63,16 +69,27 @@ pub fn handle_connection(edit connection: listener.Connection, flawed: Percent) 
   }
 }
 
-fn respond(edit connection: listener.Connection, line: [u8], flawed: Percent) -> Text {
+fn respond(edit connection: listener.Connection, line: [u8], settings: Settings) -> Text {
   match protocol.parse(line) {
     :query(query) => {
       if query is :report { connection.reserve_memory(max_report_memory) }
       queries.run(database.state(), query)
     }
+    :plan => plan(edit connection, settings)
     :wait(timeout) => "OK {wait_for_mill(edit connection, timeout).name}"
-    :command(command) =>
-      database.change(rules.no_caller(), (state, _) => commands.run(edit state, command, flawed))
+    :command(command) => database.change(
+      rules.no_caller(),
+      (state, _) => commands.run(edit state, command, settings.flawed),
+    )
   }
+}
+
+// A full queue takes seconds to plan, and meanwhile the mill and the other clients carry on.
+fn plan(edit connection: listener.Connection, settings: Settings) -> Text {
+  connection.reserve_memory(max_plan_memory)
+  state = database.state()
+  cores.compute(() => queries.plan(state, settings.check_every))
+    else fail listener.EndReason.aborted
 }
 
 // Only a WAIT that has to wait needs a place. A client that has closed its sending side may still
