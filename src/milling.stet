@@ -107,20 +107,20 @@ pub fn State.step(edit self, check_every: Wear) -> BookedPass? {
   claim if (old self).is_valid() { is_safe_change(old self, self) }
 
   if not @is_running { return none }
-  next_job = @next_job()
+  is_queue_empty = @oldest_queued_job() is none
   all_cut = @rushed_jobs_that_are(:unchecked).values()
   for pocket in @magazine.unchecked() {
     cutter = @magazine.cutters[pocket]
     if cutter.unchecked_wear() >= check_every
         or cutter.life == 0
-        or next_job is none
+        or is_queue_empty
         or all_cut.any(job => job.needs_check_of(cutter.id)) {
       @check_cutter(pocket)
       return none
     }
   }
 
-  @work_on(try next_job)
+  @work_on(try @next_job())
 }
 
 // Of the queued jobs, the one that was rushed first, or else the oldest. So a recut goes ahead of
@@ -132,6 +132,7 @@ fn State.next_job(self) -> JobId? {
     every id: JobId { not @is_queued(id) }
   }
 
+  // This reads every rushed job that's queued, so only call it when a job is about to be cut.
   rushed = @rushed_jobs_that_are(:queued).keys()
   rushed.min_by(id => @place_of(id)) else @oldest_queued_job()
 }

@@ -57,6 +57,24 @@ def submit_jobs(designer):
             for n in range(designer, JOBS, DESIGNERS)]
 
 
+def plan_with_every_job_rushed(client):
+    """That's the slowest plan, and other clients mustn't have to wait for it."""
+    names = [longest_name(f"job-{n}-") for n in reversed(range(JOBS))]
+    for name in names:
+        client.ask(f"RUSH {name}")
+
+    with ThreadPoolExecutor(1) as pool:
+        planning = pool.submit(Client().listing, "PLAN")
+        time.sleep(0.1)
+        client.ask("STOP")
+        assert not planning.done()
+        plan = planning.result(timeout=30)
+    assert [line.split()[:2] for line in plan[:-1]] == [["done", name] for name in names]
+
+    for name in names[JOBS // 10:]:
+        client.ask(f"UNRUSH {name}")
+
+
 def main():
     server = start_server()
     try:
@@ -71,6 +89,8 @@ def main():
             ids = sum(pool.map(submit_jobs, range(DESIGNERS)), [])
         assert sorted(ids) == list(range(1, JOBS + 1))
         assert len(client.listing("REPORT")) == 2  # Nothing is short.
+        assert len(client.listing("PLAN")) == JOBS + 1
+        plan_with_every_job_rushed(client)
 
         client.ask("START")
         client.ask("WAIT 1")
@@ -83,7 +103,9 @@ def main():
         report = client.listing("REPORT")
         assert report[1] == f"jobs queued 0 unchecked 0 done {JOBS} skipped 0", report[1]
         assert [line.split()[2] for line in report if line.endswith(" broken")] == ["1", "4"]
-        assert len(client.listing("JOBS")) == JOBS
+        jobs = client.listing("JOBS")
+        assert len(jobs) == JOBS
+        assert sum(line.endswith(" rush") for line in jobs) == JOBS // 10
         assert len(client.listing("LOG")) == 1000
 
         cutters = client.listing("CUTTERS") + client.listing("SCRAP")
