@@ -7,11 +7,15 @@ pub type Outcome = done(job: Name, seconds: Size) | skipped(job: Name, short_of:
 // Its times are the mill's seconds from now.
 pub data Forecast { outcomes: List<Outcome>, seconds_to_rest: Size }
 
-pub fn State.forecast(self, check_every: Wear) -> Forecast {
-  var trial = @trial_copy(), outcomes = List<Outcome>(), seconds: Size = 0
+// `step_left` is how many seconds are left of the step under way.
+pub fn State.forecast(self, check_every: Wear, step_left: Size) -> Forecast {
+  var trial = @trial_copy(), outcomes = List<Outcome>()
 
   // allow(lost-edit): it's a dry run.
   trial.start()
+
+  // A mill with no work is idle, even if its last check's time hasn't all passed.
+  var seconds: Size = if trial.has_work() { step_left } else { 0 }
   while trial.has_work() {
     trial.journal = Journal.new()  // A whole night's log would take a lot of memory.
     _ = trial.step(check_every)

@@ -12,7 +12,7 @@ pub fn ask(edit state: State, line: Str) -> Text {
   request = protocol.parse(line) catch reason { return "ERR {reason.name}" }
   match request {
     :wait(_) => panic("only a server can wait")
-    :plan => queries.plan(state, check_every: 50_000)
+    :plan => queries.plan(state, check_every: 50_000, step_left: 0)
     :query(query) => queries.run(state, query)
     :command(command) => {
       before = copy state

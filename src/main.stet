@@ -3,6 +3,7 @@
 // A simulated dental mill, with a line-based protocol over TCP. README.md lists the commands.
 import cli
 import net
+import semaphore
 import system
 import tasks
 import server/listener
@@ -22,7 +23,12 @@ data Options is cli.Cli {
 
 fn serve(options: Options) {
   address = options.listen
-  settings = talk.Settings { flawed: options.flawed, check_every: options.check_every }
+  settings = talk.Settings {
+    flawed: options.flawed,
+    check_every: options.check_every,
+    speed: options.speed,
+  }
+
   has_listened = listener.serve(
     address.host,
     address.port,
@@ -42,6 +48,10 @@ fn main() {
   options = cli.read<Options>("mill")
   data: Path = options.data?.path() else "data"
   with saved_state.Store = database.open_in(data, saved_state.Options {}) {
-    with talk.WaitPlaces = talk.new_wait_places() { database.upkeep().run(() => serve(options)) }
+    with talk.WaitPlaces = talk.new_wait_places(),
+        runner.LatestStep = runner.StepSlot.new(),
+        runner.StepLock = semaphore.Semaphore.new(1) {
+      database.upkeep().run(() => serve(options))
+    }
   }
 }

@@ -24,8 +24,8 @@ pub fn run(state: State, query: Query) -> Text {
   listing(lines)
 }
 
-pub fn plan(state: State, check_every: Wear) -> Text {
-  forecast = state.forecast(check_every)
+pub fn plan(state: State, check_every: Wear, step_left: Size) -> Text {
+  forecast = state.forecast(check_every, step_left)
   listing(forecast.outcomes.map(outcome_line) + ["idle in {clock_text(forecast.seconds_to_rest)}"])
 }
 

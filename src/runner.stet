@@ -1,12 +1,36 @@
 // Drives the mill in the background. Each step is saved as it begins, and its time then passes.
+import semaphore
 import tasks
 import server/rules
-import ./state { database, State }
+import ./state { BookedPass, database, State }
 import ./units { Wear }
 
 const retry_delay = 5s
 
 pub type Speed = Int where 1 <= it <= 1_000_000  // The mill's seconds in each real one.
+
+// A step that has been saved. Its real time isn't, so a restart cuts that short.
+data Step { began: MonotonicTime, seconds: Size, stops: Size, pass: BookedPass? }
+
+// A stop ends the step, so that a pass whose length was mistyped can't tie the mill up for days.
+// So does the loss of the pass's job or cutter, which leaves nothing to wait for.
+fn Step.is_cut_short(self, state: State) -> Bool {
+  state.stops != @stops or (@pass is some(pass) and state.has_lost(pass))
+}
+
+pub type StepSlot { step: Step? = none }
+
+pub fn StepSlot.new() -> StepSlot { StepSlot {} }
+
+fn StepSlot.get(self) -> Step? { @step }
+
+fn StepSlot.set(edit self, step: Step) { @step = step }
+
+pub shared port LatestStep = StepSlot { get, set }
+
+// It's held from before a step is saved until LatestStep has it. Otherwise a plan could see a pass
+// in the state, and miss all of its time.
+pub shared port StepLock = semaphore.Semaphore
 
 pub fn run(speed: Speed, check_every: Wear) {
   while not tasks.is_canceled() {
@@ -21,16 +45,30 @@ pub fn run(speed: Speed, check_every: Wear) {
 
 fn take_step(speed: Speed, check_every: Wear) {
   if not wait_until(forever, state => state.has_work()) { return }
-  (seconds, stops, booked) = database.change(rules.no_caller(), (state, _) => {
+  step = semaphore.with_permit(StepLock, () => book_step(check_every))
+  _ = wait_until(Duration.from_seconds(step.seconds) / speed, state => step.is_cut_short(state))
+}
+
+fn book_step(check_every: Wear) -> Step {
+  (seconds, stops, pass) = database.change(rules.no_caller(), (state, _) => {
     began = state.journal.seconds
-    pass = state.step(check_every)
-    (state.journal.seconds - began, state.stops, pass)
+    booked = state.step(check_every)
+    (state.journal.seconds - began, state.stops, booked)
   })
 
-  // A stop ends the wait, so that a pass whose length was mistyped can't tie the mill up for days.
-  // So does the loss of the pass's job or cutter, which leaves nothing to wait for.
-  _ = wait_until(Duration.from_seconds(seconds) / speed, state => {
-    state.stops != stops or (booked is some(pass) and state.has_lost(pass))
+  step = Step { began: Clock.monotonic(), seconds, stops, pass }
+  LatestStep.set(step)
+  step
+}
+
+// Returns the state, and the mill's seconds that are left of the step under way, rounded up.
+pub fn snapshot(speed: Speed) -> (Frozen<State>, Size) {
+  semaphore.with_permit(StepLock, () => {
+    state = database.state()
+    step = LatestStep.get() else return (state, 0)
+    if step.is_cut_short(state) { return (state, 0) }
+    passed = (Clock.monotonic() - step.began) * speed
+    (state, max(step.seconds - passed.seconds(), 0))
   })
 }
 

@@ -11,6 +11,7 @@ import ./commands
 import ./protocol
 import ./queries
 import ./rejection { Rejection }
+import ./runner { Speed }
 import ./state { Activity, database }
 import ./units { Percent, Wear }
 
@@ -23,7 +24,7 @@ const max_report_memory = 32 << 20
 // A plan works on its own copy of every job.
 const max_plan_memory = 32 << 20
 
-pub data Settings { flawed: Percent, check_every: Wear }
+pub data Settings { flawed: Percent, check_every: Wear, speed: Speed }
 
 pub const options: listener.Options = listener.Options {
   idle_timeout: 10m,
@@ -87,8 +88,11 @@ fn respond(edit connection: listener.Connection, line: [u8], settings: Settings)
 // A full queue takes seconds to plan, and meanwhile the mill and the other clients carry on.
 fn plan(edit connection: listener.Connection, settings: Settings) -> Text {
   connection.reserve_memory(max_plan_memory)
-  state = database.state()
-  cores.compute(() => queries.plan(state, settings.check_every))
+  (state, step_left) = runner.snapshot(settings.speed) catch tasks.CancelReason(_) {
+    fail listener.EndReason.aborted
+  }
+
+  cores.compute(() => queries.plan(state, settings.check_every, step_left))
     else fail listener.EndReason.aborted
 }
 
