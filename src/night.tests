@@ -2,6 +2,8 @@
 // written from SPEC.md, uses none of the mill's code, and knows when each cutter really snapped.
 import random
 import ./helpers { ask, given, listing, run_night, step }
+import ./journal { clock_text }
+import ./queries
 import ./state { State }
 
 data Pass { is_finish: Bool, disc: Text, kind: Text, wear: Int }
@@ -296,6 +298,56 @@ test "a random night keeps every rule, and following its report finishes every j
 
   while auditor.follow_report(edit state, check_every) {}
   expect auditor.orders.all((_, order) => order.is_done)
+}
+
+fn plan_lines(state: State, check_every: Int) -> List<Text> {
+  queries.plan(state, check_every, step_left: 0).lines()[1..].map(line => "{line}")
+}
+
+// Runs the night, and words its log as a plan. That stops short at a breakage, with no `idle`.
+fn what_happens(take state: State, check_every: Int) -> List<Text> {
+  began = state.journal.seconds
+  earlier_events = state.journal.events.size()
+  run_night(edit state, check_every)
+
+  var lines = List<Text>()
+  for event in state.journal.events.all().after(earlier_events).values() {
+    match event.text.words().list()[..] {
+      ["done", name] => lines.push("done {name} in {clock_text(event.seconds - began)}")
+      ["skip", name, "short", "of", kind] => lines.push("skipped {name} short of {kind}")
+      ["check", "cutter", _, "broken"] => return lines
+      else => {}
+    }
+  }
+
+  lines + ["idle in {clock_text(state.journal.seconds - began)}"]
+}
+
+test "at any point in a random night, the plan comes true until a cutter is found broken" (
+  seed: u32,
+) {
+  var rng = random.new(seed), state = State.new(), auditor = Auditor {}
+  check_every = 1 + rng.below(30)
+  given(edit state, ["DISC w wax", "DISC z zirconia"])
+  for _ in 0..25 {
+    for _ in 0..8 {
+      auditor.act(edit state, edit rng, check_every)
+      auditor.catch_up(edit state)
+    }
+
+    plan = plan_lines(state, check_every)
+    outcome = what_happens(copy state, check_every)
+    expect plan.first_items(outcome.size) == outcome
+
+    unfinished = auditor.arrivals.filter(name => not auditor.orders[name].is_done)
+    planned = plan[..plan.size - 1].map(line => "{line.words().list()[1]}")
+    expect planned.sorted() == unfinished.sorted()
+
+    // It's the same plan if every cutter is about to snap.
+    var doomed = copy state
+    for pocket in state.magazine.pockets() { given(edit doomed, ["BREAK {pocket} 0"]) }
+    expect plan_lines(doomed, check_every) == plan
+  }
 }
 
 // A random night seldom has just enough life for a job, and only then does the choice of cutters
