@@ -70,6 +70,7 @@ pub type Job {
   pub readonly short_of: Name? = none,  // The kind of cutter that it was skipped for.
   pub readonly rush: Size? = none,      // Its place among the rushed jobs, where lower is sooner.
 } where cuts.size <= operations.size
+  claim every method except [mark_rushed, unmark] { @rush == old @rush }
 
 pub Job is store.Row, Equal
 
@@ -106,10 +107,11 @@ pub spec fn Job.awaits(self, cutter: CutterId) -> Bool {
   @cuts.any(cut => cut.unchecked.has(cutter))
 }
 
-pub fn Job.needs_check_of(self, cutter: CutterId) -> Bool {
-  claim result == @awaits(cutter)
+pub fn Job.unchecked_cutters(self) -> List<CutterId> {
+  claim every cutter: CutterId { result.has(cutter) == @awaits(cutter) }
+  claim if @status() is :unchecked { result.size > 0 }
 
-  @cuts.any(cut => cut.unchecked.has(cutter))
+  @cuts.flat_map(cut => cut.unchecked)
 }
 
 pub fn Job.record_cut(edit self, cutters: List<CutterId>) {

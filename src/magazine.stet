@@ -169,6 +169,16 @@ pub fn Magazine.weaken(edit self, pocket: Pocket, after: Life) {
 
 // The magazine as the mill believes it to be, with no cutter that has snapped or will.
 pub fn Magazine.without_flaws(self) -> Magazine {
+  // Nothing is left of the secret, and all the rest is the same.
+  claim result.spindle == @spindle and result.loaded == @loaded
+  claim every pocket: Pocket {
+    if @cutters.get(pocket) is some(cutter) {
+      result.cutters.get(pocket) == Cutter { ..cutter, snaps_below: 0 }
+    } else {
+      not result.cutters.has(pocket)
+    }
+  }
+
   var believed = copy self
   for pocket in @pockets() { believed.cutters[pocket].snaps_below = 0 }
   believed

@@ -58,6 +58,9 @@ pub fn State.has_work(self) -> Bool {
     }
   }
 
+  claim result
+    == (@is_running and (not @magazine.is_all_checked() or any id: JobId { @is_queued(id) }))
+
   prove if @is_valid() and @magazine.is_all_checked() { @has_no_unchecked_cuts() } by {
     nothing_waits(self)
   }
@@ -80,9 +83,8 @@ pub fn State.has_lost(self, pass: BookedPass) -> Bool {
   not @jobs.has(pass.job) or pass.cutters.any(cutter => @scrap.has(cutter))
 }
 
-// Checks one cutter, or else cuts or skips the next job's next operation. Checks take time, so a
-// cutter only gets one after `check_every` wear, when it's worn out, when the queue is empty, or
-// when a rushed job has nothing else to wait for. Returns the pass, if it cut one.
+// Checks one cutter that's due, or else cuts or skips the next job's next operation. Returns the
+// pass, if it cut one.
 pub fn State.step(edit self, check_every: Wear) -> BookedPass? {
   // A panic would hold up the whole queue. Only a count that overflows or the store can cause one.
   claim never panics except [
@@ -102,42 +104,105 @@ pub fn State.step(edit self, check_every: Wear) -> BookedPass? {
     (old @magazine.cutters).get(pocket) is some(cutter) and cutter.life < cutter.checked_life
   }
 
+  // **Rushing.** No job is cut or skipped out of turn.
+  claim if (old self).is_valid() and result is some(pass) { is_in_turn(old self, pass.job) }
+  claim before State.work_on(_, id) { not (old self).is_valid() or is_in_turn(old self, id) }
+
   claim names_the_pass(old self, self, result)
   claim keeps_every_job(old self, self)
   claim if (old self).is_valid() { is_safe_change(old self, self) }
 
   if not @is_running { return none }
-  is_queue_empty = @oldest_queued_job() is none
-  all_cut = @rushed_jobs_that_are(:unchecked).values()
-  for pocket in @magazine.unchecked() {
-    cutter = @magazine.cutters[pocket]
-    if cutter.unchecked_wear() >= check_every
-        or cutter.life == 0
-        or is_queue_empty
-        or all_cut.any(job => job.needs_check_of(cutter.id)) {
-      @check_cutter(pocket)
-      return none
-    }
+  if @due_for_check(check_every) is some(pocket) {
+    @check_cutter(pocket)
+    return none
   }
 
   @work_on(try @next_job())
+}
+
+// Checks take time, so a cutter only gets one after `check_every` wear, when it's worn out, when
+// the queue is empty, or when a rushed job has nothing else to wait for.
+fn State.due_for_check(self, check_every: Wear) -> Pocket? {
+  claim if result is some(pocket) {
+    @magazine.cutters.get(pocket) is some(cutter) and cutter.life < cutter.checked_life
+  }
+
+  claim if result is none {
+    @magazine.is_all_checked() or any id: JobId { @is_queued(id) }
+  }
+
+  claim if result is none and @is_valid() { not @has_rushed_job_to_check() }
+
+  is_queue_empty = @oldest_queued_job() is none
+  urgent = @cutters_holding_up_a_rush()
+  pockets = @magazine.unchecked()
+  due = pockets.first_where(pocket => {
+    cutter = @magazine.cutters[pocket]
+    cutter.unchecked_wear() >= check_every
+      or cutter.life == 0
+      or is_queue_empty
+      or urgent.has(cutter.id)
+  })
+
+  prove if due is none {
+    every pocket, cutter in @magazine.cutters {
+      not pockets.has(pocket) or not (is_queue_empty or urgent.has(cutter.id))
+    }
+  }
+
+  prove if due is none and is_queue_empty { @magazine.is_all_checked() }
+  prove if due is none and urgent.size > 0 { not @magazine.owes_check(urgent[0]) }
+  due
+}
+
+// The cutters that are waited on by the rushed jobs that are all cut.
+fn State.cutters_holding_up_a_rush(self) -> List<CutterId> {
+  claim result.is_empty() == not @has_rushed_job_to_check()
+  claim if @is_valid() and result.size > 0 { @magazine.owes_check(result[0]) }
+
+  ids = @rushed_jobs_that_are(:unchecked).keys()
+  prove ids.is_empty() == not @has_rushed_job_to_check()
+  var cutters = List<CutterId>()
+  for at, id in ids {
+    invariant at == 0 or cutters.size > 0
+    invariant if @is_valid() {
+      every cutter in cutters { @magazine.owes_check(cutter) }
+    }
+
+    cutters.append(@job(id).unchecked_cutters())
+  }
+
+  cutters
 }
 
 // Of the queued jobs, the one that was rushed first, or else the oldest. So a recut goes ahead of
 // later jobs.
 fn State.next_job(self) -> JobId? {
   claim if result is some(id) {
-    @is_queued(id)
+    @is_queued(id) and is_first_of_the_rushed(self, id)
   } else {
     every id: JobId { not @is_queued(id) }
   }
 
   // This reads every rushed job that's queued, so only call it when a job is about to be cut.
   rushed = @rushed_jobs_that_are(:queued).keys()
+  prove every id: JobId {
+    rushed.has(id) == (@is_queued(id) and @jobs.row(id)?.rush is not none)
+  }
+
   rushed.min_by(id => @place_of(id)) else @oldest_queued_job()
 }
 
-fn State.oldest_queued_job(self) -> JobId? { @jobs_that_are(:queued).limit(1).keys().first() }
+fn State.oldest_queued_job(self) -> JobId? {
+  claim if result is some(id) {
+    @is_queued(id)
+  } else {
+    every id: JobId { not @is_queued(id) }
+  }
+
+  @jobs_that_are(:queued).limit(1).keys().first()
+}
 
 fn State.place_of(self, id: JobId) -> Size {
   proved require @jobs.row(id)?.rush is not none
@@ -164,6 +229,7 @@ fn State.work_on(edit self, id: JobId) -> BookedPass? {
       now.cuts == was.cuts and now.status() is :skipped
     }
 
+  claim if result is some(pass) { pass.job == id }
   claim names_the_pass(old self, self, result)
   claim keeps_every_job(old self, self)
   claim if (old self).is_valid() { is_safe_change(old self, self) }
@@ -185,6 +251,7 @@ fn State.cut_next(edit self, id: JobId, job: Job) -> BookedPass {
     and now.short_of == job.short_of
     and has_cut_the_next(job, now, old @magazine, @magazine)
   claim @magazine.can_finish(job.remaining()[1..])
+  claim result.job == id
   claim names_the_pass(old self, self, result)
   claim keeps_every_job(old self, self)
   claim if (old self).is_valid() { is_safe_change(old self, self) }

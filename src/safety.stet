@@ -235,3 +235,25 @@ spec fn names_the_pass(before: State, after: State, booked: BookedPass?) -> Bool
     }
   }
 }
+
+// ## Rule 10: rushed jobs go first
+
+// Whether this job may be cut or skipped. No rushed job waits for a check, and any that's queued
+// was rushed no earlier than this one.
+spec fn is_in_turn(state: State, id: JobId) -> Bool {
+  not state.has_rushed_job_to_check() and is_first_of_the_rushed(state, id)
+}
+
+spec fn State.has_rushed_job_to_check(self) -> Bool {
+  any id: JobId {
+    @jobs.row(id) is some(job) and job.rush is not none and job.status() is :unchecked
+  }
+}
+
+spec fn is_first_of_the_rushed(state: State, id: JobId) -> Bool {
+  every other: JobId {
+    if state.is_queued(other) and state.jobs.row(other)?.rush is some(place) {
+      state.jobs.row(id)?.rush is some(own) and own <= place
+    }
+  }
+}
