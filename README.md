@@ -1,6 +1,6 @@
 # Dental mill tool changer
 
-A simulated overnight milling machine. Designers' software sends it jobs over TCP. It swaps discs, budgets wear across duplicate cutters, checks them for breakage between operations, recuts doubtful work on spares and skips the jobs that it can't finish. In the morning it reports what to replace. Its state is on disk, so it carries on after a restart.
+A simulated overnight milling machine. Designers' software sends it jobs over TCP. It swaps discs, budgets wear across duplicate cutters, checks them for breakage between operations, recuts doubtful work on spares and skips the jobs that it can't finish. It can plan the night beforehand, and rush a job that can't wait. In the morning it reports what to replace. Its state is on disk, so it carries on after a restart.
 
 ## Running it
 
@@ -48,6 +48,37 @@ replace pocket 3 ball-1.0 broken
 need ball-0.6 life 18000 longest finish 18000
 ```
 
+Here's an evening on a fresh mill. The first plan shows that the bridge will be skipped, and that the canine will take 24 minutes. Rushing it halves that, and costs the molar 40 seconds.
+
+```bash
+exec 3<> /dev/tcp/127.0.0.1/7000
+cat >&3 <<END
+DISC z1 zirconia
+LOAD 1 flat-2.5 400000
+LOAD 2 ball-1.0 300000
+JOB molar rough:z1:flat-2.5:8000 finish:z1:ball-1.0:6000
+JOB bridge rough:z1:flat-2.5:20000 finish:z1:ball-0.6:9000
+JOB canine rough:z1:flat-2.5:7000 finish:z1:ball-1.0:5000
+PLAN
+RUSH canine
+PLAN
+END
+head -n 17 <&3 | tail -n 11
+```
+```
+OK 4
+skipped bridge short of ball-0.6
+done molar in 0:24:20
+done canine in 0:24:20
+idle in 0:24:20
+OK
+OK 4
+done canine in 0:12:10
+skipped bridge short of ball-0.6
+done molar in 0:25:00
+idle in 0:25:00
+```
+
 ## The protocol
 A request is one line of words. The reply is `OK …` or `ERR word explanation` (src/rejection.stet lists the words), and a listing is `OK n` followed by n lines. A line that isn't a command closes the connection.
 
@@ -60,11 +91,13 @@ A request is one line of words. The reply is `OK …` or `ERR word explanation` 
 | `BREAK pocket wear` | For experiments: makes that cutter snap, unnoticed, once it has taken more than that much further wear. |
 | `JOB name operation…` | Queues a job, and replies `OK NUMBER`. An operation is `rough:DISC:TYPE:MM` or `finish:DISC:TYPE:MM`, and its disc has to be in the rack. |
 | `DROP name` | Cancels a job, or clears away one that's done. |
+| `RUSH name`, `UNRUSH name` | Marks a job that isn't done as rushed, or takes the mark off. Neither starts the mill. |
+| `PLAN` | Lists what would happen after a `START` now, and changes nothing. |
 | `START` | Starts the mill, and gives the skipped jobs another try. It stays on for jobs that come later. |
 | `STOP` | Checks every cutter that has unchecked cuts, and stops the mill. |
 | `WAIT seconds` | Waits up to that long for the mill to run out of work, and replies `idle`, `stopped` or `working`. At most 256 may be waiting at once. |
 | `REPORT` | Lists the jobs that were skipped or doubted, and the cutters to replace. |
-| `JOBS`, `DISCS`, `CUTTERS` | List those. A job is `queued`, `unchecked`, `done` or `skipped`. |
+| `JOBS`, `DISCS`, `CUTTERS` | List those. A job is `queued`, `unchecked`, `done` or `skipped`, and its line ends with `rush` if it's rushed. |
 | `SCRAP [after]`, `LOG [after]` | List the next 1,000 scrapped cutters or events after that number. Cutters are numbered as they're loaded, so follow `LOG` to see what's newly scrapped. |
 
 A write is on disk before its `OK`. After `ERR unsaved` nothing changed, but after `ERR unsure` or no reply it may have. It's safe to send a `JOB` or a `DISC` again.
@@ -73,11 +106,15 @@ A `JOB` that's sent again queues nothing, and gets `OK NUMBER repeat STATUS`, su
 
 A pass is booked whole as it begins, with its wear and its time on the mill's clock. A `DROP` of its job, or a `REMOVE` of any cutter that it used, ends its real time at once, as `STOP` does, and the mill goes on to its next step.
 
+**Rushed jobs** are cut before all others, in the order they were rushed, and their cutters are checked as soon as they're all cut. Rushing one again keeps its place, and gives it another try if it was skipped. An unrushed job goes back to its place by arrival. A rush never shortens the pass under way, and a job that's overtaken keeps its cuts, but it's skipped if the rush uses up the life that it needed. The mark is saved, and lasts until an `UNRUSH` or a `DROP`.
+
+**A plan** has `done NAME in H:MM:SS` or `skipped NAME short of TYPE` for each job that isn't done, in the order that the log would settle them, and ends with `idle in H:MM:SS`. Its times are the mill's working time from now, whatever `--speed` is, and include what's left of the step under way. It assumes that no cutter breaks, and that every unchecked cut is good. A full queue of the largest jobs takes under a second to plan, or about four if they're all rushed, and the server carries on meanwhile.
+
 When 256 `WAIT`s are waiting, another that would have to wait gets `ERR full` at once, and its connection stays open. One that's for 0 seconds, or finds the mill idle or stopped, is always answered. `WAIT`s also never get more than seven eighths of the server's connections, so that a `STOP` can get in. That only lowers the limit if the server has under 300 MB of memory, or far fewer than 1,024 open files.
 
 A cutter's life is in points. Each millimeter costs 1 point in `wax` or `pmma`, 2 in `zirconia`, 5 in `titanium` and 8 in `cocr`.
 
-In the report, `replace` is a pocket whose cutter broke or wore out, and `low` is a cutter with under a tenth of its life left. `need` is a type that would run out during the work that's left, either as things stand or once the other needs are met. It comes with all of that work's wear and its longest finishing pass. Adding one cutter with that life is enough, if nothing breaks. Ask before `START` to see what will be short tonight.
+In the report, `replace` is a pocket whose cutter broke or wore out, and `low` is a cutter with under a tenth of its life left. `need` is a type that would run out during the work that's left, in the order it would be cut, either as things stand or once the other needs are met. It comes with all of that work's wear and its longest finishing pass. Adding one cutter with that life is enough, if nothing breaks. Ask before `START` to see what will be short tonight.
 
 The mill holds 1,000 jobs, 1,000 discs and its last 100,000 events, and takes a million cutters over its life. A job may have 32 operations, with at most 10 finishing passes for each cutter type. A name is up to 64 letters, digits, dots, dashes and underscores.
 
@@ -93,22 +130,27 @@ The numbers are those of the rules in NOTES.md. `is_safe_change` in src/safety.s
 7. **Repeats.** The reply that `commands.run` makes for an accepted `JOB` is `OK` and its number alone if it queued a new job. Otherwise nothing changed, and the reply goes on with `repeat` and that job's status.
 8. **The pass under way.** A step that cuts a pass names its job, and just those of the mill's cutters that it wore. A step that names no pass wore no cutter. Ending the pass's real time when one of those goes is only tested.
 
-**Where the proofs stop.** They're about the state and that one reply, and not about the lines that are read or sent. They take the store's word for its tables, its indexes and its saving. Most of them start from a valid state: a new mill is one, and each change keeps it so, but data that's read from the disk is only partly tested for that. They don't say that the oldest job goes first, that the most worn cutter is chosen, that the right disc is mounted, how soon a check comes, that a stopped mill cuts nothing, that `START` retries the skipped jobs, or that a night ends.
+Of rules 10 to 12:
+- **Rushing.** No step cuts or skips any job while a rushed job is unchecked. While rushed jobs are queued, it only cuts or skips the one that has the earliest place. It's only tested that `RUSH` and `UNRUSH` give and take the right places, and that the marks last.
+- **Planning.** The copy of the cutters that a plan works on has no trace of a flaw or a breakage, and is otherwise the same. All else about a plan is only tested, including that it comes true.
+
+**Where the proofs stop.** They're about the state and that one reply, and not about the lines that are read or sent. They take the store's word for its tables, its indexes and its saving. Most of them start from a valid state: a new mill is one, and each change keeps it so, but data that's read from the disk is only partly tested for that. They don't say that the oldest of the ordinary jobs goes first, that the most worn cutter is chosen, that the right disc is mounted, how soon an ordinary job's check comes, that a stopped mill cuts nothing, that `START` retries the skipped jobs, or that a night ends.
 
 **Checked on every change as well,** which isn't saved if it breaks one: every cutter is either in the mill or on the scrap list; no job keeps an unchecked cut by a cutter that's scrapped as broken; and a job that's done never changes. It's proved that no change to a valid state breaks these. The store checks that no two jobs have one name.
 
 **The rest is only tested,** including the parser, that each other command makes the right call on the state, the other replies and the listings, the log, the report, the loop that keeps the mill stepping in real time, the limit on `WAIT`s, and what survives a power failure.
-- In random nights, an auditor that knows when each cutter really snapped reads the log. It checks that no spoiled job is called done, that exactly the doubtful work is undone, that no job is skipped which could be finished, that each cut leaves a way to finish its job, and that following the report finishes every job. It also audits jobs whose cutters have no life to spare.
-- On random queues that leave no life to spare, no job is skipped for a cutter that the report didn't ask for.
+- In random nights, an auditor that knows when each cutter really snapped reads the log. It checks that no spoiled job is called done, that exactly the doubtful work is undone, that no job is skipped which could be finished, that each cut leaves a way to finish its job, that jobs are cut in their turn as they're rushed and unrushed, and that following the report finishes every job. It also audits jobs whose cutters have no life to spare.
+- At points in random nights, the plan has to match the log of the rest of the night, to the second, up to any breakage. It has to stay the same if every cutter is made to snap.
+- On random queues that leave no life to spare, with and without rushes, no job is skipped for a cutter that the report didn't ask for.
 - Random requests are sent during a pass, which has to end at once if it loses its job or a cutter, or the mill is stopped, and otherwise take its whole time.
 - Simulations cover crashes, power failures, full disks and clients that act at once.
-- test/full_night.py runs a full queue of the largest jobs through the built server, and kills it partway.
+- test/full_night.py plans and runs a full queue of the largest jobs through the built server, and kills it partway.
 - test/crowded_waits.py crowds the built server with `WAIT`s whose clients hang up, reset or finish sending, under a limit of 1,024 open files, and then stops the mill.
 - `slow/cutter_quota.py tmp/main` loads a million cutters into the built server, restarts it, and checks the refusal and the whole scrap list. It takes two minutes, so it's run by hand.
 
 ## The code
 - main.stet reads the options, talk.stet serves a connection, and runner.stet drives the mill in the background. Nothing else waits.
 - protocol.stet parses a request, and commands.stet, queries.stet and report.stet answer it.
-- state.stet has the saved state and its rules, and milling.stet has the mill's steps.
+- state.stet has the saved state and its rules, milling.stet has the mill's steps, and forecast.stet takes them on a copy for `PLAN`.
 - safety.stet states the rules for the prover, and src/proofs/ has the lemmas. Neither is built into the program.
 - magazine.stet has the cutters, budget.stet chooses among duplicates, jobs.stet tracks what's cut and what's in doubt, and journal.stet keeps the log and the clock.
