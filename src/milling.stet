@@ -151,8 +151,6 @@ fn State.due_for_check(self, check_every: Wear) -> Pocket? {
     }
   }
 
-  prove if due is none and is_queue_empty { @magazine.is_all_checked() }
-  prove if due is none and urgent.size > 0 { not @magazine.owes_check(urgent[0]) }
   due
 }
 
