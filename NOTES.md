@@ -1,21 +1,23 @@
 # Notes
 
 ## Open questions
-- **Should `PLAN` count down the night's last check?** A check's result is shown as it begins, so during the last one every job is `done`, and `WAIT` and `REPORT` say `idle`. `PLAN` agrees with them, and says `idle in 0:00:00`, though up to 35 s of the mill's time are left. Once there's a job to plan, it counts them.
+- **Should a `RENEW` during a job's last pass on that disc have the job recut?** It ends the pass, which still counts as cut, as it does after a `STOP` or a `REMOVE`. So the job can be reported done, though its blank came out one second into the pass.
 
 ## Rules that must always hold
 1. A finishing pass never starts on a cutter with too little life left to complete it.
 2. After a breakage, everything cut since that tool's last good check is treated as doubtful. That means its own unchecked cuts, in any job, and the later operations of those jobs, whichever cutter cut them. Other cutters' work on other jobs stands.
 3. Every cutter is always in exactly one pocket, the spindle or the scrap list.
-4. A job that's reported done was cut whole and in order, by cutters that hadn't broken.
+4. A job that's reported done was cut whole and in order, by cutters that hadn't broken. All its operations on one disc were cut in the same blank.
 5. A job is skipped only if the cutters in the mill can't finish it, and it doesn't hold up the others.
 6. A job that the mill has accepted isn't lost or queued twice, even if the power fails.
 7. The reply to a `JOB` always says whether it queued new work. Only `ERR unsure` can't, and sending the job again settles it.
-8. The mill never keeps jobs waiting for a pass whose job was dropped, or whose cutter was removed.
+8. The mill never keeps jobs waiting for a pass whose job was dropped, whose cutter was removed, or whose disc was renewed.
 9. With 1,024 open files or more, `WAIT`s never keep anyone from stopping the mill.
 10. No pass of an ordinary job begins while a rushed job is queued or unchecked.
 11. If `START` follows a `PLAN`, and no cutter turns out broken and nothing else is changed, every job ends as planned, at the planned time.
 12. `PLAN` changes nothing, and never gives away a flaw or a breakage that the mill hasn't found.
+13. After a `RENEW`, the old blank is never cut again. No job has to be sent again, and none loses its place in the order or its rush mark.
+14. `RENEW` leaves alone every job that's done, and every job that doesn't use that disc.
 
 ## Other rules
 - Rushed jobs are cut first, in the order they were rushed, and then the others in the order they came. A recut keeps its job's place. Jobs aren't regrouped to save disc swaps.
@@ -25,20 +27,23 @@
 - Morning has no hour. The mill works until its queue is empty or it's stopped, and never skips a job for lack of time.
 - A job may have ten finishing passes for each cutter type, so one that needs more has to be split or have passes merged.
 - Everyone who can connect is trusted, and may drop a job, `BREAK` a cutter or use up the million cutters.
-- A job isn't begun, or continued, unless the cutters have the life for all the rest of it. One that's skipped partway keeps its good cuts.
+- A job isn't begun, or continued, unless the cutters have the life for all the rest of it. Being skipped partway costs it none of its good cuts.
 - A skipped job waits for the next `START` or its own `RUSH`, even if a cutter is loaded meanwhile.
 - Each pass takes the most worn cutters that leave enough for the rest of its job, and the lowest pocket in a tie. No cutter is run past its life.
 - Besides `--check-every`, a cutter that has cut is checked when it wears out, when the queue is empty, and when a rushed job that's all cut waits on it. Of those that are due, the spindle's goes first, and then the lowest pocket's. A cutter is scrapped at once if it's broken or has no life left.
 - Rushing a job that's already all cut makes its cutters due too. If one of them is found broken, the recut comes next, and the others are due again once that's cut.
 - Cutters only break while they cut, and a check is never wrong.
-- A disc never runs out of room, so a recut needs only cutters and time.
+- The mill never judges that a disc is full, so a recut needs only cutters and time.
+- A job that was begun in a blank, and has more to cut on that disc, goes back to its first operation on the disc at a `RENEW`, even if it's skipped. Its later cuts on other discs go too, and if that splits its work on another disc that was renewed, it goes back to the start of that. None of this is logged or counted as `doubted`, and the wear stays spent.
+- A job that has no more to cut on a renewed disc keeps its cuts, even unchecked ones. If a breakage then costs it one in the old blank, it goes back to its first operation on that disc, and all that it loses counts as `doubted`.
 - Each step is saved and shown as it begins, and its time passes afterward. A `STOP` or a restart cuts that time short, but never leaves an operation half cut. The checks that `STOP` and `REMOVE` make take no real time.
-- A pass that's ended early still counts as cut, so a `STOP`, or a `REMOVE` of its cutter, one second into a job's last pass reports the job done. The disc swap and the tool changes that lead into a pass count as part of it.
+- A pass that's ended early still counts as cut, so a `STOP`, a `REMOVE` of its cutter or a `RENEW` of its disc, one second into a job's last pass reports the job done. The disc swap and the tool changes that lead into a pass count as part of it.
 - The mill's clock counts only working time. A disc swap takes 45 s, a tool change 15 s and a check 20 s. It cuts 3,000 mm a minute in wax, 2,000 in PMMA, 1,200 in zirconia, 600 in titanium and 400 in cobalt-chrome.
 - A job keeps its name and its place among the 1,000 until it's dropped, even once it's done. Sending it again unchanged is a repeat, even if its disc has been ejected, and doesn't retry it if it was skipped. If that disc's name has gone to another material, it's a different job, and gets `ERR taken`.
 - The quota of a million cutters counts scrapped ones too. After it, every `LOAD` gets `ERR full`, and the mill works on with the cutters that it has.
 - A `need` in the report may be for more life than one cutter can have, or come when no pocket is free. The technician then has to split it or make room, and ask again.
 - The report's `need` lines come in the order that the mill would first use their types.
 - `PLAN` goes by the statuses that `JOBS` shows, so a job whose last check has begun is done, and has no line. Its times count from when it was asked.
+- During the night's last check, `PLAN` says `idle in 0:00:00`, so that it agrees with `WAIT` and `REPORT`. Once there's a job to plan, it counts the rest of that check.
 - A `WAIT` whose client has hung up keeps its place until its time is up or the mill rests, since that looks the same as a client that has only finished sending. A connection that's reset gives it up at once.
 - A connection that's silent for ten minutes is closed. Once it has sent a request, it isn't closed sooner to make room, since everyone who can connect is trusted. So silent clients can take every connection, and keep out a `STOP`.
