@@ -62,6 +62,7 @@ pub fn run(edit state: State, command: Command, flawed: Percent) -> Text {
   match command {
     :add_disc(disc, material) => state.add_disc(disc, material)
     :eject(disc) => state.eject_disc(disc)
+    :renew(disc) => state.renew_disc(disc)
     :submit(job, orders) => {
       existing = state.job_named(job)
       earlier = existing?.operations else []

@@ -121,6 +121,19 @@ test "a disc stays in the rack while a job needs it" {
   expect ask(edit state, "EJECT z1") == "ERR no_disc"
 }
 
+test "a renewal has to name one disc in the rack" {
+  var state = State.new()
+  given(edit state, ["DISC w wax"])
+  expect ask(edit state, "RENEW x") == "ERR no_disc"
+  expect ask(edit state, "RENEW a/b") == "ERR bad_name"
+  expect ask(edit state, "RENEW") == "ERR arguments"
+  expect ask(edit state, "RENEW w wax") == "ERR arguments"
+
+  given(edit state, ["EJECT w"])
+  expect ask(edit state, "RENEW w") == "ERR no_disc"
+  expect listing(edit state, "LOG") == []
+}
+
 // Loads 20 cutters, cuts until they're all used up, and returns how many of them broke.
 fn breakages(flawed: Percent) -> Int {
   var state = State.new()

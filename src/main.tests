@@ -465,6 +465,83 @@ test "plans that race with the saving of a pass all count its time" {
   })
 }
 
+// ## Renewing a disc
+
+const fast_and_sound: [Str] = ["--flawed", "0", "--speed", "6000"]
+const job_d = "JOB d rough:w:flat:3000 finish:w:ball:3000"
+
+test "a renewal keeps the waiting jobs, with their places and their marks" {
+  with_server(fast_and_sound, () => {
+    given(three_jobs + ["RUSH c"])
+    plan = "OK 4\ndone c in 0:04:10\ndone a in 0:09:50\ndone b in 0:09:50\nidle in 0:09:50"
+    expect send("ann", "PLAN") == plan
+    expect send("ann", "EJECT w").starts_with("ERR in_use ")
+    expect send("ann", "RENEW w") == "OK"
+    expect send("ann", "LOG") == "OK 1\n1 0:00:00 renew w"
+    expect send("ann", "WAIT 0") == "OK stopped"
+    expect send("ann", "PLAN") == plan
+    expect send("ann", "JOB a rough:w:flat:3000 finish:w:ball:3000") == "OK 1 repeat queued"
+  })
+}
+
+test "a fresh blank has to be mounted, even after a power failure" {
+  with_server(fast_and_sound, () => {
+    given(three_jobs + ["START", "WAIT 9", "STOP", job_d])
+    expect send("ann", "DISCS") == "OK 1\nw wax mounted"
+    expect send("ann", "PLAN").lines()[1] == "done d in 0:03:10"
+
+    given(["RENEW w"])
+    for _ in 0..2 {
+      expect send("ann", "DISCS") == "OK 1\nw wax"
+      expect send("ann", "PLAN").lines()[1] == "done d in 0:03:55"
+      power_loss()
+      start([])
+      close("ann")
+    }
+
+    given(["START", "WAIT 9"])
+    log = send("ann", "LOG").lines()
+    expect log[22] == "22 0:09:10 renew w"
+    expect log[24] == "24 0:09:10 mount w"
+    expect log[31] == "31 0:13:05 done d"
+    expect send("ann", "JOBS").count(" done cut 2/2") == 4
+  })
+}
+
+test "each renewal is logged, and leaves another disc mounted" {
+  with_server(fast_and_sound, () => {
+    given(three_jobs + ["DISC z zirconia", "START", "WAIT 9", "STOP", job_d])
+    for _ in 0..2 { expect send("ann", "RENEW z") == "OK" }
+    expect send("ann", "LOG").ends_with("\n22 0:09:10 renew z\n23 0:09:10 renew z")
+    expect send("ann", "DISCS") == "OK 2\nw wax mounted\nz zirconia"
+    expect send("ann", "PLAN").lines()[1] == "done d in 0:03:10"
+  })
+}
+
+test "a renewal doesn't give a skipped job another try" {
+  with_server(fast_and_sound, () => {
+    given(three_jobs + ["JOB e finish:w:fine:100", "START", "WAIT 9"])
+    given(["LOAD 3 fine 1000", "RENEW w"])
+    expect send("ann", "WAIT 0") == "OK idle"
+    expect send("ann", "JOBS").ends_with("\njob e skipped cut 0/1 short of fine")
+
+    given(["START", "WAIT 9"])
+    expect send("ann", "JOBS").ends_with("\njob e done cut 1/1")
+  })
+}
+
+test "a renewal doesn't disturb a pass on another disc" {
+  with_server(() => {
+    given(["DISC c cocr", "DISC w wax", "LOAD 1 ball 2000000"])
+    given(["JOB bar finish:c:ball:120000", "JOB crown finish:w:ball:3000", "START"])
+    wait(1s)
+    expect send("ann", "RENEW w") == "OK"
+    expect send("ann", "WAIT 1") == "OK working"
+    expect send("ann", "JOBS") == "OK 2\njob bar unchecked cut 1/1\njob crown queued cut 0/1"
+    expect send("ann", "DISCS") == "OK 2\nc cocr mounted\nw wax"
+  })
+}
+
 // ## Waiting
 
 // Reads what has been sent to that connection since its last request.

@@ -12,6 +12,7 @@ pub type Query = report | discs | jobs | cutters | scrap(after: CutterId) | log(
 pub type Command =
   | add_disc(disc: Name, material: Material)
   | eject(disc: Name)
+  | renew(disc: Name)
   | submit(job: Name, orders: List<Order>)
   | drop(job: Name)
   | rush(job: Name)
@@ -32,6 +33,7 @@ pub fn parse(line: [u8]) -> Request {
     ["DISC", disc, material] => :command(:add_disc(parse_name(disc), parse_material(material)))
     ["DISCS"] => :query(:discs)
     ["EJECT", disc] => :command(:eject(parse_name(disc)))
+    ["RENEW", disc] => :command(:renew(parse_name(disc)))
     ["JOB", job, _, ..] => :command(:submit(parse_name(job), words[2..].map(parse_order)))
     ["DROP", job] => :command(:drop(parse_name(job)))
     ["RUSH", job] => :command(:rush(parse_name(job)))
@@ -59,6 +61,7 @@ pub fn parse(line: [u8]) -> Request {
 fn is_command(word: Str) -> Bool {
   word is "DISC" | "DISCS" | "EJECT" | "JOB" | "DROP" | "JOBS" | "LOAD" | "REMOVE" | "CUTTERS"
     | "SCRAP" | "BREAK" | "START" | "STOP" | "WAIT" | "REPORT" | "LOG" | "RUSH" | "UNRUSH" | "PLAN"
+    | "RENEW"
 }
 
 fn parse_order(word: Str) -> Order {

@@ -158,6 +158,16 @@ pub fn State.eject_disc(edit self, disc: Name) {
   @discs.remove(disc)
 }
 
+// A fresh blank has taken the disc's place in the rack.
+pub fn State.renew_disc(edit self, disc: Name) {
+  claim keeps_every_job(old self, self)
+  claim if (old self).is_valid() { is_safe_change(old self, self) }
+
+  if not @discs.has(disc) { fail Rejection.no_disc }
+  if @mounted == disc { @mounted = none }
+  @journal.record("renew {disc}")
+}
+
 // ## Jobs
 
 // Submitting the same job again returns its ID, so a client may retry.
