@@ -59,8 +59,11 @@ pub type Status =
   | done
   | skipped
 
-// An operation that has been cut, with those of its cutters that haven't been checked since.
-pub data Cut { unchecked: List<CutterId> }
+// An operation that has been cut.
+pub data Cut {
+  unchecked: List<CutterId>,      // Those of its cutters that haven't been checked since.
+  is_in_old_blank: Bool = false,  // Whether its disc was renewed before the job was done.
+}
 
 pub type Job {
   pub readonly name: Name,
@@ -72,9 +75,21 @@ pub type Job {
 } where cuts.size <= operations.size
   claim every method except [mark_rushed, unmark] { @rush == old @rush }
 
+  // **One blank.** It has nothing left to cut on a disc whose old blank has any of its cuts.
+  claim can_go_on(@cuts, @operations, from: @cuts.size)
+
 pub Job is store.Row, Equal
 
 pub fn Job.new(name: Name, operations: Operations) -> Job { Job { name, operations } }
+
+// Whether a job could keep just its first cuts, and finish without going back to an old blank.
+pub spec fn can_go_on(cuts: [Cut], operations: [Operation], from: Int) -> Bool {
+  0 <= from <= cuts.size <= operations.size and every at in 0..from {
+    every later in from..operations.size {
+      not cuts[at].is_in_old_blank or operations[later].disc != operations[at].disc
+    }
+  }
+}
 
 pub fn Job.remaining(self) -> [Operation] {
   claim result == @operations[@cuts.size..] and is_small(result)
@@ -135,17 +150,52 @@ pub fn Job.trust(edit self, cutter: CutterId) {
 
 // The cutter has been found broken, and may have been since just after its last good check. The
 // operations after its first unchecked one go too, since they counted on material being gone.
+// If one of those was in an old blank, so does all the job's work in that blank.
 pub fn Job.doubt(edit self, cutter: CutterId) {
   // **Doubt.** Nothing stands that it cut unchecked, and nothing stands out of order.
   claim every cut in @cuts { not cut.unchecked.has(cutter) }
   claim @cuts.size <= (old @cuts).size and @cuts == (old @cuts)[..@cuts.size]
 
   // Good work before that isn't thrown away.
-  claim @cuts.size == (old @cuts).size or (old @cuts)[@cuts.size].unchecked.has(cutter)
+  claim @cuts.size == (old @cuts).size
+    or (old @cuts)[@cuts.size].unchecked.has(cutter)
+    or (old @cuts)[@cuts.size].is_in_old_blank
 
   first = @cuts.find_where(cut => cut.unchecked.has(cutter)) else return
-  @doubted += @cuts.size - first
-  @cuts.truncate(first)
+  kept = cuts_to_keep(@cuts[..first], @operations)
+  @doubted += @cuts.size - kept
+  @cuts.truncate(kept)
+}
+
+pub fn Job.has_cut_in(self, disc: Name) -> Bool {
+  @operations[..@cuts.size].any(operation => operation.disc == disc)
+}
+
+// A fresh blank has taken this disc's place, and has none of the job's cuts in it. They only stand
+// if the job has no more to cut on that disc.
+pub fn Job.lose_blank(edit self, disc: Name) {
+  var cuts = copy @cuts
+  for at, edit cut in cuts {
+    if @operations[at].disc == disc { cut.is_in_old_blank = true }
+  }
+
+  cuts.truncate(cuts_to_keep(cuts, @operations))
+  @cuts = cuts
+}
+
+// How many of these cuts a job can go on from, given that what it began in an old blank can't be
+// finished in a new one. Going back for one disc may undo work on another, so this works backward.
+fn cuts_to_keep(cuts: [Cut], operations: [Operation]) -> Size {
+  proved require cuts.size <= operations.size
+
+  var kept = cuts.size
+  for at, cut in reverse cuts {
+    if cut.is_in_old_blank and operations[kept..].any(later => later.disc == operations[at].disc) {
+      kept = at
+    }
+  }
+
+  kept
 }
 
 pub fn Job.skip(edit self, short_of: Name) { @short_of = short_of }

@@ -251,3 +251,83 @@ test "rushing a job that's all cut has just its cutters checked, before anything
   step(edit state)
   expect events(state, "skip") == ["skip c short of missing"]
 }
+
+// ## Renewing a disc
+
+// Starts a mill with the discs w and z, and takes that many steps.
+fn mill_after(steps: Int, lines: [Str]) -> State {
+  var state = mill(["DISC z wax", "LOAD 1 flat 900", "LOAD 2 ball 900", "LOAD 3 ball 2000"])
+  given(edit state, lines + ["START"])
+  for _ in 0..steps { step(edit state) }
+  state
+}
+
+test "a job that was roughed in the old blank is cut from its start in the new one" {
+  var state = mill_after(0, ["JOB a finish:w:ball:50", "JOB b rough:w:flat:50 finish:w:ball:50"])
+  given(edit state, ["RUSH b"])
+  step(edit state)
+  if each(false, true) { given(edit state, ["STOP"]) }  // Its cut is then known to be good.
+  given(edit state, ["RENEW w"])
+  expect listing(edit state, "JOBS") == ["job a queued cut 0/1", "job b queued cut 0/2 rush"]
+
+  run_night(edit state)
+  expect events(state, "rough").size == 2 and order_of_cutting(state) == "b a"
+  expect listing(edit state, "JOBS") == ["job a done cut 1/1", "job b done cut 2/2 rush"]
+}
+
+test "a job that was skipped partway stays skipped, and the report asks for its recut too" {
+  var state = mill_after(1, ["JOB a rough:w:flat:50 finish:w:ball:50"])
+  given(edit state, ["REMOVE 1", "REMOVE 2", "REMOVE 3"])
+  step(edit state)
+  expect listing(edit state, "JOBS") == ["job a skipped cut 1/2 short of ball"]
+
+  given(edit state, ["RENEW w"])
+  expect listing(edit state, "JOBS") == ["job a skipped cut 0/2 short of ball"]
+  expect listing(edit state, "REPORT").last_items(2)
+    == ["need flat life 50", "need ball life 50 longest finish 50"]
+}
+
+test "a job that was all cut in the old blank isn't cut again if its cutters are whole" {
+  var state = mill_after(2, ["JOB a rough:w:flat:50 finish:w:ball:50"])
+  given(edit state, ["RENEW w"])
+  expect listing(edit state, "JOBS") == ["job a unchecked cut 2/2"]
+
+  run_night(edit state)
+  expect listing(edit state, "JOBS") == ["job a done cut 2/2"]
+  expect events(state, "mount").size == 1 and events(state, "rough").size == 1
+}
+
+test "a breakage that's found after a renewal costs a job all its work in the old blank" {
+  job = "JOB a rough:z:flat:50 rough:w:flat:50 finish:w:ball:50"
+  var state = mill_after(3, [job, "BREAK 2 0"])
+  given(edit state, ["RENEW w"])
+  if each(false, true) { given(edit state, [each("STOP", "REMOVE 2")]) }
+  run_night(edit state)
+  expect events(state, "doubt") == ["doubt a from operation 2"]
+  expect listing(edit state, "JOBS") == ["job a done cut 3/3 doubted 2"]
+}
+
+test "a breakage in the new blank costs no more than it would in any other" {
+  var state = mill_after(1, ["JOB a rough:w:flat:50 finish:w:ball:50", "BREAK 2 0"])
+  given(edit state, ["RENEW w"])
+  run_night(edit state)
+  expect listing(edit state, "JOBS") == ["job a done cut 2/2 doubted 1"]
+}
+
+test "a job on two discs only goes back as far as it has to" {
+  (discs, cut, renewals, kept) = each(
+    ("z w w", 2, "w", 1),
+    ("z w w", 1, "w", 1),
+    ("w w z", 2, "w", 2),
+    ("w z w", 2, "w", 0),
+    ("w z w", 2, "z", 2),
+    ("w z w z", 3, "w", 3),
+    ("w z w z", 3, "z", 1),
+    ("w z w z", 3, "w z", 0),  // Going back for z undoes half of what's in w's old blank.
+    ("w z w z", 3, "z w", 0),
+  )
+  operations = discs.words().map(disc => "rough:{disc}:flat:5")
+  var state = mill_after(cut, ["JOB a {operations.join(" ")}"])
+  for disc in renewals.words() { given(edit state, ["RENEW {disc}"]) }
+  expect listing(edit state, "JOBS") == ["job a queued cut {kept}/{operations.size}"]
+}

@@ -166,6 +166,12 @@ pub fn State.renew_disc(edit self, disc: Name) {
   if not @discs.has(disc) { fail Rejection.no_disc }
   if @mounted == disc { @mounted = none }
   @journal.record("renew {disc}")
+  for id in @jobs.all().keys() {
+    job = @job(id)
+    if job.status() is not :done and job.has_cut_in(disc) {
+      @edit_job(id, begun => begun.lose_blank(disc))
+    }
+  }
 }
 
 // ## Jobs
