@@ -216,6 +216,7 @@ type Interruption =
   | load(NearPocket)
   | weaken(NearPocket)
   | eject
+  | renew(is_mounted: Bool)
   | start
   | stop_and_start
 
@@ -231,6 +232,7 @@ fn Interruption.request(self) -> Text {
     :load(pocket) => "LOAD {pocket} ball 900000"
     :weaken(pocket) => "BREAK {pocket} 0"
     :eject => "EJECT w"
+    :renew(is_mounted) => if is_mounted { "RENEW w" } else { "RENEW z" }
     :start => "START"
     :stop_and_start => "STOP\nSTART"
   }
@@ -240,7 +242,7 @@ fn cuts_logged() -> Int { send("ann", "LOG").count(" wear ") }
 
 // The bar's second pass takes a real minute. Pocket 3 has a spare, pocket 4 has the cutter of its
 // first pass, and the one in pocket 5 has been scrapped. A crown is always waiting.
-test "only a stop, or the loss of its own job or cutter, cuts a pass short" (
+test "only a stop, or the loss of its own job, cutter or blank, cuts a pass short" (
   is_rough: Bool,
   snapping: NearPocket,
   interruptions: Interruptions,
@@ -248,6 +250,7 @@ test "only a stop, or the loss of its own job or cutter, cuts a pass short" (
   with_server(() => {
     given(["DISC w wax", "LOAD 1 ball 90000", "LOAD 2 ball 180000", "LOAD 3 ball 900000"])
     given(["LOAD 4 flat 900", "LOAD 5 tiny 50", "LOAD 6 fine 900", "LOAD 7 crown 900"])
+    given(["DISC z wax"])
     pass = if is_rough { "rough" } else { "finish" }
     pockets: List<Int> = if is_rough { [1, 2] } else { [2] }
     given(["BREAK {snapping} 0", "JOB earlier finish:w:tiny:50"])
@@ -262,6 +265,7 @@ test "only a stop, or the loss of its own job or cutter, cuts a pass short" (
     is_ended = interruptions.any(each => match each {
       :drop(job) => job is :bar
       :remove(pocket) => pockets.has(pocket)
+      :renew(is_mounted) => is_mounted
       :stop_and_start => true
       :submit(_) | :rush(_) | :unrush(_) | :load(_) | :weaken(_) | :eject | :start => false
     })
@@ -539,6 +543,58 @@ test "a renewal doesn't disturb a pass on another disc" {
     expect send("ann", "WAIT 1") == "OK working"
     expect send("ann", "JOBS") == "OK 2\njob bar unchecked cut 1/1\njob crown queued cut 0/1"
     expect send("ann", "DISCS") == "OK 2\nc cocr mounted\nw wax"
+  })
+}
+
+test "renewing its disc ends a job's last pass, which still counts as cut" {
+  with_server(["--flawed", "0", "--speed", "1"], () => {
+    begin_long_pass()
+    given(["JOB crown finish:c:ball:400", "RENEW c"])
+
+    // The bar's check has begun, and the crown then needs a disc swap, its pass and a check.
+    expect send("ann", "PLAN") == "OK 2\ndone crown in 0:02:25\nidle in 0:02:25"
+    wait(145s)
+    expect send("ann", "JOBS") == "OK 2\njob bar done cut 1/1\njob crown done cut 1/1"
+  })
+}
+
+// The job's passes and its mounts, with the renewals among them.
+fn work_logged() -> Text {
+  words = send("bo", "LOG").lines()[1..].map(line => "{line.words().list()[2]}")
+  words.filter(word => word is "mount" | "rough" | "finish" | "renew").join(" ")
+}
+
+test "whatever fails, a renewal during a pass is saved whole or not at all" {
+  with_server(() => {
+    given(["DISC w wax", "LOAD 1 ball 900000", "JOB a rough:w:ball:30000 finish:w:ball:50"])
+    given(["START"])
+    wait(1s)
+    reply = simulate(() => send("ann", "RENEW w"))
+    wait(30s)
+    expect send("bo", "JOBS") == "OK 1\njob a done cut 2/2"
+    work = work_logged()
+    if reply == "OK" or work.contains("renew") {
+      expect work == "mount rough renew mount rough finish"
+    } else {
+      expect work == "mount rough finish"
+    }
+  })
+}
+
+test "renewals that race with the mill never split a job between blanks" {
+  with_server(fast_and_sound, () => {
+    given(["DISC w wax", "LOAD 1 ball 900000", "JOB a rough:w:ball:3000 finish:w:ball:3000"])
+    delay = each(0ms, 20ms, 25ms)  // The first pass takes 20 ms.
+    replies = simulate(only: [], () => tasks.map_index(3, i => {
+      if i > 0 { wait(delay) }
+      send("client-{i}", if i == 0 { "START" } else { "RENEW w" })
+    }))
+
+    expect replies == ["OK", "OK", "OK"]
+    expect send("bo", "WAIT 9") == "OK idle"
+    expect send("bo", "JOBS") == "OK 1\njob a done cut 2/2"
+    work = work_logged()
+    expect work.contains("mount rough finish") and work.count("finish") == 1
   })
 }
 

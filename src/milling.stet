@@ -78,9 +78,10 @@ pub fn State.activity(self) -> Activity {
 // or a pocket may be used again.
 pub data BookedPass { job: JobId, cutters: List<CutterId> }
 
-// Whether the pass's job has been dropped, or one of its cutters has left the mill.
+// Whether the pass's job has been dropped, or its blank or one of its cutters has left the mill.
+// Only the next step can mount another blank.
 pub fn State.has_lost(self, pass: BookedPass) -> Bool {
-  not @jobs.has(pass.job) or pass.cutters.any(cutter => @scrap.has(cutter))
+  not @jobs.has(pass.job) or @mounted is none or pass.cutters.any(cutter => @scrap.has(cutter))
 }
 
 // Checks one cutter that's due, or else cuts or skips the next job's next operation. Returns the
