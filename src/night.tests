@@ -8,7 +8,7 @@ import ./state { State }
 
 data Pass { is_finish: Bool, disc: Text, kind: Text, wear: Int }
 data Tool { kind: Text, life: Int, wear_to_snap: Int, last_good_check: Int = 0 }
-data Stroke { event: Int, operation: Int, tool: Int, wear: Int, is_spoiled: Bool }
+data Stroke { event: Int, operation: Int, tool: Int, blank: Int, wear: Int, is_spoiled: Bool }
 
 data Order {
   passes: List<Pass>,
@@ -25,6 +25,7 @@ type Auditor {
   rushed: List<Text> = [],
   spindle: Int = 0,
   disc: Text = "",
+  blanks: Map<Text, Int> = Map.of_pairs([("w", 1), ("z", 1)]),  // Each disc's count from 1.
   seen: Int = 0,
   last_upset: Int = 0,  // The latest event that could spoil a job's budget.
 }
@@ -41,6 +42,25 @@ fn Order.whole_passes(self) -> Int {
   }
 
   @passes.size
+}
+
+// Whether going on from here would put its work on some disc in two blanks.
+fn Order.would_be_split(self, blanks: Map<Text, Int>) -> Bool {
+  @strokes.any(stroke => {
+    disc = @passes[stroke.operation].disc
+    stroke.blank != blanks[disc] and @passes[@whole_passes()..].any(pass => pass.disc == disc)
+  })
+}
+
+// Takes back one pass at a time, until every order can be finished.
+fn Auditor.take_back_split_work(edit self) {
+  for name in @arrivals {
+    while @orders[name].would_be_split(@blanks) {
+      last = @orders[name].whole_passes() - 1
+      @orders[name].strokes.retain(stroke => stroke.operation < last)
+      @last_upset = @seen  // The recut wasn't in anyone's budget.
+    }
+  }
 }
 
 // Tries every cutter for every finishing pass. Roughing can have whatever is left.
@@ -85,7 +105,8 @@ fn Auditor.see_cut(edit self, name: Str, operation: Int, id: Int, wear: Int) {
   tool.life -= wear
   tool.wear_to_snap -= wear
   is_spoiled = tool.wear_to_snap < 0
-  order.strokes.push(Stroke { event: @seen, operation, tool: id, wear, is_spoiled })
+  blank = @blanks[pass.disc]
+  order.strokes.push(Stroke { event: @seen, operation, tool: id, blank, wear, is_spoiled })
 
   // Each operation leaves a way to finish its job, even if a spare or a breakage hides that later.
   cut = @orders[name]
@@ -111,13 +132,23 @@ fn Auditor.see_check(edit self, id: Int, is_good: Bool) {
     operation = order.strokes[first].operation
     order.strokes.retain(stroke => stroke.operation < operation)
   }
+
+  @take_back_split_work()
 }
 
 fn Auditor.see(edit self, line: Str) {
   words = line.words().list()
   @seen = number(words[0])
   match words[2..] {
-    ["mount", disc] => @disc = disc
+    ["mount", disc] => {
+      expect @disc != disc
+      @disc = disc
+    }
+    ["renew", disc] => {
+      @blanks[disc] += 1
+      if @disc == disc { @disc = "" }
+      @take_back_split_work()
+    }
     ["change", "to", "cutter", id] => @spindle = number(id)
     ["rough" | "finish", name, "operation", operation, "cutter", id, "wear", wear] =>
       @see_cut(name, number(operation) - 1, number(id), number(wear))
@@ -133,6 +164,10 @@ fn Auditor.see(edit self, line: Str) {
       edit order = @orders[name]
       expect order.whole_passes() == order.passes.size
       expect not order.strokes.any(stroke => stroke.is_spoiled)
+      for _, strokes in order.strokes.group_by(stroke => order.passes[stroke.operation].disc) {
+        expect strokes.all(stroke => stroke.blank == strokes[0].blank)
+      }
+
       order.is_done = true
     }
     ["skip", name, "short", "of", kind] => {
@@ -245,7 +280,7 @@ fn Auditor.set_rush(edit self, edit state: State, name: Str, is_rushed: Bool) {
 fn Auditor.act(edit self, edit state: State, edit rng: random.Rng, check_every: Int) {
   name = "job-{rng.below(12)}"
   pocket = 1 + rng.below(8)
-  match rng.below(34) {
+  match rng.below(36) {
     0..=5 => {
       life = 1 + rng.below(30)
       tool = Tool { kind: random_kind(edit rng), life, wear_to_snap: rng.below(2 * life) }
@@ -257,6 +292,8 @@ fn Auditor.act(edit self, edit state: State, edit rng: random.Rng, check_every: 
     12 => given(edit state, ["STOP"])
     13..=15 => given(edit state, ["START"])
     16..=19 => @set_rush(edit state, name, is_rushed: rng.chance(0.7))
+    20 => given(edit state, ["RENEW w"])
+    21 => given(edit state, ["RENEW z"])
     else => step(edit state, check_every)
   }
 }
