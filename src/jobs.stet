@@ -78,6 +78,13 @@ pub type Job {
   // **One blank.** It has nothing left to cut on a disc whose old blank has any of its cuts.
   claim can_go_on(@cuts, @operations, from: @cuts.size)
 
+  // A cut is made in the present blank, and only a renewal changes that.
+  claim every method except [lose_blank] {
+    every at in 0..@cuts.size {
+      @cuts[at].is_in_old_blank == (at < (old @cuts).size and (old @cuts)[at].is_in_old_blank)
+    }
+  }
+
 pub Job is store.Row, Equal
 
 pub fn Job.new(name: Name, operations: Operations) -> Job { Job { name, operations } }
@@ -122,6 +129,14 @@ pub spec fn Job.awaits(self, cutter: CutterId) -> Bool {
   @cuts.any(cut => cut.unchecked.has(cutter))
 }
 
+// Whether keeping any more cuts than this would keep one that waits on that broken cutter, or leave
+// work to do in an old blank.
+pub spec fn Job.must_go_back_to(self, kept: Int, cutter: CutterId) -> Bool {
+  every more in kept + 1..=@cuts.size {
+    (any at in 0..more { @waits_on(at, cutter) }) or not can_go_on(@cuts, @operations, from: more)
+  }
+}
+
 pub fn Job.unchecked_cutters(self) -> List<CutterId> {
   claim every cutter: CutterId { result.has(cutter) == @awaits(cutter) }
   claim if @status() is :unchecked { result.size > 0 }
@@ -156,10 +171,11 @@ pub fn Job.doubt(edit self, cutter: CutterId) {
   claim every cut in @cuts { not cut.unchecked.has(cutter) }
   claim @cuts.size <= (old @cuts).size and @cuts == (old @cuts)[..@cuts.size]
 
-  // Good work before that isn't thrown away.
+  // Good work before that isn't thrown away, unless it's in an old blank and can't be finished.
   claim @cuts.size == (old @cuts).size
     or (old @cuts)[@cuts.size].unchecked.has(cutter)
     or (old @cuts)[@cuts.size].is_in_old_blank
+  claim (old self).must_go_back_to(@cuts.size, cutter)
 
   first = @cuts.find_where(cut => cut.unchecked.has(cutter)) else return
   kept = cuts_to_keep(@cuts[..first], @operations)
@@ -168,12 +184,16 @@ pub fn Job.doubt(edit self, cutter: CutterId) {
 }
 
 pub fn Job.has_cut_in(self, disc: Name) -> Bool {
+  claim result == any at in 0..@cuts.size { @operations[at].disc == disc }
+
   @operations[..@cuts.size].any(operation => operation.disc == disc)
 }
 
 // A fresh blank has taken this disc's place, and has none of the job's cuts in it. They only stand
 // if the job has no more to cut on that disc.
 pub fn Job.lose_blank(edit self, disc: Name) {
+  claim has_lost_blank(old self, self, disc)
+
   var cuts = copy @cuts
   for at, edit cut in cuts {
     if @operations[at].disc == disc { cut.is_in_old_blank = true }
@@ -183,13 +203,44 @@ pub fn Job.lose_blank(edit self, disc: Name) {
   @cuts = cuts
 }
 
+// What a renewal has to make of a job. Only its cuts change, and those that stand on that disc are
+// known to be in an old blank. It loses none unless it has more to cut on the disc.
+pub spec fn has_lost_blank(was: Job, now: Job, disc: Name) -> Bool {
+  now.name == was.name
+    and now.operations == was.operations
+    and now.rush == was.rush
+    and now.short_of == was.short_of
+    and now.doubted == was.doubted
+    and now.cuts.size <= was.cuts.size
+    and (now.cuts.size == was.cuts.size
+      or any later in was.cuts.size..was.operations.size { was.operations[later].disc == disc })
+    and every at in 0..now.cuts.size {
+      now.cuts[at].unchecked == was.cuts[at].unchecked
+        and now.cuts[at].is_in_old_blank
+          == (was.cuts[at].is_in_old_blank or was.operations[at].disc == disc)
+    }
+}
+
 // How many of these cuts a job can go on from, given that what it began in an old blank can't be
 // finished in a new one. Going back for one disc may undo work on another, so this works backward.
 fn cuts_to_keep(cuts: [Cut], operations: [Operation]) -> Size {
   proved require cuts.size <= operations.size
 
+  // It's the most that can be kept.
+  claim can_go_on(cuts, operations, from: result)
+  claim every more in result + 1..=cuts.size { not can_go_on(cuts, operations, from: more) }
+  claim result == cuts.size or cuts[result].is_in_old_blank
+
   var kept = cuts.size
   for at, cut in reverse cuts {
+    invariant at <= kept <= cuts.size and (kept == cuts.size or cuts[kept].is_in_old_blank)
+    invariant every more in kept + 1..=cuts.size { not can_go_on(cuts, operations, from: more) }
+    invariant every seen in at..kept {
+      every later in kept..operations.size {
+        not cuts[seen].is_in_old_blank or operations[later].disc != operations[seen].disc
+      }
+    }
+
     if cut.is_in_old_blank and operations[kept..].any(later => later.disc == operations[at].disc) {
       kept = at
     }

@@ -157,7 +157,8 @@ spec fn is_settled(was: Job, now: Job, cutter: CutterId, is_whole: Bool) -> Bool
     and now.operations == was.operations
     and now.short_of == was.short_of
     and now.cuts.size <= was.cuts.size
-    and (now.cuts.size == was.cuts.size or (not is_whole and was.waits_on(now.cuts.size, cutter)))
+    and (now.cuts.size == was.cuts.size
+      or (not is_whole and was.must_go_back_to(now.cuts.size, cutter)))
     and every at in 0..now.cuts.size {
       (is_whole or not was.waits_on(at, cutter)) and every other: CutterId {
         now.waits_on(at, other) == (other != cutter and was.waits_on(at, other))
@@ -255,5 +256,16 @@ spec fn is_first_of_the_rushed(state: State, id: JobId) -> Bool {
     if state.is_queued(other) and state.jobs.row(other)?.rush is some(place) {
       state.jobs.row(id)?.rush is some(own) and own <= place
     }
+  }
+}
+
+// ## Rules 13 and 14: a fresh blank
+
+// A renewal reaches every job that isn't done and has a cut on that disc, and no other.
+spec fn is_row_renewed(was: Job?, now: Job?, disc: Name) -> Bool {
+  if was is some(job) and not job.is_done() and job.has_cut_in(disc) {
+    now is some(renewed) and jobs.has_lost_blank(job, renewed, disc)
+  } else {
+    identical(now, was)
   }
 }

@@ -160,13 +160,34 @@ pub fn State.eject_disc(edit self, disc: Name) {
 
 // A fresh blank has taken the disc's place in the rack.
 pub fn State.renew_disc(edit self, disc: Name) {
+  claim if (old @discs).row(disc) is none {
+    fails :no_disc and identical(self, old self)
+  } else {
+    succeeds
+      and @mounted == (if old @mounted == disc { none } else { old @mounted })
+      and every id: JobId { is_row_renewed((old @jobs).row(id), @jobs.row(id), disc) }
+  }
+
+  // It takes no time, and leaves the rack, the cutters and whether the mill is running.
+  claim @journal.seconds == old @journal.seconds
+  claim identical(self, State { ..old self, mounted: @mounted, journal: @journal, jobs: @jobs })
+
   claim keeps_every_job(old self, self)
   claim if (old self).is_valid() { is_safe_change(old self, self) }
 
   if not @discs.has(disc) { fail Rejection.no_disc }
   if @mounted == disc { @mounted = none }
   @journal.record("renew {disc}")
-  for id in @jobs.all().keys() {
+  ids = @jobs.all().keys()
+  for at, id in ids {
+    invariant every other: JobId {
+      if ids[..at].has(other) {
+        is_row_renewed((old @jobs).row(other), @jobs.row(other), disc)
+      } else {
+        identical(@jobs.row(other), (old @jobs).row(other))
+      }
+    }
+
     job = @job(id)
     if job.status() is not :done and job.has_cut_in(disc) {
       @edit_job(id, begun => begun.lose_blank(disc))
