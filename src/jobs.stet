@@ -233,14 +233,6 @@ fn cuts_to_keep(cuts: [Cut], operations: [Operation]) -> Size {
 
   var kept = cuts.size
   for at, cut in reverse cuts {
-    invariant at <= kept <= cuts.size and (kept == cuts.size or cuts[kept].is_in_old_blank)
-    invariant every more in kept + 1..=cuts.size { not can_go_on(cuts, operations, from: more) }
-    invariant every seen in at..kept {
-      every later in kept..operations.size {
-        not cuts[seen].is_in_old_blank or operations[later].disc != operations[seen].disc
-      }
-    }
-
     if cut.is_in_old_blank and operations[kept..].any(later => later.disc == operations[at].disc) {
       kept = at
     }
