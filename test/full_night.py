@@ -1,5 +1,6 @@
 #!/usr/bin/env python3
 """Runs the built server through the largest night that its limits allow, with a kill partway.
+Then renews the disc under a full queue.
 
 The test runner sets PROGRAM and PORT.
 """
@@ -14,10 +15,10 @@ JOBS = 1000
 DESIGNERS = 20
 
 
-def start_server():
+def start_server(data="night", speed=1_000_000, check_every=50_000):
     server = subprocess.Popen(
-        [os.environ["PROGRAM"], "--listen", f"127.0.0.1:{PORT}", "--data", "night",
-         "--speed", "1000000", "--flawed", "0"],
+        [os.environ["PROGRAM"], "--listen", f"127.0.0.1:{PORT}", "--data", data,
+         "--speed", str(speed), "--check-every", str(check_every), "--flawed", "0"],
         stdout=subprocess.PIPE)
     assert server.stdout.readline().startswith(b"listening on ")
     return server
@@ -75,7 +76,7 @@ def plan_with_every_job_rushed(client):
         client.ask(f"UNRUSH {name}")
 
 
-def main():
+def run_full_night():
     server = start_server()
     try:
         client = Client()
@@ -117,4 +118,39 @@ def main():
         server.kill()
 
 
-main()
+def renew_under_a_full_queue():
+    """Every job but the last is all cut in the old blank, and a breakage is found after a kill."""
+    def start(speed):
+        return start_server("renewal", speed, check_every=1_000_000_000)
+
+    server = start(speed=1_000_000)
+    try:
+        client = Client()
+        client.ask(f"DISC {DISC} wax")
+        client.ask("DISC c cocr")
+        for pocket, kind in enumerate(KINDS + ["long"], 1):
+            client.ask(f"LOAD {pocket} {kind} 1000000000")
+        client.ask("BREAK 2 0")
+        operations = f"rough:{DISC}:{KINDS[0]}:1 " * 31 + f"finish:{DISC}:{KINDS[1]}:1"
+        for n in range(JOBS - 1):
+            client.ask(f"JOB {longest_name(f'job-{n}-')} {operations}")
+        client.ask("JOB last " + "rough:c:long:10000000 " * 12)  # It holds off the checks for 18 s.
+
+        client.ask("START")
+        while client.listing("JOBS")[-1] == "job last queued cut 0/12":
+            time.sleep(0.5)
+        client.ask(f"RENEW {DISC}")
+        server.kill()
+        server.wait()
+
+        server = start(speed=1)
+        client = Client()
+        assert all(line.endswith(" unchecked cut 32/32") for line in client.listing("JOBS")[:-1])
+        client.ask("STOP")
+        assert all(line.endswith(" cut 0/32 doubted 32") for line in client.listing("JOBS")[:-1])
+    finally:
+        server.kill()
+
+
+run_full_night()
+renew_under_a_full_queue()
