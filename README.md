@@ -86,6 +86,7 @@ A request is one line of words. The reply is `OK …` or `ERR word explanation` 
 |-|-|
 | `DISC name material` | Puts a disc in the rack. |
 | `EJECT name` | Takes a disc out, unless a job that isn't done needs it. |
+| `RENEW name` | Says that a fresh blank of the same material has taken that disc's place. Its jobs stay in the queue. |
 | `LOAD pocket type life` | Puts a new cutter in one of the pockets 1 to 24, and replies with its number. |
 | `REMOVE pocket` | Scraps that pocket's cutter, after checking it if it has unchecked cuts. If the mill has scrapped it already, this takes the pocket off the report. |
 | `BREAK pocket wear` | For experiments: makes that cutter snap, unnoticed, once it has taken more than that much further wear. |
@@ -104,9 +105,15 @@ A write is on disk before its `OK`. After `ERR unsaved` nothing changed, but aft
 
 A `JOB` that's sent again queues nothing, and gets `OK NUMBER repeat STATUS`, such as `OK 1 repeat done`, with the status that `JOBS` gives it. **To order a remake,** send the job under a new name, or `DROP` the old one first.
 
-A pass is booked whole as it begins, with its wear and its time on the mill's clock. A `DROP` of its job, or a `REMOVE` of any cutter that it used, ends its real time at once, as `STOP` does, and the mill goes on to its next step.
+A pass is booked whole as it begins, with its wear and its time on the mill's clock. A `DROP` of its job, a `REMOVE` of any cutter that it used, or a `RENEW` of its disc ends its real time at once, as `STOP` does, and the mill goes on to its next step.
 
 **Rushed jobs** are cut before all others, in the order they were rushed, and their cutters are checked as soon as they're all cut. Rushing one again keeps its place, and gives it another try if it was skipped. An unrushed job goes back to its place by arrival. A rush never shortens the pass under way, and a job that's overtaken keeps its cuts, but it's skipped if the rush uses up the life that it needed. The mark is saved, and lasts until an `UNRUSH` or a `DROP`.
+
+**A fresh blank** isn't mounted, so after a `RENEW` its first pass costs a disc swap. The log gets `renew NAME`. It takes none of the mill's time, doesn't start or stop the mill, and doesn't retry a skipped job. Every job keeps its place and its rush mark, but a crown can't be begun in one blank and finished in another:
+- A job that has been begun on that disc, and has more to cut there, goes back to its first operation on the disc. `JOBS` shows it with fewer cuts, and what's in the old blank is waste.
+- A job that has no more to cut there keeps its work, even if that's unchecked. If a breakage later costs it a cut in the old blank, all its work on that disc is cut again in the new one.
+
+Sending a `RENEW` again counts as another blank, so after `ERR unsure` or no reply, look in `LOG` first.
 
 **A plan** has `done NAME in H:MM:SS` or `skipped NAME short of TYPE` for each job that isn't done, in the order that the log would settle them, and ends with `idle in H:MM:SS`. Its times are the mill's working time from now, whatever `--speed` is, and include what's left of the step under way. It assumes that no cutter breaks, and that every unchecked cut is good. A full queue of the largest jobs takes under a second to plan, or about four if they're all rushed, and the server carries on meanwhile.
 
@@ -122,29 +129,30 @@ The mill holds 1,000 jobs, 1,000 discs and its last 100,000 events, and takes a 
 The numbers are those of the rules in NOTES.md. `is_safe_change` in src/safety.stet is proved of every change to the saved state, including any that's added later. The rest below is claimed by the functions that do the work.
 
 1. **Life.** A finishing pass is cut by one cutter that had the life for all of it. Any pass is cut to its end by cutters of the type that it names, and they lose just its wear, at the rates above. No cutter ever gets life back.
-2. **Doubt.** Each cut records just the cutters that it wore. A check is never wrong, and reaches every job that has an unchecked cut by that cutter. A good one vouches for that cutter alone. A bad one costs each of those jobs that cutter's first unchecked cut and every cut after it, and keeps the earlier ones. A cutter never leaves the mill while a cut waits on it, and is scrapped as broken exactly if it had snapped.
+2. **Doubt.** Each cut records just the cutters that it wore. A check is never wrong, and reaches every job that has an unchecked cut by that cutter. A good one vouches for that cutter alone. A bad one costs each of those jobs that cutter's first unchecked cut and every cut after it, and keeps the earlier ones, unless that would leave the job with more to cut in an old blank. A cutter never leaves the mill while a cut waits on it, and is scrapped as broken exactly if it had snapped.
 3. **One place.** Every cutter that was ever loaded is either in the mill or on the scrap list, and not both, and none comes back from scrap. No cutter has two pockets, and the spindle's cutter has a pocket to go back to. An empty pocket takes a cutter until the mill has had its million.
 4. **Done.** A job is cut one whole operation at a time, in order, and is done exactly when every operation is cut and checked. It's never done while it has a cut by a cutter that had snapped. A job that's done never changes, unless it's dropped.
 5. **Skipping.** When its turn comes, a job is skipped if there's no way at all for the mill's cutters to finish it, and otherwise gets its next cut. The mill's choice of cutters always leaves a way to cut the rest of that job, though it may leave a later one short. While there's work, each step checks a cutter that has unchecked wear, or cuts or skips a job. A running mill only rests once every job is done or skipped, and stopping it leaves no cut unchecked. A step can't panic, apart from a count that overflows, a key of the log that's taken, or one of the store's own checks on its tables.
 6. **Accepted jobs.** A job that's accepted has just the operations that were asked for, on the materials of the discs in the rack. Sending it again succeeds and changes nothing, unless one of its discs now has another material. No step, and no command but that job's `DROP`, takes it away or alters its operations. This is proved of `commands.run` and `State.step`, which make all of today's changes. The queue is proved to take a new job while there's room, but it's only tested that a good `JOB` gets that far.
 7. **Repeats.** The reply that `commands.run` makes for an accepted `JOB` is `OK` and its number alone if it queued a new job. Otherwise nothing changed, and the reply goes on with `repeat` and that job's status.
-8. **The pass under way.** A step that cuts a pass names its job, and just those of the mill's cutters that it wore. A step that names no pass wore no cutter. Ending the pass's real time when one of those goes is only tested.
+8. **The pass under way.** A step that cuts a pass names its job, and just those of the mill's cutters that it wore. A step that names no pass wore no cutter. Ending the pass's real time when one of those goes, or its blank does, is only tested.
 
-Of rules 10 to 12:
+Of rules 10 to 14:
 - **Rushing.** No step cuts or skips any job while a rushed job is unchecked. While rushed jobs are queued, it only cuts or skips the one that has the earliest place. It's only tested that `RUSH` and `UNRUSH` give and take the right places, and that the marks last.
 - **Planning.** The copy of the cutters that a plan works on has no trace of a flaw or a breakage, and is otherwise the same. All else about a plan is only tested, including that it comes true.
+- **Renewing.** A renewal succeeds just if the disc is in the rack, and leaves it unmounted. In every job that isn't done, each cut on that disc is undone, or is marked for good as being in an old blank. No job ever has such a cut and more to cut on its disc, so no renewal splits a job between two blanks. A job only loses cuts to a renewal if it has more to cut on that disc, and keeps its number, its operations, its rush mark and any skip. Jobs that are done or have no cut on the disc don't change, and nor do the cutters, the rack, the mill's clock or whether it's running. It's only tested that a renewal undoes no more of a job than it has to.
 
 **Where the proofs stop.** They're about the state and that one reply, and not about the lines that are read or sent. They take the store's word for its tables, its indexes and its saving. Most of them start from a valid state: a new mill is one, and each change keeps it so, but data that's read from the disk is only partly tested for that. They don't say that the oldest of the ordinary jobs goes first, that the most worn cutter is chosen, that the right disc is mounted, how soon an ordinary job's check comes, that a stopped mill cuts nothing, that `START` retries the skipped jobs, or that a night ends.
 
 **Checked on every change as well,** which isn't saved if it breaks one: every cutter is either in the mill or on the scrap list; no job keeps an unchecked cut by a cutter that's scrapped as broken; and a job that's done never changes. It's proved that no change to a valid state breaks these. The store checks that no two jobs have one name.
 
 **The rest is only tested,** including the parser, that each other command makes the right call on the state, the other replies and the listings, the log, the report, the loop that keeps the mill stepping in real time, the limit on `WAIT`s, and what survives a power failure.
-- In random nights, an auditor that knows when each cutter really snapped reads the log. It checks that no spoiled job is called done, that exactly the doubtful work is undone, that no job is skipped which could be finished, that each cut leaves a way to finish its job, that jobs are cut in their turn as they're rushed and unrushed, and that following the report finishes every job. It also audits jobs whose cutters have no life to spare.
+- In random nights, an auditor that knows when each cutter really snapped reads the log. It checks that no spoiled job is called done, that exactly the doubtful work is undone, that no job is skipped which could be finished, that each cut leaves a way to finish its job, that jobs are cut in their turn as they're rushed and unrushed, that none is split between blanks as discs are renewed, and that following the report finishes every job. It also audits jobs whose cutters have no life to spare.
 - At points in random nights, the plan has to match the log of the rest of the night, to the second, up to any breakage. It has to stay the same if every cutter is made to snap.
 - On random queues that leave no life to spare, with and without rushes, no job is skipped for a cutter that the report didn't ask for.
-- Random requests are sent during a pass, which has to end at once if it loses its job or a cutter, or the mill is stopped, and otherwise take its whole time.
+- Random requests are sent during a pass, which has to end at once if it loses its job, a cutter or its blank, or the mill is stopped, and otherwise take its whole time.
 - Simulations cover crashes, power failures, full disks and clients that act at once.
-- test/full_night.py plans and runs a full queue of the largest jobs through the built server, and kills it partway.
+- test/full_night.py plans and runs a full queue of the largest jobs through the built server, and kills it partway. It then renews the disc under a full queue of unchecked jobs, and finds a breakage after a restart.
 - test/crowded_waits.py crowds the built server with `WAIT`s whose clients hang up, reset or finish sending, under a limit of 1,024 open files, and then stops the mill.
 - `slow/cutter_quota.py tmp/main` loads a million cutters into the built server, restarts it, and checks the refusal and the whole scrap list. It takes two minutes, so it's run by hand.
 
