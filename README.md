@@ -126,30 +126,34 @@ In the report, `replace` is a pocket whose cutter broke or wore out, and `low` i
 The mill holds 1,000 jobs, 1,000 discs and its last 100,000 events, and takes a million cutters over its life. A job may have 32 operations, with at most 10 finishing passes for each cutter type. A name is up to 64 letters, digits, dots, dashes and underscores.
 
 ## What's proved
-The numbers are those of the rules in NOTES.md. `is_safe_change` in src/safety.stet is proved of every change to the saved state, including any that's added later. The rest below is claimed by the functions that do the work.
+The numbers are those of the rules in NOTES.md. In all of them, **a pass counts as cut from the moment that it begins.** So a job can be reported done though a `STOP`, a `REMOVE`, a `RENEW` or a restart ended one of its passes early.
 
-1. **Life.** A finishing pass is cut by one cutter that had the life for all of it. Any pass is cut to its end by cutters of the type that it names, and they lose just its wear, at the rates above. No cutter ever gets life back.
-2. **Doubt.** Each cut records just the cutters that it wore. A check is never wrong, and reaches every job that has an unchecked cut by that cutter. A good one vouches for that cutter alone. A bad one costs each of those jobs that cutter's first unchecked cut and every cut after it, and keeps the earlier ones, unless that would leave the job with more to cut in an old blank. A cutter never leaves the mill while a cut waits on it, and is scrapped as broken exactly if it had snapped.
+1. **Life.** A finishing pass is given to one cutter that has the life for all of it. Any pass uses cutters of the type that it names, and they lose just its wear, at the rates above. No cutter ever gets life back.
+2. **Doubt.** A cut is unchecked until each cutter that made it has passed a check, and a check is never wrong. When a cutter is found broken, every job with an unchecked cut by it loses the first such cut and all its later cuts. The job keeps its earlier ones, unless that would leave it with more to cut in an old blank. No cutter leaves the mill with its cuts unchecked, and one is scrapped as broken exactly if it had snapped.
 3. **One place.** Every cutter that was ever loaded is either in the mill or on the scrap list, and not both, and none comes back from scrap. No cutter has two pockets, and the spindle's cutter has a pocket to go back to. An empty pocket takes a cutter until the mill has had its million.
-4. **Done.** A job is cut one whole operation at a time, in order, and is done exactly when every operation is cut and checked. It's never done while it has a cut by a cutter that had snapped. A job that's done never changes, unless it's dropped.
-5. **Skipping.** When its turn comes, a job is skipped if there's no way at all for the mill's cutters to finish it, and otherwise gets its next cut. The mill's choice of cutters always leaves a way to cut the rest of that job, though it may leave a later one short. While there's work, each step checks a cutter that has unchecked wear, or cuts or skips a job. A running mill only rests once every job is done or skipped, and stopping it leaves no cut unchecked. A step can't panic, apart from a count that overflows, a key of the log that's taken, or one of the store's own checks on its tables.
-6. **Accepted jobs.** A job that's accepted has just the operations that were asked for, on the materials of the discs in the rack. Sending it again succeeds and changes nothing, unless one of its discs now has another material. No step, and no command but that job's `DROP`, takes it away or alters its operations. This is proved of `commands.run` and `State.step`, which make all of today's changes. The queue is proved to take a new job while there's room, but it's only tested that a good `JOB` gets that far.
-7. **Repeats.** The reply that `commands.run` makes for an accepted `JOB` is `OK` and its number alone if it queued a new job. Otherwise nothing changed, and the reply goes on with `repeat` and that job's status.
-8. **The pass under way.** A step that cuts a pass names its job, and just those of the mill's cutters that it wore. A step that names no pass wore no cutter. Ending the pass's real time when one of those goes, or its blank does, is only tested.
+4. **Done.** A job is cut one operation at a time, in order, and is done exactly when every operation is cut and checked. It's never done while it has a cut by a cutter that had snapped. A job that's done never changes, unless it's dropped.
+5. **Skipping.** When its turn comes, a job is skipped if there's no way at all for the mill's cutters to finish it, and otherwise gets its next cut. The choice of cutters always leaves a way to finish that job, though it may leave a later one short. A running mill only rests once every job is done or skipped. Until then each step is a cut, a skip or a check that's owed, and none can crash, unless a count overflows or the store refuses it. Stopping the mill leaves no cut unchecked.
+6. **Accepted jobs.** A job that's accepted has just the operations that were asked for, on the materials of the discs in the rack. Sending it again succeeds and changes nothing, unless one of its discs now has another material. Its operations never change, and only its own `DROP` takes it away. It's only tested that every good `JOB` is accepted while there's room.
+7. **Repeats.** An accepted `JOB` gets a plain `OK NUMBER` if it queued a new job. Otherwise nothing changed, and the reply goes on with `repeat` and that job's status.
+8. **The pass under way.** Each step says rightly which job it cut and which cutters it wore. It's only tested that the pass ends when that job, one of those cutters or its blank goes.
 
 Of rules 10 to 14:
-- **Rushing.** No step cuts or skips any job while a rushed job is unchecked. While rushed jobs are queued, it only cuts or skips the one that has the earliest place. It's only tested that `RUSH` and `UNRUSH` give and take the right places, and that the marks last.
-- **Planning.** The copy of the cutters that a plan works on has no trace of a flaw or a breakage, and is otherwise the same. All else about a plan is only tested, including that it comes true.
-- **Renewing.** A renewal succeeds just if the disc is in the rack, and leaves it unmounted. In every job that isn't done, each cut on that disc is undone, or is marked for good as being in an old blank. No job ever has such a cut and more to cut on its disc, so no renewal splits a job between two blanks. A job only loses cuts to a renewal if it has more to cut on that disc, and keeps its number, its operations, its rush mark and any skip. Jobs that are done or have no cut on the disc don't change, and nor do the cutters, the rack, the mill's clock or whether it's running. It's only tested that a renewal undoes no more of a job than it has to.
+- **Rushing.** While any rushed job is queued, the mill only cuts or skips the first of them. While one is all cut and waits for a check, no job is cut or skipped. It's only tested that `RUSH` and `UNRUSH` put jobs in the right order, and that the marks last.
+- **Planning.** Just one part is proved: making a copy of the cutters that hides every flaw and breakage. It's only tested that `PLAN` uses that copy and so gives nothing away, and that a plan comes true.
+- **Renewing.** Any disc in the rack can be renewed, and is then unmounted. No renewal lets a job finish in the new blank what it began in the old one. Every job keeps its number, its operations, its rush mark and any skip, and only one with more to cut on that disc loses cuts. Jobs that are done or don't use the disc are left alone, as are the cutters, the rack, the clock and whether the mill is running. It's only tested that a renewal undoes no more of a job than it has to, and that `EJECT` refuses a disc that a job still needs.
 
-**Where the proofs stop.** They're about the state and that one reply, and not about the lines that are read or sent. They take the store's word for its tables, its indexes and its saving. Most of them start from a valid state: a new mill is one, and each change keeps it so, but data that's read from the disk is only partly tested for that. They don't say that the oldest of the ordinary jobs goes first, that the most worn cutter is chosen, that the right disc is mounted, how soon an ordinary job's check comes, that a stopped mill cuts nothing, that `START` retries the skipped jobs, or that a night ends.
+**Where the proofs stop.** They're about the mill's state and the reply to a `JOB`, and not about the lines that are read or sent. They trust the store that saves the state. Most assume that the state was sound to begin with: a new mill's is, and each change keeps it so, but data that's read from the disk is only partly checked for that. They don't say:
+- that the oldest of the ordinary jobs goes first, or that `START` retries the skipped ones
+- that the most worn cutter is chosen, or that the right disc is mounted
+- that `BREAK` or `--flawed` makes a cutter snap, or how soon an ordinary job's check comes
+- that a stopped mill cuts nothing, or that a night ends.
 
 **Checked on every change as well,** which isn't saved if it breaks one: every cutter is either in the mill or on the scrap list; no job keeps an unchecked cut by a cutter that's scrapped as broken; and a job that's done never changes. It's proved that no change to a valid state breaks these. The store checks that no two jobs have one name.
 
 **The rest is only tested,** including the parser, that each other command makes the right call on the state, the other replies and the listings, the log, the report, the loop that keeps the mill stepping in real time, the limit on `WAIT`s, and what survives a power failure.
 - In random nights, an auditor that knows when each cutter really snapped reads the log. It checks that no spoiled job is called done, that exactly the doubtful work is undone, that no job is skipped which could be finished, that each cut leaves a way to finish its job, that jobs are cut in their turn as they're rushed and unrushed, that none is split between blanks as discs are renewed, and that following the report finishes every job. It also audits jobs whose cutters have no life to spare.
 - At points in random nights, the plan has to match the log of the rest of the night, to the second, up to any breakage. It has to stay the same if every cutter is made to snap.
-- On random queues that leave no life to spare, with and without rushes, no job is skipped for a cutter that the report didn't ask for.
+- On random queues that leave no life to spare, with and without rushes, no job is skipped for a cutter that the report didn't ask for before `START`.
 - Random requests are sent during a pass, which has to end at once if it loses its job, a cutter or its blank, or the mill is stopped, and otherwise take its whole time.
 - Simulations cover crashes, power failures, full disks and clients that act at once.
 - test/full_night.py plans and runs a full queue of the largest jobs through the built server, and kills it partway. It then renews the disc under a full queue of unchecked jobs, and finds a breakage after a restart.
@@ -160,5 +164,5 @@ Of rules 10 to 14:
 - main.stet reads the options, talk.stet serves a connection, and runner.stet drives the mill in the background. Nothing else waits.
 - protocol.stet parses a request, and commands.stet, queries.stet and report.stet answer it.
 - state.stet has the saved state and its rules, milling.stet has the mill's steps, and forecast.stet takes them on a copy for `PLAN`.
-- safety.stet states the rules for the prover, and src/proofs/ has the lemmas. Neither is built into the program.
+- safety.stet states the rules for the prover, and src/proofs/ has the lemmas. Neither is built into the program. `is_safe_change` is proved of every change to the saved state, including any that's added later. The other claims are on the functions that do the work, so rule 6 covers only `commands.run` and `State.step`, which make all of today's changes.
 - magazine.stet has the cutters, budget.stet chooses among duplicates, jobs.stet tracks what's cut and what's in doubt, and journal.stet keeps the log and the clock.
