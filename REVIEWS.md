@@ -41,3 +41,38 @@ Wear is still budgeted one job at a time, and clients are still trusted. The own
 - **Odd input:** numbers at and past their limits, names such as `..` and `rush`, bad UTF-8, CRLF, an empty line, an overlong one, one cut short, and an HTTP request.
 - **Callers:** twenty racing for the same job names and pockets, a `WAIT` longer than the idle limit, 20,000 requests behind a `WAIT`, and silent clients.
 - **Saved data:** a second server on the folder, a linked folder, and files that were damaged, cut short, or replaced or deleted while in use. No loss was silent. A journal that's cut short after a kill is taken for a torn write, so the server only warns, and starts without the lost jobs.
+
+## 2027-01-09, at 8a27c86
+The code is the same as in the review above, so I looked where that didn't. Two minor bugs, and two questions for the owner. Neither bug loses data or calls a bad job done. Each input below was run on the built server, with fresh data and `--flawed 0`.
+
+### Bug: a roughing pass doesn't take the most worn cutter, and a later job is skipped for it
+
+    DISC w wax
+    LOAD 1 ball 5000
+    LOAD 2 ball 6000
+    JOB a rough:w:ball:2000 finish:w:ball:3000 finish:w:ball:2000
+    JOB b finish:w:ball:4000
+    START
+
+- **The right answer:** both jobs are done. NOTES.md says that "each pass takes the most worn cutters that leave enough for the rest of its job". So cutter 1 roughs `a` and makes its first finishing pass, and cutter 2 makes the second, which leaves it 4,000 for `b`.
+- **What it did:** the log has `rough a operation 1 cutter 2 wear 2000`. The cutters were left with 3,000 and 1,000, and `b` was `skipped cut 0/1 short of ball`. `PLAN` and `REPORT` did warn of the skip.
+- **How likely:** it takes a job that roughs and finishes with one type, and a worn duplicate that could do the finishing but not both. With lives of 9,000 and 90,000, `rough:w:ball:8000 finish:w:ball:9000` is roughed on the fresh cutter and finished on the worn one. It seldom costs a job.
+- **It may be NOTES.md that's wrong.** A test in src/budget.tests expects the mill's choice. I modeled both ways on 300,000 small random queues, and the mill's finished more jobs in 6,980 and fewer in 246.
+
+### Bug: a full queue of rushed jobs takes half a minute to plan, if its names are short
+Send `DISC w wax` and `LOAD 1 ball 900000000`. Queue jobs `j0` to `j999`, each with `rough:w:ball:3000` 32 times, `RUSH` them all in that order, and send `PLAN`.
+
+- **The right answer:** a reply in about four seconds, which is README.md's time for a full queue of the largest jobs, all rushed.
+- **What it did:** the reply took 22 to 26 s. It isn't the machine: with 64-letter names for the disc and the type, the same queue took 2.0 s. Mixed roughing and finishing took 31 s with README.md's own names, 35 s with 12-letter ones, and 1.9 s with 16-letter ones. test/full_night.py and the review above both used the longest names, which are the fast case.
+- **How likely:** rare. It took 7 s with 500 such jobs, and under a second with only 100 rushed, or with eight operations each. Other clients were answered meanwhile.
+
+### For the owner to decide
+1. **Should `CUTTERS` show a cutter in its pocket while it's still cutting?** Send `DISC c cocr`, `LOAD 1 flat 9000000`, `LOAD 2 ball 9000000`, `JOB bar rough:c:flat:10 finish:c:ball:120000` and `START` at `--speed 60`, and `REMOVE 1` two seconds later. Cutter 1 is checked in the middle of cutter 2's pass. `CUTTERS` then has cutter 2 `in pocket 2` and nothing in the spindle, though `PLAN` says that the pass has 4:59:53 to go. A technician who takes it for idle and sends `REMOVE 2` ends the pass, and gets `job bar done cut 2/2`. That's one more way into the first question of the review above.
+2. **Should README.md give the least memory that the server needs?** With `STET_MEMORY=64M`, it took 1,000 jobs of 32 operations with 64-letter names, and cut them all. It then answered the morning's two-line `REPORT` with `ERR busy the server has too many connections`, on a new connection too, with one or two open. With 300M the same night was reported.
+
+### What I tried without finding a bug
+- **Upgrades:** data from the builds at 7b95ab6, 2df76db and a2ab857, each killed mid-night with a breakage not yet found. This build finished each night with the same log as the old one. Going back to the first two was refused, with the reason.
+- **A long night with 69 restarts,** by SIGTERM and SIGKILL in turn: 32,000 passes with `--check-every 1`, and 129,001 events. The log had no gap and kept just its last 100,000, the wear added up, and the plan came true to the second.
+- **Writes that fail for real,** under a file size limit that was later lifted. Just the jobs that got `OK` were there after a restart, and their wear was counted once.
+- **Callers:** 300 slow `PLAN`s whose clients hung up, and a client that never reads. `STOP` was answered at once in both. Also a request sent a byte at a time, a `DROP` with no line end, and 5,000 writes behind a bad line.
+- **`--flawed`** 10 and 50, twice each on 600 cutters. The right share snapped, and different ones each time.
