@@ -598,6 +598,70 @@ test "renewals that race with the mill never split a job between blanks" {
   })
 }
 
+// ## Losing the pass under way
+
+// The bar's one pass takes five hours, and its cutter hasn't the life to make it twice.
+fn begin_only_pass() {
+  given(["DISC c cocr", "LOAD 1 ball 1000000", "JOB bar finish:c:ball:120000", "START"])
+  wait(1s)
+}
+
+const two_passes: [Str] = [
+  "DISC c cocr",
+  "LOAD 1 flat 90000",
+  "LOAD 2 ball 1000000",
+  "JOB bar rough:c:flat:10 finish:c:ball:120000",
+]
+
+test "a pass doesn't count if its blank or its cutter comes out while it's under way" {
+  request = each("RENEW c", "REMOVE 1")
+  with_server(() => {
+    begin_only_pass()
+    given([request])
+    expect send("ann", "WAIT 5") == "OK idle"
+    expect send("ann", "JOBS") == "OK 1\njob bar skipped cut 0/1 short of ball"
+    expect send("ann", "REPORT").ends_with("\nneed ball life 960000 longest finish 960000")
+  })
+}
+
+test "a REMOVE costs a job just the pass under way, and only if that used the cutter" {
+  with_server(() => {
+    given(two_passes + ["START"])
+    wait(3s)
+    given(["REMOVE 1"])
+    expect send("ann", "WAIT 1") == "OK working"
+    expect send("ann", "JOBS") == "OK 1\njob bar unchecked cut 2/2"
+
+    given(["REMOVE 2", "WAIT 5"])
+    expect send("ann", "JOBS") == "OK 1\njob bar skipped cut 1/2 short of ball"
+  })
+}
+
+test "a RENEW during a job's last pass costs it all its work on that disc" {
+  with_server(() => {
+    given(two_passes + ["START"])
+    wait(3s)
+    given(["RENEW c", "WAIT 5"])
+    expect send("ann", "JOBS") == "OK 1\njob bar skipped cut 0/2 short of ball"
+  })
+}
+
+test "a pass that a stop or a restart finished is no longer under way" {
+  is_restart = each(false, true)
+  with_server(() => {
+    begin_only_pass()
+    if is_restart {
+      power_loss()
+      start([])
+      close("ann")
+    }
+
+    given([if is_restart { "WAIT 5" } else { "STOP" }, "RENEW c", "REMOVE 1"])
+    expect send("ann", "JOBS") == "OK 1\njob bar done cut 1/1"
+    expect not send("ann", "LOG").contains("recut")
+  })
+}
+
 // ## Waiting
 
 // Reads what has been sent to that connection since its last request.
