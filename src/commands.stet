@@ -3,11 +3,22 @@
 import ./jobs { Operation, Operations }
 import ./protocol { Command, Order }
 import ./rejection { Rejection }
-import ./state { is_safe_change, keeps_every_job, State }
+import ./state { is_safe_change, keeps_every_job, leaves_pass_whole, State }
 import ./units { JobId, Percent }
 
-// Returns the reply. `flawed` is the chance that a new cutter will snap before it wears out.
-pub fn run(edit state: State, command: Command, flawed: Percent) -> Text {
+// Whether the command has to be told of the pass under way.
+pub fn can_spoil_a_pass(command: Command) -> Bool { command is :renew(_) | :remove(_) }
+
+// Returns the reply. `flawed` is the chance that a new cutter will snap before it wears out, and
+// `cutting` is the job whose last cut is still under way.
+pub fn run(edit state: State, command: Command, flawed: Percent, cutting: JobId?) -> Text {
+  // A stop finishes the pass under way. After anything else, it only counts if it's still whole.
+  claim if (old state).is_valid() and command is not :stop {
+    every id: JobId {
+      if cutting == id or not can_spoil_a_pass(command) { leaves_pass_whole(old state, state, id) }
+    }
+  }
+
   // Only a job's own DROP takes it away.
   claim if command is :drop(name) {
     every id: JobId {

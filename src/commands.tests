@@ -137,7 +137,10 @@ test "a renewal has to name one disc in the rack" {
 // Loads 20 cutters, cuts until they're all used up, and returns how many of them broke.
 fn breakages(flawed: Percent) -> Int {
   var state = State.new()
-  for pocket in 1..=20 { _ = run(edit state, :load(pocket, "ball", 100), flawed) }
+  for pocket in 1..=20 {
+    _ = run(edit state, :load(pocket, "ball", 100), flawed, none)
+  }
+
   given(edit state, ["DISC w wax", "JOB a rough:w:ball:2000"])
   run_night(edit state)
   listing(edit state, "SCRAP").count(line => line.contains(" broken "))

@@ -4,11 +4,12 @@ import ./commands
 import ./protocol
 import ./queries
 import ./state { State }
-import ./units { Wear }
+import ./units { JobId, Wear }
 
 // Returns the reply, or just "ERR" and its word. As in the server, a rejected command changes
-// nothing, and the State's rules are run after any other.
-pub fn ask(edit state: State, line: Str) -> Text {
+// nothing, and the State's rules are run after any other. `cutting` is the job whose pass is under
+// way.
+pub fn ask(edit state: State, line: Str, cutting: JobId? = none) -> Text {
   request = protocol.parse(line) catch reason { return "ERR {reason.name}" }
   match request {
     :wait(_) => panic("only a server can wait")
@@ -16,7 +17,7 @@ pub fn ask(edit state: State, line: Str) -> Text {
     :query(query) => queries.run(state, query)
     :command(command) => {
       before = copy state
-      reply = commands.run(edit state, command, flawed: 0) catch reason {
+      reply = commands.run(edit state, command, flawed: 0, cutting) catch reason {
         state = before
         return "ERR {reason.name}"
       }

@@ -5,12 +5,14 @@ import ./helpers { ask, given, listing, run_night, step }
 import ./journal { clock_text }
 import ./queries
 import ./state { State }
+import ./units { JobId }
 
 data Pass { is_finish: Bool, disc: Text, kind: Text, wear: Int }
 data Tool { kind: Text, life: Int, wear_to_snap: Int, last_good_check: Int = 0 }
 data Stroke { event: Int, operation: Int, tool: Int, blank: Int, wear: Int, is_spoiled: Bool }
 
 data Order {
+  id: JobId,
   passes: List<Pass>,
   strokes: List<Stroke> = [],
   is_done: Bool = false,
@@ -19,6 +21,7 @@ data Order {
 
 type Auditor {
   tools: Map<Int, Tool> = Map(),
+  pockets: Map<Int, Int> = Map(),  // The tool that each was last loaded with.
   scrapped: List<Int> = [],
   orders: Map<Text, Order> = Map(),
   arrivals: List<Text> = [],
@@ -26,6 +29,7 @@ type Auditor {
   spindle: Int = 0,
   disc: Text = "",
   blanks: Map<Text, Int> = Map.of_pairs([("w", 1), ("z", 1)]),  // Each disc's count from 1.
+  cutting: Text? = none,  // The order whose pass is under way.
   seen: Int = 0,
   last_upset: Int = 0,  // The latest event that could spoil a job's budget.
 }
@@ -58,9 +62,22 @@ fn Auditor.take_back_split_work(edit self) {
     while @orders[name].would_be_split(@blanks) {
       last = @orders[name].whole_passes() - 1
       @orders[name].strokes.retain(stroke => stroke.operation < last)
+      if @cutting == name { @cutting = none }
       @last_upset = @seen  // The recut wasn't in anyone's budget.
     }
   }
+}
+
+// The strokes of the pass under way.
+fn Auditor.strokes_under_way(self) -> List<Stroke> {
+  order = @orders[@cutting else return []]
+  order.strokes.filter(stroke => stroke.operation == order.whole_passes() - 1)
+}
+
+fn Auditor.take_back_pass_under_way(edit self) {
+  name = @cutting.take() else panic("no pass is under way")
+  last = @orders[name].whole_passes() - 1
+  @orders[name].strokes.retain(stroke => stroke.operation < last)
 }
 
 // Tries every cutter for every finishing pass. Roughing can have whatever is left.
@@ -94,6 +111,7 @@ fn Auditor.expect_turn(self, name: Str) {
 
 fn Auditor.see_cut(edit self, name: Str, operation: Int, id: Int, wear: Int) {
   @expect_turn(name)
+  @cutting = name
   edit order = @orders[name]
   edit tool = @tools[id]
   pass = order.passes[operation]
@@ -131,6 +149,7 @@ fn Auditor.see_check(edit self, id: Int, is_good: Bool) {
     first = order.strokes.find_where(it => it.tool == id and it.event > since) else continue
     operation = order.strokes[first].operation
     order.strokes.retain(stroke => stroke.operation < operation)
+    if @cutting == name { @cutting = none }
   }
 
   @take_back_split_work()
@@ -146,7 +165,14 @@ fn Auditor.see(edit self, line: Str) {
     }
     ["renew", disc] => {
       @blanks[disc] += 1
-      if @disc == disc { @disc = "" }
+      if @disc == disc {
+        @disc = ""
+        if @cutting is not none {
+          @take_back_pass_under_way()
+          @last_upset = @seen
+        }
+      }
+
       @take_back_split_work()
     }
     ["change", "to", "cutter", id] => @spindle = number(id)
@@ -186,7 +212,7 @@ fn Auditor.see(edit self, line: Str) {
       @last_upset = @seen  // Older jobs that were skipped now go first.
       for name in @arrivals { @orders[name].is_skipped = false }
     }
-    ["stop"] => {}
+    ["stop"] => @cutting = none
     else => panic("an unknown event")
   }
 }
@@ -222,8 +248,22 @@ fn Auditor.load(edit self, edit state: State, pocket: Int, take tool: Tool) -> B
   reply = ask(edit state, "LOAD {pocket} {tool.kind} {tool.life}")
   if reply == "ERR occupied" { return false }
   given(edit state, ["BREAK {pocket} {tool.wear_to_snap}"])
-  @tools[number(reply.trim_prefix("OK "))] = tool
+  id = number(reply.trim_prefix("OK "))
+  @tools[id] = tool
+  @pockets[pocket] = id
   true
+}
+
+// Sends a request as the server would, while the pass under way goes on.
+fn Auditor.send(self, edit state: State, line: Str) -> Text {
+  ask(edit state, line, @cutting.map(name => @orders[name].id))
+}
+
+fn Auditor.remove(edit self, edit state: State, pocket: Int) {
+  expect @send(edit state, "REMOVE {pocket}") is "OK" | "ERR empty"
+  if @strokes_under_way().any(stroke => @pockets.get(pocket) == stroke.tool) {
+    @take_back_pass_under_way()
+  }
 }
 
 fn random_kind(edit rng: random.Rng) -> Text {
@@ -246,14 +286,15 @@ fn Auditor.submit(edit self, edit state: State, edit rng: random.Rng, name: Str)
     passes.push(pass)
   }
 
-  given(edit state, [line])
-  @orders[name] = Order { passes }
+  id = JobId(number(ask(edit state, line).trim_prefix("OK ")))
+  @orders[name] = Order { id, passes }
   @arrivals.push(name)
 }
 
 fn Auditor.drop(edit self, edit state: State, name: Str) {
   if @orders.swap_remove(name) is none { return }
   given(edit state, ["DROP {name}"])
+  if @cutting == name { @cutting = none }
   @arrivals.retain(it => it != name)
   @rushed.retain(it => it != name)
 }
@@ -280,7 +321,7 @@ fn Auditor.set_rush(edit self, edit state: State, name: Str, is_rushed: Bool) {
 fn Auditor.act(edit self, edit state: State, edit rng: random.Rng, check_every: Int) {
   name = "job-{rng.below(12)}"
   pocket = 1 + rng.below(8)
-  match rng.below(36) {
+  match rng.below(38) {
     0..=5 => {
       life = 1 + rng.below(30)
       tool = Tool { kind: random_kind(edit rng), life, wear_to_snap: rng.below(2 * life) }
@@ -288,13 +329,20 @@ fn Auditor.act(edit self, edit state: State, edit rng: random.Rng, check_every: 
     }
     6..=9 => if not @orders.has(name) { @submit(edit state, edit rng, name) }
     10 => @drop(edit state, name)
-    11 => expect ask(edit state, "REMOVE {pocket}") is "OK" | "ERR empty"
+    11 => @remove(edit state, pocket)
     12 => given(edit state, ["STOP"])
     13..=15 => given(edit state, ["START"])
     16..=19 => @set_rush(edit state, name, is_rushed: rng.chance(0.7))
-    20 => given(edit state, ["RENEW w"])
-    21 => given(edit state, ["RENEW z"])
-    else => step(edit state, check_every)
+    20 => expect @send(edit state, "RENEW w") == "OK"
+    21 => expect @send(edit state, "RENEW z") == "OK"
+    22 => if @strokes_under_way().first() is some(stroke) {
+      @remove(edit state, @pockets.keys().filter(it => @pockets[it] == stroke.tool)[0])
+    }
+    23 => @cutting = none  // Its time is up.
+    else => {
+      @cutting = none
+      step(edit state, check_every)
+    }
   }
 }
 

@@ -3,19 +3,31 @@ import semaphore
 import tasks
 import server/rules
 import ./state { BookedPass, database, State }
-import ./units { Wear }
+import ./units { JobId, Wear }
 
 const retry_delay = 5s
 
 pub type Speed = Int where 1 <= it <= 1_000_000  // The mill's seconds in each real one.
 
 // A step that has been saved. Its real time isn't, so a restart cuts that short.
-data Step { began: MonotonicTime, seconds: Size, stops: Size, pass: BookedPass? }
+pub type Step { began: MonotonicTime, seconds: Size, stops: Size, pass: BookedPass? }
 
 // A stop ends the step, so that a pass whose length was mistyped can't tie the mill up for days.
 // So does the loss of the pass's job, cutter or blank, which leaves nothing to wait for.
 fn Step.is_cut_short(self, state: State) -> Bool {
   state.stops != @stops or (@pass is some(pass) and state.has_lost(pass))
+}
+
+// The mill's seconds that are left of it, rounded up.
+fn Step.seconds_left(self, state: State, speed: Speed) -> Size {
+  if @is_cut_short(state) { return 0 }
+  passed = (Clock.monotonic() - @began) * speed
+  max(@seconds - passed.seconds(), 0)
+}
+
+// The job that it cuts, if it's a pass that's still under way.
+pub fn Step.cutting(self, state: State, speed: Speed) -> JobId? {
+  if @seconds_left(state, speed) > 0 { @pass?.job } else { none }
 }
 
 pub type StepSlot { step: Step? = none }
@@ -28,8 +40,8 @@ fn StepSlot.set(edit self, step: Step) { @step = step }
 
 pub shared port LatestStep = StepSlot { get, set }
 
-// It's held from before a step is saved until LatestStep has it. Otherwise a plan could see a pass
-// in the state, and miss all of its time.
+// It's held from before a step is saved until LatestStep has it. Otherwise a plan or a command
+// could see a pass in the state, and take it to be over.
 pub shared port StepLock = semaphore.Semaphore
 
 pub fn run(speed: Speed, check_every: Wear) {
@@ -61,14 +73,16 @@ fn book_step(check_every: Wear) -> Step {
   step
 }
 
-// Returns the state, and the mill's seconds that are left of the step under way, rounded up.
+// The mill begins no other step until `act` returns.
+pub fn with_latest_step<R: Owned, E>(act: fn(Step?) -> R fails E) -> R {
+  semaphore.with_permit(StepLock, () => act(LatestStep.get()))
+}
+
+// Returns the state, and the mill's seconds that are left of the step under way.
 pub fn snapshot(speed: Speed) -> (Frozen<State>, Size) {
-  semaphore.with_permit(StepLock, () => {
+  with_latest_step(step => {
     state = database.state()
-    step = LatestStep.get() else return (state, 0)
-    if step.is_cut_short(state) { return (state, 0) }
-    passed = (Clock.monotonic() - step.began) * speed
-    (state, max(step.seconds - passed.seconds(), 0))
+    (state, step?.seconds_left(state, speed) else 0)
   })
 }
 

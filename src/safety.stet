@@ -198,6 +198,21 @@ spec fn keeps_done_jobs(before: State, after: State) -> Bool {
   }
 }
 
+// Say that this job's last cut is under way. Either it's taken back, or its blank is still mounted,
+// and each cutter that it used is still in the mill and has yet to vouch for it.
+pub spec fn leaves_pass_whole(before: State, after: State, id: JobId) -> Bool {
+  was = before.jobs.row(id) else return true
+  now = after.jobs.row(id) else return true
+  at = was.cuts.size - 1
+  now.cuts.size <= at or every cutter: CutterId {
+    if was.waits_on(at, cutter) {
+      now.waits_on(at, cutter)
+        and after.magazine.holds(cutter)
+        and (after.mounted == before.mounted or before.mounted != was.operations[at].disc)
+    }
+  }
+}
+
 // ## Rule 5: skipping
 
 spec fn skips_only_for_shortage(before: State, after: State) -> Bool {

@@ -8,10 +8,10 @@ import tasks
 import server/listener
 import server/rules
 import ./commands
-import ./protocol
+import ./protocol { Command }
 import ./queries
 import ./rejection { Rejection }
-import ./runner { Speed }
+import ./runner { Speed, Step }
 import ./state { Activity, database }
 import ./units { Percent, Wear }
 
@@ -78,11 +78,23 @@ fn respond(edit connection: listener.Connection, line: [u8], settings: Settings)
     }
     :plan => plan(edit connection, settings)
     :wait(timeout) => "OK {wait_for_mill(edit connection, timeout).name}"
-    :command(command) => database.change(
-      rules.no_caller(),
-      (state, _) => commands.run(edit state, command, settings.flawed),
-    )
+    :command(command) => obey(command, settings)
   }
+}
+
+// Most commands don't take turns with the mill's steps, so that several can be saved at once.
+fn obey(command: Command, settings: Settings) -> Text {
+  if not commands.can_spoil_a_pass(command) { return save(command, settings, step: none) }
+  runner.with_latest_step(step => save(command, settings, step)) catch tasks.CancelReason(_) {
+    fail listener.EndReason.aborted
+  }
+}
+
+fn save(command: Command, settings: Settings, step: Step?) -> Text {
+  database.change(rules.no_caller(), (state, _) => {
+    cutting = step?.cutting(state, settings.speed)
+    commands.run(edit state, command, settings.flawed, cutting)
+  })
 }
 
 // A full queue takes seconds to plan, and meanwhile the mill and the other clients carry on.
