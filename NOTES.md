@@ -1,13 +1,10 @@
 # Notes
 
-## Open questions
-- **Should a `RENEW` during a job's last pass on that disc have the job recut?** It ends the pass, which still counts as cut, as it does after a `STOP` or a `REMOVE`. So the job can be reported done, though its blank came out one second into the pass.
-
 ## Rules that must always hold
 1. A finishing pass never starts on a cutter with too little life left to complete it.
 2. After a breakage, everything cut since that tool's last good check is treated as doubtful. That means its own unchecked cuts, in any job, and the later operations of those jobs, whichever cutter cut them. Other cutters' work on other jobs stands.
 3. Every cutter is always in exactly one pocket, the spindle or the scrap list.
-4. A job that's reported done was cut whole and in order, by cutters that hadn't broken. All its operations on one disc were cut in the same blank.
+4. A job that's reported done was cut whole and in order, by cutters that hadn't broken. All its operations on one disc were cut in the same blank, and no pass's blank or cutter came out while it was under way.
 5. A job is skipped only if the cutters in the mill can't finish it, and it doesn't hold up the others.
 6. A job that the mill has accepted isn't lost or queued twice, even if the power fails.
 7. The reply to a `JOB` always says whether it queued new work. Only `ERR unsure` can't, and sending the job again settles it.
@@ -37,7 +34,8 @@
 - A job that was begun in a blank, and has more to cut on that disc, goes back to its first operation on the disc at a `RENEW`, even if it's skipped. Its later cuts on other discs go too, and if that splits its work on another disc that was renewed, it goes back to the start of that. None of this is logged or counted as `doubted`, and the wear stays spent.
 - A job that has no more to cut on a renewed disc keeps its cuts, even unchecked ones. If a breakage then costs it one in the old blank, it goes back to its first operation on that disc, and all that it loses counts as `doubted`.
 - Each step is saved and shown as it begins, and its time passes afterward. A `STOP` or a restart cuts that time short, but never leaves an operation half cut. The checks that `STOP` and `REMOVE` make take no real time.
-- A pass that's ended early still counts as cut, so a `STOP`, a `REMOVE` of its cutter or a `RENEW` of its disc, one second into a job's last pass reports the job done. The disc swap and the tool changes that lead into a pass count as part of it.
+- The disc swap and the tool changes that lead into a pass count as part of it. A roughing pass that's shared is lost with any of its cutters, even one whose share is over or hasn't begun.
+- If a cutter that's removed during its pass is then found broken, only its earlier cuts count as `doubted`.
 - The mill's clock counts only working time. A disc swap takes 45 s, a tool change 15 s and a check 20 s. It cuts 3,000 mm a minute in wax, 2,000 in PMMA, 1,200 in zirconia, 600 in titanium and 400 in cobalt-chrome.
 - A job keeps its name and its place among the 1,000 until it's dropped, even once it's done. Sending it again unchanged is a repeat, even if its disc has been ejected, and doesn't retry it if it was skipped. If that disc's name has gone to another material, it's a different job, and gets `ERR taken`.
 - The quota of a million cutters counts scrapped ones too. After it, every `LOAD` gets `ERR full`, and the mill works on with the cutters that it has.

@@ -105,12 +105,15 @@ A write is on disk before its `OK`. After `ERR unsaved` nothing changed, but aft
 
 A `JOB` that's sent again queues nothing, and gets `OK NUMBER repeat STATUS`, such as `OK 1 repeat done`, with the status that `JOBS` gives it. **To order a remake,** send the job under a new name, or `DROP` the old one first.
 
-A pass is booked whole as it begins, with its wear and its time on the mill's clock. A `DROP` of its job, a `REMOVE` of any cutter that it used, or a `RENEW` of its disc ends its real time at once, as `STOP` does, and the mill goes on to its next step.
+**A pass** is booked whole as it begins, with its wear and its time on the mill's clock, and is under way until that time has passed.
+- A `STOP` or a restart finishes it without the wait, and it counts as cut.
+- It doesn't count if a cutter that it used is removed, or its disc is renewed, while it's under way. The job goes back to that operation after the `REMOVE`, or to its first one on that disc after the `RENEW`, and is cut or skipped in its turn. The wear and the time stay spent, and the pass isn't counted as `doubted`.
+- Either of those, or a `DROP` of its job, ends its real time at once, and the mill goes on to its next step.
 
 **Rushed jobs** are cut before all others, in the order they were rushed, and their cutters are checked as soon as they're all cut. Rushing one again keeps its place, and gives it another try if it was skipped. An unrushed job goes back to its place by arrival. A rush never shortens the pass under way, and a job that's overtaken keeps its cuts, but it's skipped if the rush uses up the life that it needed. The mark is saved, and lasts until an `UNRUSH` or a `DROP`.
 
 **A fresh blank** isn't mounted, so after a `RENEW` its first pass costs a disc swap. The log gets `renew NAME`. It takes none of the mill's time, doesn't start or stop the mill, and doesn't retry a skipped job. Every job keeps its place and its rush mark, but a crown can't be begun in one blank and finished in another:
-- A job that has been begun on that disc, and has more to cut there, goes back to its first operation on the disc. `JOBS` shows it with fewer cuts, and what's in the old blank is waste.
+- A job that has been begun on that disc, and has more to cut there or a pass under way there, goes back to its first operation on the disc. `JOBS` shows it with fewer cuts, and what's in the old blank is waste.
 - A job that has no more to cut there keeps its work, even if that's unchecked. If a breakage later costs it a cut in the old blank, all its work on that disc is cut again in the new one.
 
 Sending a `RENEW` again counts as another blank, so after `ERR unsure` or no reply, look in `LOG` first.
@@ -126,12 +129,12 @@ In the report, `replace` is a pocket whose cutter broke or wore out, and `low` i
 The mill holds 1,000 jobs, 1,000 discs and its last 100,000 events, and takes a million cutters over its life. A job may have 32 operations, with at most 10 finishing passes for each cutter type. A name is up to 64 letters, digits, dots, dashes and underscores.
 
 ## What's proved
-The numbers are those of the rules in NOTES.md. In all of them, **a pass counts as cut from the moment that it begins.** So a job can be reported done though a `STOP`, a `REMOVE`, a `RENEW` or a restart ended one of its passes early.
+The numbers are those of the rules in NOTES.md. In all of them, a pass counts as cut from the moment that it begins, unless it's taken back. So a job can be reported done though a `STOP` or a restart ended one of its passes early.
 
 1. **Life.** A finishing pass is given to one cutter that has the life for all of it. Any pass uses cutters of the type that it names, and they lose just its wear, at the rates above. No cutter ever gets life back.
 2. **Doubt.** A cut is unchecked until each cutter that made it has passed a check, and a check is never wrong. When a cutter is found broken, every job with an unchecked cut by it loses the first such cut and all its later cuts. The job keeps its earlier ones, unless that would leave it with more to cut in an old blank. No cutter leaves the mill with its cuts unchecked, and one is scrapped as broken exactly if it had snapped.
 3. **One place.** Every cutter that was ever loaded is either in the mill or on the scrap list, and not both, and none comes back from scrap. No cutter has two pockets, and the spindle's cutter has a pocket to go back to. An empty pocket takes a cutter until the mill has had its million.
-4. **Done.** A job is cut one operation at a time, in order, and is done exactly when every operation is cut and checked. It's never done while it has a cut by a cutter that had snapped. A job that's done never changes, unless it's dropped.
+4. **Done.** A job is cut one operation at a time, in order, and is done exactly when every operation is cut and checked. It's never done while it has a cut by a cutter that had snapped. A job that's done never changes, unless it's dropped. Every command but `STOP` either takes back the pass under way, or leaves its blank mounted and all its cutters in the mill. It's only tested that the server tells a `RENEW` or a `REMOVE` rightly which pass that is, and that a `REMOVE` takes back no more than it has to.
 5. **Skipping.** When its turn comes, a job is skipped if there's no way at all for the mill's cutters to finish it, and otherwise gets its next cut. The choice of cutters always leaves a way to finish that job, though it may leave a later one short. A running mill only rests once every job is done or skipped. Until then each step is a cut, a skip or a check that's owed, and none can crash, unless a count overflows or the store refuses it. Stopping the mill leaves no cut unchecked.
 6. **Accepted jobs.** A job that's accepted has just the operations that were asked for, on the materials of the discs in the rack. Sending it again succeeds and changes nothing, unless one of its discs now has another material. Its operations never change, and only its own `DROP` takes it away. It's only tested that every good `JOB` is accepted while there's room.
 7. **Repeats.** An accepted `JOB` gets a plain `OK NUMBER` if it queued a new job. Otherwise nothing changed, and the reply goes on with `repeat` and that job's status.
@@ -140,7 +143,7 @@ The numbers are those of the rules in NOTES.md. In all of them, **a pass counts 
 Of rules 10 to 14:
 - **Rushing.** While any rushed job is queued, the mill only cuts or skips the first of them. While one is all cut and waits for a check, no job is cut or skipped. It's only tested that `RUSH` and `UNRUSH` put jobs in the right order, and that the marks last.
 - **Planning.** Just one part is proved: making a copy of the cutters that hides every flaw and breakage. It's only tested that `PLAN` uses that copy and so gives nothing away, and that a plan comes true.
-- **Renewing.** Any disc in the rack can be renewed, and is then unmounted. No renewal lets a job finish in the new blank what it began in the old one. Every job keeps its number, its operations, its rush mark and any skip, and only one with more to cut on that disc loses cuts. Jobs that are done or don't use the disc are left alone, as are the cutters, the rack, the clock and whether the mill is running. It's only tested that a renewal undoes no more of a job than it has to, and that `EJECT` refuses a disc that a job still needs.
+- **Renewing.** Any disc in the rack can be renewed, and is then unmounted. No renewal lets a job finish in the new blank what it began in the old one. Every job keeps its number, its operations, its rush mark and any skip, and only one with more to cut on that disc, or with a pass under way there, loses cuts. Jobs that are done or don't use the disc are left alone, as are the cutters, the rack, the clock and whether the mill is running. It's only tested that a renewal undoes no more of a job than it has to, and that `EJECT` refuses a disc that a job still needs.
 
 **Where the proofs stop.** They're about the mill's state and the reply to a `JOB`, and not about the lines that are read or sent. They trust the store that saves the state. Most assume that the state was sound to begin with: a new mill's is, and each change keeps it so, but data that's read from the disk is only partly checked for that. They don't say:
 - that the oldest of the ordinary jobs goes first, or that `START` retries the skipped ones
@@ -151,7 +154,7 @@ Of rules 10 to 14:
 **Checked on every change as well,** which isn't saved if it breaks one: every cutter is either in the mill or on the scrap list; no job keeps an unchecked cut by a cutter that's scrapped as broken; and a job that's done never changes. It's proved that no change to a valid state breaks these. The store checks that no two jobs have one name.
 
 **The rest is only tested,** including the parser, that each other command makes the right call on the state, the other replies and the listings, the log, the report, the loop that keeps the mill stepping in real time, the limit on `WAIT`s, and what survives a power failure.
-- In random nights, an auditor that knows when each cutter really snapped reads the log. It checks that no spoiled job is called done, that exactly the doubtful work is undone, that no job is skipped which could be finished, that each cut leaves a way to finish its job, that jobs are cut in their turn as they're rushed and unrushed, that none is split between blanks as discs are renewed, and that following the report finishes every job. It also audits jobs whose cutters have no life to spare.
+- In random nights, an auditor that knows when each cutter really snapped reads the log. It checks that no spoiled job is called done, that exactly the doubtful work is undone, that no job is skipped which could be finished, that each cut leaves a way to finish its job, that jobs are cut in their turn as they're rushed and unrushed, that none is split between blanks as discs are renewed, that a pass is lost exactly when its blank or cutter comes out under it, and that following the report finishes every job. It also audits jobs whose cutters have no life to spare.
 - At points in random nights, the plan has to match the log of the rest of the night, to the second, up to any breakage. It has to stay the same if every cutter is made to snap.
 - On random queues that leave no life to spare, with and without rushes, no job is skipped for a cutter that the report didn't ask for before `START`.
 - Random requests are sent during a pass, which has to end at once if it loses its job, a cutter or its blank, or the mill is stopped, and otherwise take its whole time.

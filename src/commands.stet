@@ -73,7 +73,7 @@ pub fn run(edit state: State, command: Command, flawed: Percent, cutting: JobId?
   match command {
     :add_disc(disc, material) => state.add_disc(disc, material)
     :eject(disc) => state.eject_disc(disc)
-    :renew(disc) => state.renew_disc(disc)
+    :renew(disc) => state.renew_disc(disc, cutting)
     :submit(job, orders) => {
       existing = state.job_named(job)
       earlier = existing?.operations else []
@@ -92,7 +92,7 @@ pub fn run(edit state: State, command: Command, flawed: Percent, cutting: JobId?
       if Random.below(100) < flawed { state.weaken_cutter(pocket, after: Random.below(life)) }
       return "OK {id}"
     }
-    :remove(pocket) => state.remove_cutter(pocket)
+    :remove(pocket) => state.remove_cutter(pocket, cutting)
     :weaken(pocket, after) => state.weaken_cutter(pocket, after)
     :start => state.start()
     :stop => state.stop()

@@ -183,6 +183,20 @@ pub fn Job.doubt(edit self, cutter: CutterId) {
   @cuts.truncate(kept)
 }
 
+pub fn Job.last_cut_waits_on(self, cutter: CutterId) -> Bool {
+  claim result == @waits_on(@cuts.size - 1, cutter)
+
+  @cuts.last() is some(cut) and cut.unchecked.has(cutter)
+}
+
+// Its last pass was never finished, so it goes back to that operation.
+pub fn Job.lose_last_cut(edit self) {
+  proved require @cuts.size > 0
+  claim @cuts.size < (old @cuts).size and @cuts == (old @cuts)[..@cuts.size]
+
+  @cuts.truncate(cuts_to_keep(@cuts[..@cuts.size - 1], @operations))
+}
+
 pub fn Job.has_cut_in(self, disc: Name) -> Bool {
   claim result == any at in 0..@cuts.size { @operations[at].disc == disc }
 
@@ -190,11 +204,14 @@ pub fn Job.has_cut_in(self, disc: Name) -> Bool {
 }
 
 // A fresh blank has taken this disc's place, and has none of the job's cuts in it. They only stand
-// if the job has no more to cut on that disc.
-pub fn Job.lose_blank(edit self, disc: Name) {
-  claim has_lost_blank(old self, self, disc)
+// if the job has no more to cut on that disc. `is_cutting` says that its last cut is still under
+// way.
+pub fn Job.lose_blank(edit self, disc: Name, is_cutting: Bool) {
+  proved require @cuts.size > 0
+  claim has_lost_blank(old self, self, disc, is_cutting)
 
   var cuts = copy @cuts
+  if is_cutting and @operations[cuts.size - 1].disc == disc { cuts.truncate(cuts.size - 1) }
   for at, edit cut in cuts {
     if @operations[at].disc == disc { cut.is_in_old_blank = true }
   }
@@ -204,16 +221,21 @@ pub fn Job.lose_blank(edit self, disc: Name) {
 }
 
 // What a renewal has to make of a job. Only its cuts change, and those that stand on that disc are
-// known to be in an old blank. It loses none unless it has more to cut on the disc.
-pub spec fn has_lost_blank(was: Job, now: Job, disc: Name) -> Bool {
+// known to be in an old blank. It loses a pass that's under way on the disc, and otherwise none
+// unless it has more to cut there.
+pub spec fn has_lost_blank(was: Job, now: Job, disc: Name, is_cutting: Bool) -> Bool {
   now.name == was.name
     and now.operations == was.operations
     and now.rush == was.rush
     and now.short_of == was.short_of
     and now.doubted == was.doubted
     and now.cuts.size <= was.cuts.size
-    and (now.cuts.size == was.cuts.size
-      or any later in was.cuts.size..was.operations.size { was.operations[later].disc == disc })
+    and (if is_cutting and was.operations.get(was.cuts.size - 1)?.disc == disc {
+      now.cuts.size < was.cuts.size
+    } else {
+      now.cuts.size == was.cuts.size
+        or any later in was.cuts.size..was.operations.size { was.operations[later].disc == disc }
+    })
     and every at in 0..now.cuts.size {
       now.cuts[at].unchecked == was.cuts[at].unchecked
         and now.cuts[at].is_in_old_blank

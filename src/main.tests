@@ -168,7 +168,8 @@ test "removing its cutter ends a pass" {
     begin_long_pass()
     given(["REMOVE 1", "LOAD 1 ball 5000", "JOB crown finish:c:ball:400"])
     expect send("ann", "WAIT 9") == "OK idle"
-    expect send("ann", "JOBS") == "OK 2\njob bar done cut 1/1\njob crown done cut 1/1"
+    expect send("ann", "JOBS")
+      == "OK 2\njob bar skipped cut 0/1 short of ball\njob crown done cut 1/1"
   })
 }
 
@@ -417,6 +418,11 @@ test "a plan counts what's left of the pass under way, until that's cut short" {
 
     if ending == "STOP" {
       expect send("bo", "PLAN") == "OK 2\ndone crown in 0:01:20\nidle in 0:01:20"
+    } else if ending == "REMOVE 1" {
+      // The bar's pass has begun again on the spare, with a tool change before it and a check
+      // after.
+      [recut, after, _] = planned_seconds(send("bo", "PLAN"))[..] else panic("three lines")
+      expect 5 * 3600 + 20 <= recut <= 5 * 3600 + 35 and after == recut + 80
     } else {
       // The mill has gone on, with the crown's 80 s and at most 20 s of something else to do.
       plan = send("bo", "PLAN")
@@ -546,15 +552,16 @@ test "a renewal doesn't disturb a pass on another disc" {
   })
 }
 
-test "renewing its disc ends a job's last pass, which still counts as cut" {
+test "renewing its disc ends a job's last pass, which is cut again in the fresh blank" {
   with_server(["--flawed", "0", "--speed", "1"], () => {
     begin_long_pass()
     given(["JOB crown finish:c:ball:400", "RENEW c"])
 
-    // The bar's check has begun, and the crown then needs a disc swap, its pass and a check.
-    expect send("ann", "PLAN") == "OK 2\ndone crown in 0:02:25\nidle in 0:02:25"
-    wait(145s)
-    expect send("ann", "JOBS") == "OK 2\njob bar done cut 1/1\njob crown done cut 1/1"
+    // The cutter's check has begun, and the bar then needs a disc swap, its pass and a check.
+    expect send("ann", "PLAN")
+      == "OK 3\ndone bar in 5:01:25\ndone crown in 5:02:45\nidle in 5:02:45"
+    for time in [20s, 5h, 145s] { wait(time) }  // A long wait goes in jumps.
+    expect send("bo", "JOBS") == "OK 2\njob bar done cut 1/1\njob crown done cut 1/1"
   })
 }
 
@@ -659,6 +666,43 @@ test "a pass that a stop or a restart finished is no longer under way" {
     given([if is_restart { "WAIT 5" } else { "STOP" }, "RENEW c", "REMOVE 1"])
     expect send("ann", "JOBS") == "OK 1\njob bar done cut 1/1"
     expect not send("ann", "LOG").contains("recut")
+  })
+}
+
+test "a pass whose time is up counts, even if the mill couldn't save its next step" {
+  request = each("RENEW w", "REMOVE 1")
+  with_server(() => {
+    queue_crown()
+    given(["START"])
+    wait(1s)
+    set_disk_fault(:full)
+    wait(30s)
+    set_disk_fault(:ok)
+    given([request, "WAIT 9"])
+    expect send("ann", "JOBS") == "OK 1\njob crown done cut 1/1"
+    expect cuts_logged() == 1
+  })
+}
+
+test "a RENEW and a REMOVE that race with the saving of a pass never leave it counted" {
+  requests = each(["RENEW c"], ["REMOVE 1"], ["RENEW c", "REMOVE 1"])
+  delay = each(100ms, 150ms, 250ms)  // The START is saved by 100 ms, and the pass by 200.
+  with_server(() => {
+    given(["DISC c cocr", "LOAD 1 ball 1000000", "JOB bar finish:c:ball:120000"])
+    set_disk_fault(:slow(100ms))
+    replies = simulate(only: [], () => tasks.map_index(requests.size + 1, i => {
+      if i == requests.size { return send("starter", "START") }
+      wait(delay)
+      send("technician-{i}", requests[i])
+    }))
+
+    expect replies.all(reply => reply == "OK")
+    wait(5s)
+
+    // The pass only stands if it began in the fresh blank, and still has its cutter.
+    stands = requests.size == 1 and work_logged() == "renew mount finish"
+    expect send("bo", "JOBS").lines()[1]
+      == if stands { "job bar unchecked cut 1/1" } else { "job bar skipped cut 0/1 short of ball" }
   })
 }
 

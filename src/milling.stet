@@ -7,6 +7,7 @@ const check_seconds = 20
 
 // Also puts the skipped jobs back in the queue, since there may be new cutters for them.
 pub fn State.start(edit self) {
+  claim every id: JobId { @jobs.row(id)?.cuts == (old @jobs).row(id)?.cuts }
   claim keeps_every_job(old self, self)
   claim if (old self).is_valid() { is_safe_change(old self, self) }
 

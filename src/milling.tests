@@ -331,3 +331,26 @@ test "a job on two discs only goes back as far as it has to" {
   for disc in renewals.words() { given(edit state, ["RENEW {disc}"]) }
   expect listing(edit state, "JOBS") == ["job a queued cut {kept}/{operations.size}"]
 }
+
+// ## Losing the pass under way
+
+test "a shared roughing pass is lost with either of its cutters" {
+  var state = mill_after(1, ["JOB a rough:w:ball:1000"])
+  expect ask(edit state, "REMOVE {each(2, 3)}", cutting: JobId(1)) == "OK"
+  expect listing(edit state, "JOBS") == ["job a queued cut 0/1"]
+}
+
+test "a pass that's lost with a broken cutter isn't doubted, but that cutter's earlier cuts are" {
+  job = "JOB a rough:w:flat:50 rough:w:ball:50 finish:w:ball:50"
+  var state = mill_after(3, [job, "BREAK 2 0"])
+  expect ask(edit state, "REMOVE 2", cutting: JobId(1)) == "OK"
+  expect listing(edit state, "JOBS") == ["job a queued cut 1/3 doubted 1"]
+}
+
+test "a job that loses its pass to a renewal keeps its earlier work on another disc" {
+  var state = mill_after(3, ["JOB a rough:z:flat:50 rough:w:flat:50 finish:w:ball:50"])
+  expect ask(edit state, "RENEW z", cutting: JobId(1)) == "OK"
+  expect listing(edit state, "JOBS") == ["job a unchecked cut 3/3"]
+  expect ask(edit state, "RENEW w", cutting: JobId(1)) == "OK"
+  expect listing(edit state, "JOBS") == ["job a queued cut 1/3"]
+}

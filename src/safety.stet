@@ -277,9 +277,9 @@ spec fn is_first_of_the_rushed(state: State, id: JobId) -> Bool {
 // ## Rules 13 and 14: a fresh blank
 
 // A renewal reaches every job that isn't done and has a cut on that disc, and no other.
-spec fn is_row_renewed(was: Job?, now: Job?, disc: Name) -> Bool {
+spec fn is_row_renewed(was: Job?, now: Job?, disc: Name, is_cutting: Bool) -> Bool {
   if was is some(job) and not job.is_done() and job.has_cut_in(disc) {
-    now is some(renewed) and jobs.has_lost_blank(job, renewed, disc)
+    now is some(renewed) and jobs.has_lost_blank(job, renewed, disc, is_cutting)
   } else {
     identical(now, was)
   }

@@ -144,6 +144,10 @@ pub fn State.add_disc(edit self, disc: Name, material: Material) {
 }
 
 pub fn State.eject_disc(edit self, disc: Name) {
+  claim if (old self).is_valid() {
+    every id: JobId { leaves_pass_whole(old self, self, id) }
+  }
+
   claim if (old self).is_valid() { is_safe_change(old self, self) }
 
   if not @discs.has(disc) { fail Rejection.no_disc }
@@ -158,20 +162,24 @@ pub fn State.eject_disc(edit self, disc: Name) {
   @discs.remove(disc)
 }
 
-// A fresh blank has taken the disc's place in the rack.
-pub fn State.renew_disc(edit self, disc: Name) {
+// A fresh blank has taken the disc's place in the rack. `cutting` is the job whose last cut is
+// still under way.
+pub fn State.renew_disc(edit self, disc: Name, cutting: JobId?) {
   claim if (old @discs).row(disc) is none {
     fails :no_disc and identical(self, old self)
   } else {
     succeeds
       and @mounted == (if old @mounted == disc { none } else { old @mounted })
-      and every id: JobId { is_row_renewed((old @jobs).row(id), @jobs.row(id), disc) }
+      and every id: JobId {
+        is_row_renewed((old @jobs).row(id), @jobs.row(id), disc, cutting == id)
+      }
   }
 
   // It takes no time, and leaves the rack, the cutters and whether the mill is running.
   claim @journal.seconds == old @journal.seconds
   claim identical(self, State { ..old self, mounted: @mounted, journal: @journal, jobs: @jobs })
 
+  claim if (old self).is_valid() and cutting is some(id) { leaves_pass_whole(old self, self, id) }
   claim keeps_every_job(old self, self)
   claim if (old self).is_valid() { is_safe_change(old self, self) }
 
@@ -182,7 +190,7 @@ pub fn State.renew_disc(edit self, disc: Name) {
   for at, id in ids {
     invariant every other: JobId {
       if ids[..at].has(other) {
-        is_row_renewed((old @jobs).row(other), @jobs.row(other), disc)
+        is_row_renewed((old @jobs).row(other), @jobs.row(other), disc, cutting == other)
       } else {
         identical(@jobs.row(other), (old @jobs).row(other))
       }
@@ -190,7 +198,7 @@ pub fn State.renew_disc(edit self, disc: Name) {
 
     job = @job(id)
     if job.status() is not :done and job.has_cut_in(disc) {
-      @edit_job(id, begun => begun.lose_blank(disc))
+      @edit_job(id, begun => begun.lose_blank(disc, is_cutting: cutting == id))
     }
   }
 }
@@ -328,15 +336,33 @@ pub fn State.weaken_cutter(edit self, pocket: Pocket, after: Life) {
   proof leaving_the_jobs_alone(old self, self)
 }
 
-// The cutter is checked on its way out, or nobody would ever know whether its last cuts were good.
-// If the mill has scrapped it already, this just takes the pocket off the report.
-pub fn State.remove_cutter(edit self, pocket: Pocket) {
+// `cutting` is the job whose last cut is still under way. If the mill has scrapped the cutter
+// already, this just takes the pocket off the report.
+pub fn State.remove_cutter(edit self, pocket: Pocket, cutting: JobId?) {
+  claim if (old self).is_valid() and cutting is some(id) { leaves_pass_whole(old self, self, id) }
   claim keeps_every_job(old self, self)
   claim if (old self).is_valid() { is_safe_change(old self, self) }
 
   if @vacancies.swap_remove(pocket) is not none { return }
-  cutter = @magazine.cutters.get(pocket) else fail Rejection.empty
-  if cutter.unchecked_wear() > 0 { @check_cutter(pocket) }
+  cutter = (@magazine.cutters.get(pocket) else fail Rejection.empty).id
+  if cutting is some(id) and @jobs.get(id) is some(job) and job.last_cut_waits_on(cutter) {
+    @edit_job(id, spoiled => spoiled.lose_last_cut())
+  }
+
+  @check_and_scrap(pocket)
+}
+
+// The cutter is checked on its way out, or nobody would ever know whether its last cuts were good.
+fn State.check_and_scrap(edit self, pocket: Pocket) {
+  proved require @magazine.cutters.has(pocket)
+  spec was = (old @magazine.cutters)[pocket]
+  claim identical(@jobs, old @jobs)
+    or settles_every_job(old self, self, was.id, not was.has_snapped())
+  claim only_checks(old self, self)
+  claim keeps_every_job(old self, self)
+  claim if (old self).is_valid() { is_safe_change(old self, self) }
+
+  if @magazine.cutters[pocket].unchecked_wear() > 0 { @check_cutter(pocket) }
   if @magazine.cutters.has(pocket) {
     spec checked = self
     prove if (old self).is_valid() { not @magazine.owes_check(@magazine.cutters[pocket].id) }
