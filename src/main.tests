@@ -669,6 +669,34 @@ test "a pass that a stop or a restart finished is no longer under way" {
   })
 }
 
+test "a pass ends at once when a renewal of its job's other disc undoes it" {
+  with_server(() => {
+    given(["DISC c cocr", "DISC w wax", "LOAD 1 ball 1000000"])
+    given(["JOB bar rough:w:ball:100 finish:c:ball:120000 finish:w:ball:100"])
+    given(["JOB crown finish:w:ball:100", "START"])
+    wait(3s)
+    given(["RUSH crown", "RENEW w"])
+    expect send("ann", "WAIT 5") == "OK idle"
+    expect send("ann", "JOBS")
+      == "OK 2\njob bar skipped cut 0/3 short of ball\njob crown done cut 1/1 rush"
+    expect send("ann", "LOG").contains(" 5:03:14 done crown\n")
+  })
+}
+
+test "a pass ends at once when a REMOVE finds that an earlier pass's cutter broke" {
+  with_server(() => {
+    given(two_passes + ["BREAK 1 5", "JOB crown finish:c:ball:10", "START"])
+    wait(3s)
+    given(["REMOVE 1"])
+    expect send("ann", "WAIT 5") == "OK idle"
+    expect send("ann", "JOBS")
+      == "OK 2\njob bar skipped cut 0/2 doubted 2 short of flat\njob crown done cut 1/1"
+    log = send("ann", "LOG").lines()
+    expect log[9] == "9 5:01:52 doubt bar from operation 1" and log[16] == "16 5:02:49 done crown"
+    expect not log.any(line => line.contains("recut"))
+  })
+}
+
 test "a pass whose time is up counts, even if the mill couldn't save its next step" {
   request = each("RENEW w", "REMOVE 1")
   with_server(() => {
