@@ -208,6 +208,9 @@ test "a DROP doesn't shorten the check that follows its job's pass" {
 type JobName = bar | earlier | later | nobody
 type NearPocket = Int where 1 <= it <= 6
 
+// When the bar is cut on the disc z, if its long pass is on w.
+type OtherDisc = unused | before | before_and_after
+
 type Interruption =
   | drop(JobName)
   | submit(JobName)
@@ -243,8 +246,9 @@ fn cuts_logged() -> Int { send("ann", "LOG").count(" wear ") }
 
 // The bar's second pass takes a real minute. Pocket 3 has a spare, pocket 4 has the cutter of its
 // first pass, and the one in pocket 5 has been scrapped. A crown is always waiting.
-test "only a stop, or the loss of its own job, cutter or blank, cuts a pass short" (
+test "a pass takes its whole time, unless the mill is stopped or the pass no longer counts" (
   is_rough: Bool,
+  other_disc: OtherDisc,
   snapping: NearPocket,
   interruptions: Interruptions,
 ) {
@@ -254,9 +258,11 @@ test "only a stop, or the loss of its own job, cutter or blank, cuts a pass shor
     given(["DISC z wax"])
     pass = if is_rough { "rough" } else { "finish" }
     pockets: List<Int> = if is_rough { [1, 2] } else { [2] }
-    given(["BREAK {snapping} 0", "JOB earlier finish:w:tiny:50"])
-    given(["JOB bar rough:w:flat:50 {pass}:w:ball:180000", "JOB crown finish:w:crown:50"])
-    given(["JOB later finish:w:fine:50", "START"])
+    first_disc = if other_disc is :unused { "w" } else { "z" }
+    rest = if other_disc is :before_and_after { " finish:z:fine:50" } else { "" }
+    given(["BREAK {snapping} 0", "JOB earlier finish:{first_disc}:tiny:50"])
+    given(["JOB bar rough:{first_disc}:flat:50 {pass}:w:ball:180000{rest}"])
+    given(["JOB crown finish:w:crown:50", "JOB later finish:w:fine:50", "START"])
     wait(5s)
     booked = 2 + pockets.size
     expect cuts_logged() == booked
@@ -265,8 +271,8 @@ test "only a stop, or the loss of its own job, cutter or blank, cuts a pass shor
     _ = send("ann", (interruptions.map(each => each.request()) + ["JOBS"]).join("\n"))
     is_ended = interruptions.any(each => match each {
       :drop(job) => job is :bar
-      :remove(pocket) => pockets.has(pocket)
-      :renew(is_mounted) => is_mounted
+      :remove(pocket) => pockets.has(pocket) or (pocket == 4 and snapping == 4)
+      :renew(is_mounted) => is_mounted or other_disc is :before_and_after
       :stop_and_start => true
       :submit(_) | :rush(_) | :unrush(_) | :load(_) | :weaken(_) | :eject | :start => false
     })
@@ -274,6 +280,11 @@ test "only a stop, or the loss of its own job, cutter or blank, cuts a pass shor
     if not is_ended {
       wait(55s)
       expect cuts_logged() == booked
+
+      // However the pass might have been lost, the mill has only waited for one that counts.
+      expect send("ann", "JOBS")
+        .lines()
+        .any(it => it.starts_with("job bar ") and it.contains(" 2/"))
     }
 
     wait(5s)
