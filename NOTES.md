@@ -8,7 +8,7 @@
 5. A job is skipped only if the cutters in the mill can't finish it, and it doesn't hold up the others.
 6. A job that the mill has accepted isn't lost or queued twice, even if the power fails.
 7. The reply to a `JOB` always says whether it queued new work. Only `ERR unsure` can't, and sending the job again settles it.
-8. The mill never keeps jobs waiting for a pass whose job was dropped, whose cutter was removed, or whose disc was renewed.
+8. The mill never keeps jobs waiting for a pass that no longer counts.
 9. With 1,024 open files or more, `WAIT`s never keep anyone from stopping the mill.
 10. No pass of an ordinary job begins while a rushed job is queued or unchecked.
 11. If `START` follows a `PLAN`, and no cutter turns out broken and nothing else is changed, every job ends as planned, at the planned time.

@@ -108,7 +108,7 @@ A `JOB` that's sent again queues nothing, and gets `OK NUMBER repeat STATUS`, su
 **A pass** is booked whole as it begins, with its wear and its time on the mill's clock, and is under way until that time has passed.
 - A `STOP` or a restart finishes it without the wait, and it counts as cut.
 - It doesn't count if a cutter that it used is removed, or its disc is renewed, while it's under way. The job goes back to that operation after the `REMOVE`, or to its first one on that disc after the `RENEW`, and is cut or skipped in its turn. The wear and the time stay spent, and the pass isn't counted as `doubted`.
-- Either of those, or a `DROP` of its job, ends its real time at once, and the mill goes on to its next step.
+- Whenever its job loses it, its real time ends at once, and the mill goes on to its next step. Besides those two, that happens at a `DROP` of the job, and when a `RENEW` or a breakage that a `REMOVE` finds undoes the job's earlier work.
 
 **Rushed jobs** are cut before all others, in the order they were rushed, and their cutters are checked as soon as they're all cut. Rushing one again keeps its place, and gives it another try if it was skipped. An unrushed job goes back to its place by arrival. A rush never shortens the pass under way, and a job that's overtaken keeps its cuts, but it's skipped if the rush uses up the life that it needed. The mark is saved, and lasts until an `UNRUSH` or a `DROP`.
 
@@ -138,7 +138,7 @@ The numbers are those of the rules in NOTES.md. In all of them, a pass counts as
 5. **Skipping.** When its turn comes, a job is skipped if there's no way at all for the mill's cutters to finish it, and otherwise gets its next cut. The choice of cutters always leaves a way to finish that job, though it may leave a later one short. A running mill only rests once every job is done or skipped. Until then each step is a cut, a skip or a check that's owed, and none can crash, unless a count overflows or the store refuses it. Stopping the mill leaves no cut unchecked.
 6. **Accepted jobs.** A job that's accepted has just the operations that were asked for, on the materials of the discs in the rack. Sending it again succeeds and changes nothing, unless one of its discs now has another material. Its operations never change, and only its own `DROP` takes it away. It's only tested that every good `JOB` is accepted while there's room.
 7. **Repeats.** An accepted `JOB` gets a plain `OK NUMBER` if it queued a new job. Otherwise nothing changed, and the reply goes on with `repeat` and that job's status.
-8. **The pass under way.** Each step says rightly which job it cut and which cutters it wore. It's only tested that the pass ends when that job, one of those cutters or its blank goes.
+8. **The pass under way.** Each step says rightly which operation of which job it cut, and that cut waits on just the cutters that it wore. It's only tested that the pass ends when the job loses that cut.
 
 Of rules 10 to 14:
 - **Rushing.** While any rushed job is queued, the mill only cuts or skips the first of them. While one is all cut and waits for a check, no job is cut or skipped. It's only tested that `RUSH` and `UNRUSH` put jobs in the right order, and that the marks last.
@@ -157,7 +157,7 @@ Of rules 10 to 14:
 - In random nights, an auditor that knows when each cutter really snapped reads the log. It checks that no spoiled job is called done, that exactly the doubtful work is undone, that no job is skipped which could be finished, that each cut leaves a way to finish its job, that jobs are cut in their turn as they're rushed and unrushed, that none is split between blanks as discs are renewed, that a pass is lost exactly when its blank or cutter comes out under it, and that following the report finishes every job. It also audits jobs whose cutters have no life to spare.
 - At points in random nights, the plan has to match the log of the rest of the night, to the second, up to any breakage. It has to stay the same if every cutter is made to snap.
 - On random queues that leave no life to spare, with and without rushes, no job is skipped for a cutter that the report didn't ask for before `START`.
-- Random requests are sent during a pass, which has to end at once if it loses its job, a cutter or its blank, or the mill is stopped, and otherwise take its whole time.
+- Random requests are sent during a pass, which has to end at once if it no longer counts or the mill is stopped, and otherwise take its whole time.
 - Simulations cover crashes, power failures, full disks and clients that act at once.
 - test/full_night.py plans and runs a full queue of the largest jobs through the built server, and kills it partway. It then renews the disc under a full queue of unchecked jobs, and finds a breakage after a restart.
 - test/crowded_waits.py crowds the built server with `WAIT`s whose clients hang up, reset or finish sending, under a limit of 1,024 open files, and then stops the mill.

@@ -75,14 +75,14 @@ pub fn State.activity(self) -> Activity {
   if not @is_running { :stopped } else if @has_work() { :working } else { :idle }
 }
 
-// A pass that has been booked, and whose real time may still be passing. It holds IDs, since a name
-// or a pocket may be used again.
-pub data BookedPass { job: JobId, cutters: List<CutterId> }
+// A pass that has been booked, and whose real time may still be passing. It holds the job's ID,
+// since a name may be used again, and where the pass is among the job's cuts.
+pub data BookedPass { job: JobId, at: Size }
 
-// Whether the pass's job has been dropped, or its blank or one of its cutters has left the mill.
-// Only the next step can mount another blank.
+// Whether the pass's job has been dropped, or no longer has that cut. Only the next step can give
+// it another.
 pub fn State.has_lost(self, pass: BookedPass) -> Bool {
-  not @jobs.has(pass.job) or @mounted is none or pass.cutters.any(cutter => @scrap.has(cutter))
+  @jobs.read(pass.job, job => pass.at < job.cuts.size) != true
 }
 
 // Checks one cutter that's due, or else cuts or skips the next job's next operation. Returns the
@@ -281,7 +281,7 @@ fn State.cut_next(edit self, id: JobId, job: Job) -> BookedPass {
   }
 
   prove if (old self).is_valid() { @has_each_cutter_once() }
-  BookedPass { job: id, cutters }
+  BookedPass { job: id, at: job.cuts.size }
 }
 
 // Puts each stint's cutter in the spindle and logs its work. Returns those cutters.

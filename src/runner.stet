@@ -13,7 +13,7 @@ pub type Speed = Int where 1 <= it <= 1_000_000  // The mill's seconds in each r
 pub type Step { began: MonotonicTime, seconds: Size, stops: Size, pass: BookedPass? }
 
 // A stop ends the step, so that a pass whose length was mistyped can't tie the mill up for days.
-// So does the loss of the pass's job, cutter or blank, which leaves nothing to wait for.
+// So does the loss of its pass, for whatever reason, which leaves nothing to wait for.
 fn Step.is_cut_short(self, state: State) -> Bool {
   state.stops != @stops or (@pass is some(pass) and state.has_lost(pass))
 }

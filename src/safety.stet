@@ -236,14 +236,16 @@ pub spec fn keeps_every_job(before: State, after: State) -> Bool {
 
 // ## Rule 8: the pass that the mill waits for
 
-// It's the job that got a cut, with just those of the mill's cutters that were worn. If there's no
-// pass, no cutter was.
+// It's the cut that a job has just got, which waits on just those of the mill's cutters that were
+// worn. If there's no pass, no cutter was.
 spec fn names_the_pass(before: State, after: State, booked: BookedPass?) -> Bool {
   if booked is some(pass) {
-    before.jobs.row(pass.job) is some(was)
-      and after.jobs.row(pass.job)?.cuts.size == was.cuts.size + 1
+    before.jobs.row(pass.job)?.cuts.size == pass.at
+      and after.jobs.row(pass.job) is some(now)
+      and now.cuts.size == pass.at + 1
       and every pocket, cutter in before.magazine.cutters {
-        pass.cutters.has(cutter.id) == (after.magazine.cutters.get(pocket)?.life != cutter.life)
+        now.waits_on(pass.at, cutter.id)
+          == (after.magazine.cutters.get(pocket)?.life != cutter.life)
       }
   } else {
     every pocket, cutter in after.magazine.cutters {
