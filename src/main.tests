@@ -631,6 +631,10 @@ const two_passes: [Str] = [
   "JOB bar rough:c:flat:10 finish:c:ball:120000",
 ]
 
+fn recuts_logged() -> List<Text> {
+  send("ann", "LOG").lines().filter(line => line.contains(" recut ")).map(line => "{line}")
+}
+
 test "a pass doesn't count if its blank or its cutter comes out while it's under way" {
   request = each("RENEW c", "REMOVE 1")
   with_server(() => {
@@ -639,6 +643,22 @@ test "a pass doesn't count if its blank or its cutter comes out while it's under
     expect send("ann", "WAIT 5") == "OK idle"
     expect send("ann", "JOBS") == "OK 1\njob bar skipped cut 0/1 short of ball"
     expect send("ann", "REPORT").ends_with("\nneed ball life 960000 longest finish 960000")
+    expect send("ann", "LOG 4").lines()[1..]
+      == if request == "RENEW c" {
+        [
+          "5 5:01:00 renew c",
+          "6 5:01:00 recut bar from operation 1",
+          "7 5:01:00 check cutter 1 good",
+          "8 5:01:20 skip bar short of ball",
+        ]
+      } else {
+        [
+          "5 5:01:00 recut bar from operation 1",
+          "6 5:01:00 check cutter 1 good",
+          "7 5:01:20 scrap cutter 1 removed",
+          "8 5:01:20 skip bar short of ball",
+        ]
+      }
   })
 }
 
@@ -652,6 +672,7 @@ test "a REMOVE costs a job just the pass under way, and only if that used the cu
 
     given(["REMOVE 2", "WAIT 5"])
     expect send("ann", "JOBS") == "OK 1\njob bar skipped cut 1/2 short of ball"
+    expect recuts_logged() == ["10 5:01:52 recut bar from operation 2"]
   })
 }
 
@@ -661,6 +682,7 @@ test "a RENEW during a job's last pass costs it all its work on that disc" {
     wait(3s)
     given(["RENEW c", "WAIT 5"])
     expect send("ann", "JOBS") == "OK 1\njob bar skipped cut 0/2 short of ball"
+    expect recuts_logged() == ["8 5:01:17 recut bar from operation 1"]
   })
 }
 
@@ -676,7 +698,7 @@ test "a pass that a stop or a restart finished is no longer under way" {
 
     given([if is_restart { "WAIT 5" } else { "STOP" }, "RENEW c", "REMOVE 1"])
     expect send("ann", "JOBS") == "OK 1\njob bar done cut 1/1"
-    expect not send("ann", "LOG").contains("recut")
+    expect recuts_logged() == []
   })
 }
 
@@ -690,7 +712,8 @@ test "a pass ends at once when a renewal of its job's other disc undoes it" {
     expect send("ann", "WAIT 5") == "OK idle"
     expect send("ann", "JOBS")
       == "OK 2\njob bar skipped cut 0/3 short of ball\njob crown done cut 1/1 rush"
-    expect send("ann", "LOG").contains(" 5:03:14 done crown\n")
+    expect recuts_logged() == ["8 5:01:47 recut bar from operation 1"]
+    expect send("ann", "LOG").lines()[13] == "13 5:03:14 done crown"
   })
 }
 
@@ -704,7 +727,20 @@ test "a pass ends at once when a REMOVE finds that an earlier pass's cutter brok
       == "OK 2\njob bar skipped cut 0/2 doubted 2 short of flat\njob crown done cut 1/1"
     log = send("ann", "LOG").lines()
     expect log[9] == "9 5:01:52 doubt bar from operation 1" and log[16] == "16 5:02:49 done crown"
-    expect not log.any(line => line.contains("recut"))
+    expect recuts_logged() == []
+  })
+}
+
+test "the log says which job a renewal cost its cuts, and says nothing if it cost none" {
+  with_server(() => {
+    given(["DISC w wax", "LOAD 1 flat 40000", "LOAD 2 ball 9000"])
+    given(["JOB a rough:w:flat:30000 finish:w:ball:100", "JOB b finish:w:ball:100", "START"])
+    wait(1s)
+    given(["RENEW w", "WAIT 5", "RENEW w"])
+    log = send("ann", "LOG").lines()
+    expect log[5] == "5 0:11:00 renew w" and log[7] == "7 0:11:00 skip a short of flat"
+    expect recuts_logged() == ["6 0:11:00 recut a from operation 1"]
+    expect log.last() == "15 0:12:57 renew w"
   })
 }
 

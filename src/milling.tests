@@ -332,6 +332,14 @@ test "a job on two discs only goes back as far as it has to" {
   expect listing(edit state, "JOBS") == ["job a queued cut {kept}/{operations.size}"]
 }
 
+test "each job that a renewal costs cuts is logged once, in order of arrival" {
+  var state = mill_after(1, ["JOB a rough:w:flat:5 rough:w:flat:5"])
+  given(edit state, ["JOB b rough:z:flat:5 rough:w:flat:5 rough:w:flat:5", "RUSH b"])
+  for _ in 0..3 { step(edit state) }
+  expect ask(edit state, "RENEW w", cutting: JobId(2)) == "OK"
+  expect events(state, "re") == ["renew w", "recut a from operation 1", "recut b from operation 2"]
+}
+
 // ## Losing the pass under way
 
 test "a shared roughing pass is lost with either of its cutters" {
