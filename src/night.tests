@@ -30,6 +30,7 @@ type Auditor {
   disc: Text = "",
   blanks: Map<Text, Int> = Map.of_pairs([("w", 1), ("z", 1)]),  // Each disc's count from 1.
   cutting: Text? = none,  // The order whose pass is under way.
+  owed: List<Text> = [],  // The events that have to come next.
   seen: Int = 0,
   last_upset: Int = 0,  // The latest event that could spoil a job's budget.
 }
@@ -78,6 +79,16 @@ fn Auditor.take_back_pass_under_way(edit self) {
   name = @cutting.take() else panic("no pass is under way")
   last = @orders[name].whole_passes() - 1
   @orders[name].strokes.retain(stroke => stroke.operation < last)
+}
+
+// Wherever work is undone, the log has to go on to name each order that lost any, and from where.
+fn Auditor.undo(edit self, word: Str, take_back: fn(edit Auditor)) {
+  before = @arrivals.map(name => @orders[name].whole_passes())
+  take_back(edit self)
+  for at, name in @arrivals {
+    kept = @orders[name].whole_passes()
+    if kept < before[at] { @owed.push("{word} {name} from operation {kept + 1}") }
+  }
 }
 
 // Tries every cutter for every finishing pass. Roughing can have whatever is left.
@@ -140,9 +151,12 @@ fn Auditor.see_check(edit self, id: Int, is_good: Bool) {
 
   if is_good {
     @tools[id].last_good_check = @seen
-    return
+  } else {
+    @undo("doubt", auditor => auditor.take_back_doubtful_work(id))
   }
+}
 
+fn Auditor.take_back_doubtful_work(edit self, id: Int) {
   since = @tools[id].last_good_check
   for name in @orders.keys() {
     edit order = @orders[name]
@@ -155,26 +169,33 @@ fn Auditor.see_check(edit self, id: Int, is_good: Bool) {
   @take_back_split_work()
 }
 
+fn Auditor.take_back_blank(edit self, disc: Str) {
+  @blanks[disc] += 1
+  if @disc == disc {
+    @disc = ""
+    if @cutting is not none {
+      @take_back_pass_under_way()
+      @last_upset = @seen
+    }
+  }
+
+  @take_back_split_work()
+}
+
 fn Auditor.see(edit self, line: Str) {
   words = line.words().list()
   @seen = number(words[0])
+  if not @owed.is_empty() {
+    expect words[2..].join(" ") == @owed.remove(0)
+    return
+  }
+
   match words[2..] {
     ["mount", disc] => {
       expect @disc != disc
       @disc = disc
     }
-    ["renew", disc] => {
-      @blanks[disc] += 1
-      if @disc == disc {
-        @disc = ""
-        if @cutting is not none {
-          @take_back_pass_under_way()
-          @last_upset = @seen
-        }
-      }
-
-      @take_back_split_work()
-    }
+    ["renew", disc] => @undo("recut", auditor => auditor.take_back_blank(disc))
     ["change", "to", "cutter", id] => @spindle = number(id)
     ["rough" | "finish", name, "operation", operation, "cutter", id, "wear", wear] =>
       @see_cut(name, number(operation) - 1, number(id), number(wear))
@@ -206,20 +227,19 @@ fn Auditor.see(edit self, line: Str) {
       @expect_turn(name)
       @orders[name].is_skipped = true
     }
-    ["doubt", name, "from", "operation", operation] =>
-      expect @orders[name].whole_passes() == number(operation) - 1
     ["start"] => {
       @last_upset = @seen  // Older jobs that were skipped now go first.
       for name in @arrivals { @orders[name].is_skipped = false }
     }
     ["stop"] => @cutting = none
-    else => panic("an unknown event")
+    else => panic("an event that nothing called for")
   }
 }
 
 // Reads the new events, and then compares the mill's listings with the auditor's own books.
 fn Auditor.catch_up(edit self, edit state: State) {
   for line in listing(edit state, "LOG {@seen}") { @see(line) }
+  expect @owed == []
 
   job_lines = listing(edit state, "JOBS")
   expect job_lines.map(line => "{line.words().list()[1]}") == @arrivals
@@ -262,7 +282,7 @@ fn Auditor.send(self, edit state: State, line: Str) -> Text {
 fn Auditor.remove(edit self, edit state: State, pocket: Int) {
   expect @send(edit state, "REMOVE {pocket}") is "OK" | "ERR empty"
   if @strokes_under_way().any(stroke => @pockets.get(pocket) == stroke.tool) {
-    @take_back_pass_under_way()
+    @undo("recut", auditor => auditor.take_back_pass_under_way())
   }
 }
 
