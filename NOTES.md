@@ -31,7 +31,7 @@
 - Rushing a job that's already all cut makes its cutters due too. If one of them is found broken, the recut comes next, and the others are due again once that's cut.
 - Cutters only break while they cut, and a check is never wrong.
 - The mill never judges that a disc is full, so a recut needs only cutters and time.
-- A job that was begun in a blank, and has more to cut on that disc, goes back to its first operation on the disc at a `RENEW`, even if it's skipped. Its later cuts on other discs go too, and if that splits its work on another disc that was renewed, it goes back to the start of that. None of this is logged or counted as `doubted`, and the wear stays spent.
+- A job that was begun in a blank, and has more to cut on that disc, goes back to its first operation on the disc at a `RENEW`, even if it's skipped. Its later cuts on other discs go too, and if that splits its work on another disc that was renewed, it goes back to the start of that. None of this is counted as `doubted`, and the wear stays spent.
 - A job that has no more to cut on a renewed disc keeps its cuts, even unchecked ones. If a breakage then costs it one in the old blank, it goes back to its first operation on that disc, and all that it loses counts as `doubted`.
 - Each step is saved and shown as it begins, and its time passes afterward. A `STOP` or a restart cuts that time short, but never leaves an operation half cut. The checks that `STOP` and `REMOVE` make take no real time.
 - The disc swap and the tool changes that lead into a pass count as part of it. A roughing pass that's shared is lost with any of its cutters, even one whose share is over or hasn't begun.

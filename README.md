@@ -107,7 +107,7 @@ A `JOB` that's sent again queues nothing, and gets `OK NUMBER repeat STATUS`, su
 
 **A pass** is booked whole as it begins, with its wear and its time on the mill's clock, and is under way until that time has passed.
 - A `STOP` or a restart finishes it without the wait, and it counts as cut.
-- It doesn't count if a cutter that it used is removed, or its disc is renewed, while it's under way. The job goes back to that operation after the `REMOVE`, or to its first one on that disc after the `RENEW`, and is cut or skipped in its turn. The wear and the time stay spent, and the pass isn't counted as `doubted`.
+- It doesn't count if a cutter that it used is removed, or its disc is renewed, while it's under way. The job goes back to that operation after the `REMOVE`, or to its first one on that disc after the `RENEW`, and is cut or skipped in its turn. The wear and the time stay spent, and the pass isn't counted as `doubted`. The log gets `recut NAME from operation N`, which after a `REMOVE` comes before the cutter's check.
 - Whenever its job loses it, its real time ends at once, and the mill goes on to its next step. Besides those two, that happens at a `DROP` of the job, and when a `RENEW` or a breakage that a `REMOVE` finds undoes the job's earlier work.
 
 **Rushed jobs** are cut before all others, in the order they were rushed, and their cutters are checked as soon as they're all cut. Rushing one again keeps its place, and gives it another try if it was skipped. An unrushed job goes back to its place by arrival. A rush never shortens the pass under way, and a job that's overtaken keeps its cuts, but it's skipped if the rush uses up the life that it needed. The mark is saved, and lasts until an `UNRUSH` or a `DROP`.
@@ -115,6 +115,8 @@ A `JOB` that's sent again queues nothing, and gets `OK NUMBER repeat STATUS`, su
 **A fresh blank** isn't mounted, so after a `RENEW` its first pass costs a disc swap. The log gets `renew NAME`. It takes none of the mill's time, doesn't start or stop the mill, and doesn't retry a skipped job. Every job keeps its place and its rush mark, but a crown can't be begun in one blank and finished in another:
 - A job that has been begun on that disc, and has more to cut there or a pass under way there, goes back to its first operation on the disc. `JOBS` shows it with fewer cuts, and what's in the old blank is waste.
 - A job that has no more to cut there keeps its work, even if that's unchecked. If a breakage later costs it a cut in the old blank, all its work on that disc is cut again in the new one.
+
+Right after `renew NAME`, the log gets `recut NAME from operation N` for each job that lost cuts, in order of arrival. N is the first operation that it lost. What a breakage costs is only logged as `doubt`.
 
 Sending a `RENEW` again counts as another blank, so after `ERR unsure` or no reply, look in `LOG` first.
 
@@ -154,7 +156,7 @@ Of rules 10 to 14:
 **Checked on every change as well,** which isn't saved if it breaks one: every cutter is either in the mill or on the scrap list; no job keeps an unchecked cut by a cutter that's scrapped as broken; and a job that's done never changes. It's proved that no change to a valid state breaks these. The store checks that no two jobs have one name.
 
 **The rest is only tested,** including the parser, that each other command makes the right call on the state, the other replies and the listings, the log, the report, the loop that keeps the mill stepping in real time, the limit on `WAIT`s, and what survives a power failure.
-- In random nights, an auditor that knows when each cutter really snapped reads the log. It checks that no spoiled job is called done, that exactly the doubtful work is undone, that no job is skipped which could be finished, that each cut leaves a way to finish its job, that jobs are cut in their turn as they're rushed and unrushed, that none is split between blanks as discs are renewed, that a pass is lost exactly when its blank or cutter comes out under it, and that following the report finishes every job. It also audits jobs whose cutters have no life to spare.
+- In random nights, an auditor that knows when each cutter really snapped reads the log. It checks that no spoiled job is called done, that exactly the doubtful work is undone, that the log names every job that loses cuts, that no job is skipped which could be finished, that each cut leaves a way to finish its job, that jobs are cut in their turn as they're rushed and unrushed, that none is split between blanks as discs are renewed, that a pass is lost exactly when its blank or cutter comes out under it, and that following the report finishes every job. It also audits jobs whose cutters have no life to spare.
 - At points in random nights, the plan has to match the log of the rest of the night, to the second, up to any breakage. It has to stay the same if every cutter is made to snap.
 - On random queues that leave no life to spare, with and without rushes, no job is skipped for a cutter that the report didn't ask for before `START`.
 - Random requests are sent during a pass, which has to end at once if it no longer counts or the mill is stopped, and otherwise take its whole time.

@@ -198,7 +198,7 @@ pub fn State.renew_disc(edit self, disc: Name, cutting: JobId?) {
 
     job = @job(id)
     if job.status() is not :done and job.has_cut_in(disc) {
-      @edit_job(id, begun => begun.lose_blank(disc, is_cutting: cutting == id))
+      @take_back_cuts(id, begun => begun.lose_blank(disc, is_cutting: cutting == id))
     }
   }
 }
@@ -310,6 +310,20 @@ fn State.edit_job(edit self, id: JobId, make_edit: fn(edit Job)) {
   @jobs.put(id, job)
 }
 
+// Edits a job, and logs it if that costs it any cuts.
+fn State.take_back_cuts(edit self, id: JobId, make_edit: fn(edit Job)) {
+  proved require @jobs.row(id) is not none
+
+  var job = @job(id)
+  had = job.cuts.size
+  make_edit(edit job)
+  if job.cuts.size < had {
+    @journal.record("recut {job.name} from operation {job.cuts.size + 1}")
+  }
+
+  @jobs.put(id, job)
+}
+
 // ## Cutters
 
 pub fn State.load_cutter(edit self, pocket: Pocket, kind: Name, life: Wear) -> CutterId {
@@ -346,7 +360,7 @@ pub fn State.remove_cutter(edit self, pocket: Pocket, cutting: JobId?) {
   if @vacancies.swap_remove(pocket) is not none { return }
   cutter = (@magazine.cutters.get(pocket) else fail Rejection.empty).id
   if cutting is some(id) and @jobs.get(id) is some(job) and job.last_cut_waits_on(cutter) {
-    @edit_job(id, spoiled => spoiled.lose_last_cut())
+    @take_back_cuts(id, spoiled => spoiled.lose_last_cut())
   }
 
   @check_and_scrap(pocket)
