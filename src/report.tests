@@ -1,5 +1,5 @@
 import random
-import ./helpers { ask, given, listing, run_night, tight_jobs }
+import ./helpers { ask, given, listing, run_night, step, tight_jobs }
 
 test "the report names what broke, wore out, is low or is missing" {
   var state = State.new()
@@ -71,6 +71,26 @@ test "it warns of a cutter that only runs out because of a rush" {
   expect listing(edit state, "REPORT")[2..] == ["need ball life 1600 longest finish 600"]
   given(edit state, ["UNRUSH b", "RUSH b"])
   expect listing(edit state, "REPORT")[2..] == []
+}
+
+// If s were cut, a would go to another cutter, and all the rest would fit.
+test "a running mill warns of a cutter that only runs out because a job stays skipped" {
+  var state = State.new()
+  given(edit state, ["DISC w wax", "LOAD 1 ball 6000", "LOAD 2 ball 8000", "LOAD 3 ball 16000"])
+  given(edit state, ["LOAD 4 flat 90000", "JOB s finish:w:ball:1000 finish:w:fine:100"])
+  given(edit state, ["JOB long rough:w:flat:30000"])
+  for (name, length) in [("a", 6000), ("b", 11000), ("c", 2000), ("d", 5000), ("e", 5000)] {
+    given(edit state, ["JOB {name} finish:w:ball:{length}"])
+  }
+
+  given(edit state, ["START"])
+  for _ in 0..2 { step(edit state) }
+  given(edit state, ["LOAD 5 fine 1000"])
+  expect listing(edit state, "REPORT")[2..]
+    == ["skipped s short of fine", "need ball life 30000 longest finish 11000"]
+
+  given(edit state, ["STOP"])
+  expect listing(edit state, "REPORT")[2..] == ["skipped s short of fine"]
 }
 
 // The second word of each of the report's `need` lines.
