@@ -103,11 +103,17 @@ fn needed_kinds(edit state: State) -> List<Text> {
 
 // A warning is only hard to get right when there's no life to spare. So this queue has as many jobs
 // as the report says that the ball cutters can take. The first also needs a cutter that's missing.
-fn packed_queue(edit rng: random.Rng) -> State {
+// If the mill is running, it has skipped that job, and the cutter has been loaded since.
+fn packed_queue(edit rng: random.Rng, is_running: Bool) -> State {
   var state = State.new()
   given(edit state, ["DISC w wax", "JOB first finish:w:ball:{1 + rng.below(5)} finish:w:fine:1"])
   for pocket in 1..=5 {
     given(edit state, ["LOAD {pocket} ball {10 + rng.below(11)}"])
+  }
+
+  if is_running {
+    run_night(edit state)
+    given(edit state, ["LOAD 7 fine 1"])
   }
 
   for number in 0..30 {
@@ -121,8 +127,9 @@ fn packed_queue(edit rng: random.Rng) -> State {
 
 test "no job is skipped for a cutter that the report didn't ask for" (seed: u32) {
   var rng = random.new(seed)
+  is_running = each(false, true)
   for _ in 0..25 {
-    var state = packed_queue(edit rng)
+    var state = packed_queue(edit rng, is_running)
     if rng.chance(0.2) { given(edit state, ["LOAD 6 fine 1"]) }
     expect_no_surprises(copy state)
 
@@ -134,10 +141,17 @@ test "no job is skipped for a cutter that the report didn't ask for" (seed: u32)
   }
 }
 
+// The night goes on from here, both with a START and without one.
 fn expect_no_surprises(take state: State) {
   needed = needed_kinds(edit state)
-  run_night(edit state)
-  for job in state.jobs.all().values() {
-    if job.short_of is some(kind) { expect needed.has(kind) }
+  earlier_events = state.journal.events.size()
+  for is_started in [true, false] {
+    var night = copy state
+    if is_started { given(edit night, ["START"]) }
+    while night.has_work() { step(edit night) }
+    for line in listing(edit night, "LOG {earlier_events}") {
+      [_, _, "skip", _, "short", "of", kind] = line.words().list()[..] else continue
+      expect needed.any(each => each == kind)
+    }
   }
 }
