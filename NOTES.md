@@ -15,6 +15,7 @@
 12. `PLAN` changes nothing, and never gives away a flaw or a breakage that the mill hasn't found.
 13. After a `RENEW`, the old blank is never cut again. No job has to be sent again, and none loses its place in the order or its rush mark.
 14. `RENEW` leaves alone every job that's done, and every job that doesn't use that disc.
+15. If nothing breaks or changes, no job is newly skipped for a type that the last report didn't ask for, whether or not a `START` follows at once.
 
 ## Other rules
 - Rushed jobs are cut first, in the order they were rushed, and then the others in the order they came. A recut keeps its job's place. Jobs aren't regrouped to save disc swaps.
@@ -40,7 +41,7 @@
 - A job keeps its name and its place among the 1,000 until it's dropped, even once it's done. Sending it again unchanged is a repeat, even if its disc has been ejected, and doesn't retry it if it was skipped. If that disc's name has gone to another material, it's a different job, and gets `ERR taken`.
 - The quota of a million cutters counts scrapped ones too. After it, every `LOAD` gets `ERR full`, and the mill works on with the cutters that it has.
 - A `need` in the report may be for more life than one cutter can have, or come when no pocket is free. The technician then has to split it or make room, and ask again.
-- The report's `need` lines come in the order that the mill would first use their types.
+- The report's `need` lines come in the order that the mill would first use their types after a `START`.
 - `PLAN` goes by the statuses that `JOBS` shows, so a job whose last check has begun is done, and has no line. Its times count from when it was asked.
 - During the night's last check, `PLAN` says `idle in 0:00:00`, so that it agrees with `WAIT` and `REPORT`. Once there's a job to plan, it counts the rest of that check.
 - A `WAIT` whose client has hung up keeps its place until its time is up or the mill rests, since that looks the same as a client that has only finished sending. A connection that's reset gives it up at once.

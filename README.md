@@ -126,7 +126,7 @@ When 256 `WAIT`s are waiting, another that would have to wait gets `ERR full` at
 
 A cutter's life is in points. Each millimeter costs 1 point in `wax` or `pmma`, 2 in `zirconia`, 5 in `titanium` and 8 in `cocr`.
 
-In the report, `replace` is a pocket whose cutter broke or wore out, and `low` is a cutter with under a tenth of its life left. `need` is a type that would run out during the work that's left, in the order it would be cut, either as things stand or once the other needs are met. It comes with all of that work's wear and its longest finishing pass. Adding one cutter with that life is enough, if nothing breaks. Ask before `START` to see what will be short tonight.
+In the report, `replace` is a pocket whose cutter broke or wore out, and `low` is a cutter with under a tenth of its life left. `need` is a type that would run out during the work that's left, in the order it would be cut, either as things stand or once the other needs are met. On a running mill, so is a type that would run out as things stand with the skipped jobs staying skipped. It comes with all of that work's wear, including the skipped jobs', and its longest finishing pass. Adding one cutter with that life is enough, if nothing breaks. Ask before `START` to see what will be short tonight.
 
 The mill holds 1,000 jobs, 1,000 discs and its last 100,000 events, and takes a million cutters over its life. A job may have 32 operations, with at most 10 finishing passes for each cutter type. A name is up to 64 letters, digits, dots, dashes and underscores.
 
@@ -158,7 +158,7 @@ Of rules 10 to 14:
 **The rest is only tested,** including the parser, that each other command makes the right call on the state, the other replies and the listings, the log, the report, the loop that keeps the mill stepping in real time, the limit on `WAIT`s, and what survives a power failure.
 - In random nights, an auditor that knows when each cutter really snapped reads the log. It checks that no spoiled job is called done, that exactly the doubtful work is undone, that the log names every job that loses cuts, that no job is skipped which could be finished, that each cut leaves a way to finish its job, that jobs are cut in their turn as they're rushed and unrushed, that none is split between blanks as discs are renewed, that a pass is lost exactly when its blank or cutter comes out under it, and that following the report finishes every job. It also audits jobs whose cutters have no life to spare.
 - At points in random nights, the plan has to match the log of the rest of the night, to the second, up to any breakage. It has to stay the same if every cutter is made to snap.
-- On random queues that leave no life to spare, with and without rushes, no job is skipped for a cutter that the report didn't ask for before `START`.
+- On random queues that leave no life to spare, with and without rushes, no job is skipped for a cutter that the last report didn't ask for, whether the mill was stopped or running, and whether or not a `START` follows.
 - Random requests are sent during a pass, which has to end at once if it no longer counts or the mill is stopped, and otherwise take its whole time.
 - Simulations cover crashes, power failures, full disks and clients that act at once.
 - test/full_night.py plans and runs a full queue of the largest jobs through the built server, and kills it partway. It then renews the disc under a full queue of unchecked jobs, and finds a breakage after a restart.

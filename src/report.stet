@@ -1,5 +1,5 @@
 // The morning report: how the jobs stand, and what the technician has to replace.
-import ./jobs { Operation, Status }
+import ./jobs { Job, Operation, Status }
 import ./journal { clock_text }
 import ./magazine { Magazine }
 import ./state { State }
@@ -22,11 +22,22 @@ pub fn lines(state: State) -> List<Text> {
 
   // The sort is stable, so the ordinary jobs stay in order of arrival.
   in_cutting_order = all_jobs.sorted_by(job => (job.rush is none, job.rush else 0))
+  work = work_left(in_cutting_order)
+  var short_tonight = shortages(state.magazine, work)
+
+  // Without another START, a running mill goes on with just the jobs that it hasn't skipped.
+  if state.is_running and all_jobs.any(job => job.status() is :skipped) {
+    queued = in_cutting_order.filter(job => job.status() is :queued)
+    short_tonight.add_all(shortages(state.magazine, work_left(queued)))
+  }
+
   report
     + replacements(state)
     + low_cutters(state.magazine)
-    + shortfalls(state.magazine, in_cutting_order.map(job => copy job.remaining()))
+    + shortfalls(state.magazine, work, short_tonight)
 }
+
+fn work_left(queue: [Job]) -> List<List<Operation>> { queue.map(job => copy job.remaining()) }
 
 fn replacements(state: State) -> List<Text> {
   state.vacancies.keys().sorted().map(pocket => {
@@ -43,11 +54,11 @@ fn low_cutters(magazine: Magazine) -> List<Text> {
   })
 }
 
-// A line for each kind of cutter that would run out during this work, either as things stand or
-// once the other kinds have been supplied. Neither covers the other, since skipping a job changes
-// which cutters the later ones get. It asks for the work's whole wear, since the cutters' leftovers
-// may be too small for its finishing passes.
-fn shortfalls(magazine: Magazine, work: [List<Operation>]) -> List<Text> {
+// A line for each kind of cutter that would run out during this work, either as things stand, which
+// `short_tonight` gives, or once the other kinds have been supplied. Neither covers the other,
+// since skipping a job changes which cutters the later ones get. It asks for the work's whole wear,
+// since the cutters' leftovers may be too small for its finishing passes.
+fn shortfalls(magazine: Magazine, work: [List<Operation>], short_tonight: Set<Name>) -> List<Text> {
   proved require every operations in work { jobs.is_small(operations) }
 
   var by_kind = Map<Name, List<List<Operation>>>()
@@ -61,7 +72,6 @@ fn shortfalls(magazine: Magazine, work: [List<Operation>]) -> List<Text> {
     }
   }
 
-  short_tonight = shortages(magazine, work)
   by_kind.filter_map((kind, parts) => {
     if not short_tonight.has(kind) and shortages(magazine, parts).is_empty() { return none }
     operations = parts.flat_map(part => part)
