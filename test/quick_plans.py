@@ -4,6 +4,7 @@
 The test runner sets PROGRAM and PORT.
 """
 import os
+import random
 import socket
 import subprocess
 import time
@@ -74,4 +75,24 @@ def plan_with_short_names():
     assert plan[-1] == "idle in 185:50:45"
 
 
+def plan_drawn_queue(rng, name_size, rushes):
+    disc = "d" * name_size
+    kinds = [chr(ord("a") + n) * name_size for n in range(rng.randint(4, 24))]
+    setup = [f"DISC {disc} wax"] + [f"LOAD {n} {kind} 1000000000" for n, kind in enumerate(kinds, 1)]
+    operations = " ".join(
+        f"{rng.choice(['rough', 'finish'])}:{disc}:{kinds[at % len(kinds)]}:{rng.randint(1, 5000)}"
+        for at in range(32))
+    rushed = rng.sample(range(JOBS), rushes)
+    plan = plan_full_queue(f"{name_size} letters, {rushes} rushed", setup, operations, rushed)
+    assert [line.split()[:2] for line in plan[:rushes]] == [["done", f"j{n}"] for n in rushed]
+
+
+def plan_whatever_the_names_and_rush_marks():
+    rng = random.Random(1)
+    for name_size in (1, 8, 16, 64):
+        for rushes in (0, rng.randint(1, JOBS - 1), JOBS):
+            plan_drawn_queue(rng, name_size, rushes)
+
+
+plan_whatever_the_names_and_rush_marks()
 plan_with_short_names()
