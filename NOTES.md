@@ -16,6 +16,7 @@
 13. After a `RENEW`, the old blank is never cut again. No job has to be sent again, and none loses its place in the order or its rush mark.
 14. `RENEW` leaves alone every job that's done, and every job that doesn't use that disc.
 15. If nothing breaks or changes, no job is newly skipped for a type that the last report didn't ask for, whether or not a `START` follows at once.
+16. A full queue is planned within ten seconds, whatever its names and rush marks, and after a restart too.
 
 ## Other rules
 - Rushed jobs are cut first, in the order they were rushed, and then the others in the order they came. A recut keeps its job's place. Jobs aren't regrouped to save disc swaps.

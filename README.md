@@ -120,7 +120,7 @@ Right after `renew NAME`, the log gets `recut NAME from operation N` for each jo
 
 Sending a `RENEW` again counts as another blank, so after `ERR unsure` or no reply, look in `LOG` first.
 
-**A plan** has `done NAME in H:MM:SS` or `skipped NAME short of TYPE` for each job that isn't done, in the order that the log would settle them, and ends with `idle in H:MM:SS`. Its times are the mill's working time from now, whatever `--speed` is, and include what's left of the step under way. It assumes that no cutter breaks, and that every unchecked cut is good. A full queue of the largest jobs takes under a second to plan, or about four if they're all rushed, and the server carries on meanwhile.
+**A plan** has `done NAME in H:MM:SS` or `skipped NAME short of TYPE` for each job that isn't done, in the order that the log would settle them, and ends with `idle in H:MM:SS`. Its times are the mill's working time from now, whatever `--speed` is, and include what's left of the step under way. It assumes that no cutter breaks, and that every unchecked cut is good. A full queue of the largest jobs takes about a second to plan, whatever its names and rush marks, and the server carries on meanwhile.
 
 When 256 `WAIT`s are waiting, another that would have to wait gets `ERR full` at once, and its connection stays open. One that's for 0 seconds, or finds the mill idle or stopped, is always answered. `WAIT`s also never get more than seven eighths of the server's connections, so that a `STOP` can get in. That only lowers the limit if the server has under 300 MB of memory, or far fewer than 1,024 open files.
 
@@ -162,6 +162,7 @@ Of rules 10 to 14:
 - Random requests are sent during a pass, which has to end at once if it no longer counts or the mill is stopped, and otherwise take its whole time.
 - Simulations cover crashes, power failures, full disks and clients that act at once.
 - test/full_night.py plans and runs a full queue of the largest jobs through the built server, and kills it partway. It then renews the disc under a full queue of unchecked jobs, and finds a breakage after a restart.
+- test/quick_plans.py has the built server plan full queues, with short and long names and any number of rushes, each within ten seconds and again after a restart.
 - test/crowded_waits.py crowds the built server with `WAIT`s whose clients hang up, reset or finish sending, under a limit of 1,024 open files, and then stops the mill.
 - `slow/cutter_quota.py tmp/main` loads a million cutters into the built server, restarts it, and checks the refusal and the whole scrap list. It takes two minutes, so it's run by hand.
 

@@ -185,13 +185,16 @@ fn State.next_job(self) -> JobId? {
     every id: JobId { not @is_queued(id) }
   }
 
-  // This reads every rushed job that's queued, so only call it when a job is about to be cut.
-  rushed = @rushed_jobs_that_are(:queued).keys()
-  prove every id: JobId {
-    rushed.has(id) == (@is_queued(id) and @jobs.row(id)?.rush is not none)
+  rushed = @jobs.all_by(it => it.turn).limit(1).keys().first()
+  prove if rushed is some(id) { @is_queued(id) and @jobs.row(id)?.rush is not none }
+  prove every other: JobId {
+    if @is_queued(other) and @jobs.row(other)?.rush is some(place) {
+      @jobs.rows_with(it => it.turn, place).get(other) is not none and rushed is not none
+    }
   }
 
-  rushed.min_by(id => @place_of(id)) else @oldest_queued_job()
+  prove if rushed is some(id) { is_first_of_the_rushed(self, id) }
+  rushed else @oldest_queued_job()
 }
 
 fn State.oldest_queued_job(self) -> JobId? {
@@ -202,14 +205,6 @@ fn State.oldest_queued_job(self) -> JobId? {
   }
 
   @jobs_that_are(:queued).limit(1).keys().first()
-}
-
-fn State.place_of(self, id: JobId) -> Size {
-  proved require @jobs.row(id)?.rush is not none
-  claim @jobs.row(id)?.rush == result
-
-  place = @jobs.read(id, job => job.rush) else panic("the ID came from the table")
-  place else panic("the job is rushed")
 }
 
 spec fn State.is_queued(self, id: JobId) -> Bool { @jobs.row(id)?.status() == :queued }

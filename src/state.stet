@@ -21,6 +21,7 @@ pub data JobIndexes {
   status: store.Index<Text>,
   unchecked: store.Index<CutterId>,
   rushed: store.Index<Text>,  // The status again, for just the rushed jobs.
+  turn: store.Index<Int>,     // The place of each rushed job that's queued.
 }
 
 JobIndexes is store.Indexes<JobId, Job> {
@@ -42,18 +43,32 @@ JobIndexes is store.Indexes<JobId, Job> {
         == ((old @rushed).has(name) or (job.rush is not none and name == job.status().name))
     }
 
+    claim every place: Int {
+      @turn.has(place)
+        == ((old @turn).has(place) or (job.rush == place and job.status() is :queued))
+    }
+
     @name.add_unique(job.name)
     @status.add(job.status().name)
     if job.rush is not none { @rushed.add(job.status().name) }
-    cutters = Set.of(job.cuts.flat_map(cut => cut.unchecked))
-    for cutter in cutters {
-      invariant every other: CutterId {
-        @unchecked.has(other)
-          == ((old @unchecked).has(other) or (cutters.has(other) and not _rest.has(other)))
-      }
+    if job.rush is some(place) and job.status() is :queued { @turn.add(place) }
+    add_unchecked_cutters(edit @unchecked, job)
+  }
+}
 
-      @unchecked.add(cutter)
+// If this loop were in `add_keys`, a proof wouldn't know the order of any index.
+fn add_unchecked_cutters(edit index: store.Index<CutterId>, job: Job) {
+  claim every cutter: CutterId {
+    index.has(cutter) == ((old index).has(cutter) or job.awaits(cutter))
+  }
+
+  cutters = Set.of(job.cuts.flat_map(cut => cut.unchecked))
+  for cutter in cutters {
+    invariant every other: CutterId {
+      index.has(other) == ((old index).has(other) or (cutters.has(other) and not _rest.has(other)))
     }
+
+    index.add(cutter)
   }
 }
 

@@ -59,14 +59,14 @@ def submit_jobs(designer):
 
 
 def plan_with_every_job_rushed(client):
-    """That's the slowest plan, and other clients mustn't have to wait for it."""
+    """Other clients mustn't have to wait for the plan."""
     names = [longest_name(f"job-{n}-") for n in reversed(range(JOBS))]
     for name in names:
         client.ask(f"RUSH {name}")
 
     with ThreadPoolExecutor(1) as pool:
         planning = pool.submit(Client().listing, "PLAN")
-        time.sleep(0.1)
+        time.sleep(0.02)  # The plan takes about a third of a second.
         client.ask("STOP")
         assert not planning.done()
         plan = planning.result(timeout=30)
