@@ -576,10 +576,10 @@ test "renewing its disc ends a job's last pass, which is cut again in the fresh 
   })
 }
 
-// The job's passes and its mounts, with the renewals among them.
+// The job's passes and its mounts, with the renewals and recuts among them.
 fn work_logged() -> Text {
   words = send("bo", "LOG").lines()[1..].map(line => "{line.words().list()[2]}")
-  words.filter(word => word is "mount" | "rough" | "finish" | "renew").join(" ")
+  words.filter(word => word is "mount" | "rough" | "finish" | "renew" | "recut").join(" ")
 }
 
 test "whatever fails, a renewal during a pass is saved whole or not at all" {
@@ -592,7 +592,7 @@ test "whatever fails, a renewal during a pass is saved whole or not at all" {
     expect send("bo", "JOBS") == "OK 1\njob a done cut 2/2"
     work = work_logged()
     if reply == "OK" or work.contains("renew") {
-      expect work == "mount rough renew mount rough finish"
+      expect work == "mount rough renew recut mount rough finish"
     } else {
       expect work == "mount rough finish"
     }
@@ -612,7 +612,11 @@ test "renewals that race with the mill never split a job between blanks" {
     expect send("bo", "WAIT 9") == "OK idle"
     expect send("bo", "JOBS") == "OK 1\njob a done cut 2/2"
     work = work_logged()
-    expect work.contains("mount rough finish") and work.count("finish") == 1
+
+    // It's only finished again if a renewal came during that pass.
+    expect work.count("finish") == 1 + work.count("finish renew recut")
+    expect work.replace(" renew", "").ends_with("mount rough finish")
+    expect work.count("mount rough finish") == work.count("finish")
   })
 }
 
@@ -778,6 +782,18 @@ test "a RENEW and a REMOVE that race with the saving of a pass never leave it co
     stands = requests.size == 1 and work_logged() == "renew mount finish"
     expect send("bo", "JOBS").lines()[1]
       == if stands { "job bar unchecked cut 1/1" } else { "job bar skipped cut 0/1 short of ball" }
+  })
+}
+
+test "REMOVEs that come together are saved together, if the mill has no work" {
+  with_server(() => {
+    for pocket in 1..=20 { given(["LOAD {pocket} ball 100"]) }
+    given([each("START", "STOP")])
+    set_disk_fault(:slow(100ms))
+    since = checkpoint()
+    replies = tasks.map_index(20, i => send("technician-{i}", "REMOVE {i + 1}"))
+    expect replies.all(reply => reply == "OK")
+    expect checkpoint().at - since.at < 1000
   })
 }
 

@@ -11,7 +11,7 @@ import ./commands
 import ./protocol { Command }
 import ./queries
 import ./rejection { Rejection }
-import ./runner { Speed, Step }
+import ./runner { Speed }
 import ./state { Activity, database }
 import ./units { Percent, Wear }
 
@@ -82,22 +82,26 @@ fn respond(edit connection: listener.Connection, line: [u8], settings: Settings)
   }
 }
 
-// Most commands don't take turns with the mill's steps, so that several can be saved at once.
+// A command only takes turns with the mill's steps if it has to, so that several can be saved at
+// once. A mill with no work has no pass under way.
 fn obey(command: Command, settings: Settings) -> Text {
-  if not commands.can_spoil_a_pass(command) { return save(command, settings, step: none) }
-  runner.with_latest_step(step => save(command, settings, step)) catch tasks.CancelReason(_) {
+  reply = database.change(rules.no_caller(), (state, _) => {
+    if commands.can_spoil_a_pass(command) and state.has_work() { return none }
+    some(commands.run(edit state, command, settings.flawed, cutting: none))
+  })
+
+  reply else obey_during_step(command, settings)
+}
+
+fn obey_during_step(command: Command, settings: Settings) -> Text {
+  runner.with_latest_step(step => database.change(rules.no_caller(), (state, _) => {
+    commands.run(edit state, command, settings.flawed, step?.cutting(state, settings.speed))
+  })) catch tasks.CancelReason(_) {
     fail listener.EndReason.aborted
   }
 }
 
-fn save(command: Command, settings: Settings, step: Step?) -> Text {
-  database.change(rules.no_caller(), (state, _) => {
-    cutting = step?.cutting(state, settings.speed)
-    commands.run(edit state, command, settings.flawed, cutting)
-  })
-}
-
-// A full queue takes seconds to plan, and meanwhile the mill and the other clients carry on.
+// A full queue can take a second to plan, and meanwhile the mill and the other clients carry on.
 fn plan(edit connection: listener.Connection, settings: Settings) -> Text {
   connection.reserve_memory(max_plan_memory)
   (state, step_left) = runner.snapshot(settings.speed) catch tasks.CancelReason(_) {
