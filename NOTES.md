@@ -28,13 +28,14 @@
 - Everyone who can connect is trusted, and may drop a job, `BREAK` a cutter or use up the million cutters.
 - A job isn't begun, or continued, unless the cutters have the life for all the rest of it. Being skipped partway costs it none of its good cuts.
 - A skipped job waits for the next `START` or its own `RUSH`, even if a cutter is loaded meanwhile.
-- Each pass takes the most worn cutters that leave enough for the rest of its job, and the lowest pocket in a tie. No cutter is run past its life.
+- A finishing pass takes the most worn cutter that leaves enough for the rest of its job, and the lowest pocket in a tie. Before a roughing pass, life is held for the job's later finishing passes in the same way, and the roughing takes what's spare, from the most worn cutter first. So it may pass over a worn cutter that's held for finishing. No cutter is run past its life.
 - Besides `--check-every`, a cutter that has cut is checked when it wears out, when the queue is empty, and when a rushed job that's all cut waits on it. Of those that are due, the spindle's goes first, and then the lowest pocket's. A cutter is scrapped at once if it's broken or has no life left.
 - Rushing a job that's already all cut makes its cutters due too. If one of them is found broken, the recut comes next, and the others are due again once that's cut.
+- `CUTTERS` shows the spindle as the log last left it, even during a pass. So once a `REMOVE` has checked another cutter, the one that's still cutting is shown in its pocket, and removing it costs its job the pass.
 - Cutters only break while they cut, and a check is never wrong.
 - The mill never judges that a disc is full, so a recut needs only cutters and time.
-- A job that was begun in a blank, and has more to cut on that disc, goes back to its first operation on the disc at a `RENEW`, even if it's skipped. Its later cuts on other discs go too, and if that splits its work on another disc that was renewed, it goes back to the start of that. None of this is counted as `doubted`, and the wear stays spent.
-- A job that has no more to cut on a renewed disc keeps its cuts, even unchecked ones. If a breakage then costs it one in the old blank, it goes back to its first operation on that disc, and all that it loses counts as `doubted`.
+- A job that was begun in a blank, and has more to cut on that disc or a pass under way there, goes back to its first operation on the disc at a `RENEW`, even if it's skipped. Its later cuts on other discs go too, and if that splits its work on another disc that was renewed, it goes back to the start of that. None of this is counted as `doubted`, and the wear stays spent.
+- A job whose passes on a renewed disc are all over keeps its cuts, even unchecked ones. If a breakage then costs it one in the old blank, it goes back to its first operation on that disc, and all that it loses counts as `doubted`.
 - Each step is saved and shown as it begins, and its time passes afterward. A `STOP` or a restart cuts that time short, but never leaves an operation half cut. The checks that `STOP` and `REMOVE` make take no real time.
 - The disc swap and the tool changes that lead into a pass count as part of it. A roughing pass that's shared is lost with any of its cutters, even one whose share is over or hasn't begun.
 - If a cutter that's removed during its pass is then found broken, only its earlier cuts count as `doubted`.

@@ -114,7 +114,7 @@ A `JOB` that's sent again queues nothing, and gets `OK NUMBER repeat STATUS`, su
 
 **A fresh blank** isn't mounted, so after a `RENEW` its first pass costs a disc swap. The log gets `renew NAME`. It takes none of the mill's time, doesn't start or stop the mill, and doesn't retry a skipped job. Every job keeps its place and its rush mark, but a crown can't be begun in one blank and finished in another:
 - A job that has been begun on that disc, and has more to cut there or a pass under way there, goes back to its first operation on the disc. `JOBS` shows it with fewer cuts, and what's in the old blank is waste.
-- A job that has no more to cut there keeps its work, even if that's unchecked. If a breakage later costs it a cut in the old blank, all its work on that disc is cut again in the new one.
+- A job whose passes there are all over keeps its work, even if that's unchecked. If a breakage later costs it a cut in the old blank, all its work on that disc is cut again in the new one.
 
 Right after `renew NAME`, the log gets `recut NAME from operation N` for each job that lost cuts, in order of arrival. N is the first operation that it lost. What a breakage costs is only logged as `doubt`.
 
@@ -126,7 +126,7 @@ When 256 `WAIT`s are waiting, another that would have to wait gets `ERR full` at
 
 A cutter's life is in points. Each millimeter costs 1 point in `wax` or `pmma`, 2 in `zirconia`, 5 in `titanium` and 8 in `cocr`.
 
-In the report, `replace` is a pocket whose cutter broke or wore out, and `low` is a cutter with under a tenth of its life left. `need` is a type that would run out during the work that's left, in the order it would be cut, either as things stand or once the other needs are met. On a running mill, so is a type that would run out as things stand with the skipped jobs staying skipped. It comes with all of that work's wear, including the skipped jobs', and its longest finishing pass. Adding one cutter with that life is enough, if nothing breaks. Ask before `START` to see what will be short tonight.
+In the report, `replace` is a pocket whose cutter broke or wore out, and `low` is a cutter with under a tenth of its life left. `need` is a type that would run out during the work that's left, in the order it would be cut, either as things stand or once the other needs are met. On a running mill, so is a type that would run out as things stand with the skipped jobs staying skipped. It comes with all of that work's wear, including the skipped jobs', and its longest finishing pass. Adding one cutter with that life is enough, if nothing breaks, but it may be more life than one cutter can have. Ask before `START` to see what will be short tonight.
 
 The mill holds 1,000 jobs, 1,000 discs and its last 100,000 events, and takes a million cutters over its life. A job may have 32 operations, with at most 10 finishing passes for each cutter type. A name is up to 64 letters, digits, dots, dashes and underscores.
 

@@ -1,8 +1,9 @@
 // Budgets one job's wear across a set of duplicate cutters, given the life that each has left.
 //
 // A finishing pass needs one cutter from start to end, but a roughing pass may use up one and go
-// on with the next. Each takes the most worn cutters that it can without spoiling the rest of the
-// job, which saves the fresh ones for long finishing passes.
+// on with the next. Life is held for the job's finishing passes first, and roughing takes what's
+// spare. Both go to the most worn cutters that they can, which saves the fresh ones for long
+// finishing passes.
 part proofs/packing, proofs/possible
 
 import ./jobs { Pass }

@@ -673,6 +673,7 @@ test "a REMOVE costs a job just the pass under way, and only if that used the cu
     given(["REMOVE 1"])
     expect send("ann", "WAIT 1") == "OK working"
     expect send("ann", "JOBS") == "OK 1\njob bar unchecked cut 2/2"
+    expect send("ann", "CUTTERS") == "OK 1\ncutter 2 ball life 40000/1000000 in pocket 2"
 
     given(["REMOVE 2", "WAIT 5"])
     expect send("ann", "JOBS") == "OK 1\njob bar skipped cut 1/2 short of ball"
