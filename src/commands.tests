@@ -113,6 +113,17 @@ test "a job and the queue may be as large as their limits, and no larger" {
   expect ask(edit state, "JOB b{rough}") == "ERR full"
 }
 
+test "a full rack takes no new disc, but still knows its own" {
+  var state = State.new()
+  for number in 1..=1_000 { given(edit state, ["DISC d{number} wax"]) }
+  expect ask(edit state, "DISC x wax") == "ERR full"
+  expect ask(edit state, "DISC d1 wax") == "OK"
+  expect ask(edit state, "DISC d1 pmma") == "ERR taken"
+
+  given(edit state, ["EJECT d1"])
+  expect ask(edit state, "DISC x wax") == "OK"
+}
+
 test "a disc stays in the rack while a job needs it" {
   var state = State.new()
   given(edit state, ["DISC z1 zirconia", "JOB a rough:z1:flat:5"])

@@ -43,6 +43,20 @@ test "a line that isn't a command closes the connection, and the lines after it 
   })
 }
 
+test "a command with the wrong number of arguments leaves the connection open" {
+  others = "DISC DISCS EJECT RENEW DROP RUSH UNRUSH JOBS LOAD REMOVE BREAK CUTTERS SCRAP START "
+    + "STOP WAIT PLAN REPORT LOG"
+  with_server(() => {
+    for request in ["JOB a"] + others.words().map(word => "{word} 1 1 1 1") {
+      reply = write_bytes("ann", "{request}\n", 1s)
+      expect reply.bytes().starts_with("ERR arguments ") and not reply.is_closed()
+    }
+
+    lowercase = write_bytes("ann", "start\n", 1s)
+    expect lowercase.bytes().starts_with("ERR unknown ") and lowercase.is_closed()
+  })
+}
+
 test "a line that's too long is refused" {
   with_server(() => {
     expect send("ann", "DISC {"z".repeat(9_000)} wax").starts_with("ERR too_long ")
@@ -110,6 +124,28 @@ test "the mill takes its time over a job, and cuts a later one without being sta
     expect send("bo", "WAIT 9") == "OK idle"
     expect send("bo", "JOBS").ends_with("job inlay done cut 1/1")
     expect send("bo", "WAIT 3601").starts_with("ERR bad_wait ")
+  })
+}
+
+test "a night in PMMA and titanium takes the time and the wear that those materials call for" {
+  with_server(() => {
+    given(["DISC p pmma", "DISC t titanium", "LOAD 1 ball 90000"])
+    given(["JOB a finish:p:ball:2001", "JOB b finish:t:ball:1200"])
+    expect send("ann", "PLAN") == "OK 3\ndone a in 0:05:06\ndone b in 0:05:06\nidle in 0:05:06"
+
+    given(["START", "WAIT 9"])
+    expect send("ann", "LOG").lines()[5] == "5 0:02:01 mount t"
+    expect send("ann", "CUTTERS") == "OK 1\ncutter 1 ball life 81999/90000 in spindle from pocket 1"
+  })
+}
+
+test "every START is logged, but a STOP only if the mill was running" {
+  with_server(() => {
+    for request in ["STOP", "START", "START", "STOP", "STOP"] {
+      expect send("ann", request) == "OK"
+    }
+
+    expect send("ann", "LOG") == "OK 3\n1 0:00:00 start\n2 0:00:00 start\n3 0:00:00 stop"
   })
 }
 
@@ -678,6 +714,22 @@ test "a REMOVE costs a job just the pass under way, and only if that used the cu
     given(["REMOVE 2", "WAIT 5"])
     expect send("ann", "JOBS") == "OK 1\njob bar skipped cut 1/2 short of ball"
     expect recuts_logged() == ["10 5:01:52 recut bar from operation 2"]
+  })
+}
+
+test "a job that loses its pass to a REMOVE keeps its finished work in an old blank" {
+  with_server(() => {
+    given(["DISC w wax", "DISC c cocr", "LOAD 1 flat 9000", "LOAD 2 ball 1000000"])
+    given(["JOB bar rough:w:flat:50 finish:c:ball:120000", "START"])
+    wait(3s)
+    given(["RENEW w"])
+    expect send("ann", "WAIT 1") == "OK working"
+    expect send("ann", "JOBS") == "OK 1\njob bar unchecked cut 2/2"
+
+    given(["REMOVE 2", "WAIT 5"])
+    expect send("ann", "JOBS") == "OK 1\njob bar skipped cut 1/2 short of ball"
+    expect send("ann", "LOG").lines()[8..10]
+      == ["8 5:02:01 renew w", "9 5:02:01 recut bar from operation 2"]
   })
 }
 

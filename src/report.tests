@@ -33,6 +33,27 @@ test "the report names what broke, wore out, is low or is missing" {
     == ["jobs queued 0 unchecked 0 done 2 skipped 0", "doubted a operations 1"]
 }
 
+test "a cutter with just a tenth of its life left isn't low" {
+  var state = State.new()
+  given(edit state, ["DISC w wax", "LOAD 1 ball 1000", "LOAD 2 flat 1000"])
+  given(edit state, ["JOB a rough:w:ball:900 rough:w:flat:901"])
+  run_night(edit state)
+  expect listing(edit state, "REPORT")[2..] == ["low pocket 2 flat life 99/1000"]
+}
+
+test "needs come in the order of first use, and may be for more life than a cutter can have" {
+  var state = State.new()
+  given(edit state, ["DISC c cocr", "JOB a{" rough:c:flat:10000000".repeat(13)}"])
+  given(edit state, ["JOB b finish:c:ball:10"])
+  flat = "need flat life 1040000000"
+  ball = "need ball life 80 longest finish 80"
+  expect listing(edit state, "REPORT")[2..] == [flat, ball]
+
+  given(edit state, ["RUSH b"])
+  expect listing(edit state, "REPORT")[2..] == [ball, flat]
+  expect ask(edit state, "LOAD 1 flat 1040000000") == "ERR bad_life"
+}
+
 test "before the start, it warns of a cutter that's enough for each job but not for all" {
   var state = State.new()
   given(edit state, ["DISC w wax", "LOAD 1 flat 150", "JOB a rough:w:flat:100"])
