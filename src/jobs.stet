@@ -163,38 +163,58 @@ pub fn Job.trust(edit self, cutter: CutterId) {
   for edit cut in @cuts { cut.unchecked.retain(other => other != cutter) }
 }
 
-// The cutter has been found broken, and may have been since just after its last good check. The
-// operations after its first unchecked one go too, since they counted on material being gone.
-// If one of those was in an old blank, so does all the job's work in that blank.
+// Takes back the cut at `at` and all the later ones, which counted on its material being gone. Work
+// in an old blank can't be finished in a new one, so earlier cuts may go too. This is the only way
+// that a job loses cuts.
+pub fn Job.go_back_to(edit self, at: Size) {
+  proved require at <= @cuts.size
+  claim @cuts.size <= at and @cuts == (old @cuts)[..@cuts.size]
+
+  // It keeps all that it can.
+  claim every more in @cuts.size + 1..=at { not can_go_on(old @cuts, @operations, from: more) }
+
+  @cuts.truncate(cuts_to_keep(@cuts[..at], @operations))
+}
+
+// How many of these cuts a job can go on from, given that what it began in an old blank can't be
+// finished in a new one. Going back for one disc may undo work on another, so this works backward.
+fn cuts_to_keep(cuts: [Cut], operations: [Operation]) -> Size {
+  proved require cuts.size <= operations.size
+
+  // It's the most that can be kept.
+  claim can_go_on(cuts, operations, from: result)
+  claim every more in result + 1..=cuts.size { not can_go_on(cuts, operations, from: more) }
+  claim result == cuts.size or cuts[result].is_in_old_blank
+
+  var kept = cuts.size
+  for at, cut in reverse cuts {
+    if cut.is_in_old_blank and operations[kept..].any(later => later.disc == operations[at].disc) {
+      kept = at
+    }
+  }
+
+  kept
+}
+
+// The cutter has been found broken, and may have been since just after its last good check.
 pub fn Job.doubt(edit self, cutter: CutterId) {
   // **Doubt.** Nothing stands that it cut unchecked, and nothing stands out of order.
   claim every cut in @cuts { not cut.unchecked.has(cutter) }
   claim @cuts.size <= (old @cuts).size and @cuts == (old @cuts)[..@cuts.size]
 
   // Good work before that isn't thrown away, unless it's in an old blank and can't be finished.
-  claim @cuts.size == (old @cuts).size
-    or (old @cuts)[@cuts.size].unchecked.has(cutter)
-    or (old @cuts)[@cuts.size].is_in_old_blank
   claim (old self).must_go_back_to(@cuts.size, cutter)
 
   first = @cuts.find_where(cut => cut.unchecked.has(cutter)) else return
-  kept = cuts_to_keep(@cuts[..first], @operations)
-  @doubted += @cuts.size - kept
-  @cuts.truncate(kept)
+  had = @cuts.size
+  @go_back_to(first)
+  @doubted += had - @cuts.size
 }
 
 pub fn Job.last_cut_waits_on(self, cutter: CutterId) -> Bool {
   claim result == @waits_on(@cuts.size - 1, cutter)
 
   @cuts.last() is some(cut) and cut.unchecked.has(cutter)
-}
-
-// Its last pass was never finished, so it goes back to that operation.
-pub fn Job.lose_last_cut(edit self) {
-  proved require @cuts.size > 0
-  claim @cuts.size < (old @cuts).size and @cuts == (old @cuts)[..@cuts.size]
-
-  @cuts.truncate(cuts_to_keep(@cuts[..@cuts.size - 1], @operations))
 }
 
 pub fn Job.has_cut_in(self, disc: Name) -> Bool {
@@ -210,14 +230,15 @@ pub fn Job.lose_blank(edit self, disc: Name, is_cutting: Bool) {
   proved require @cuts.size > 0
   claim has_lost_blank(old self, self, disc, is_cutting)
 
-  var cuts = copy @cuts
-  if is_cutting and @operations[cuts.size - 1].disc == disc { cuts.truncate(cuts.size - 1) }
-  for at, edit cut in cuts {
-    if @operations[at].disc == disc { cut.is_in_old_blank = true }
+  if is_cutting and @operations[@cuts.size - 1].disc == disc { @go_back_to(@cuts.size - 1) }
+  if @remaining().any(operation => operation.disc == disc) {
+    first = @operations[..@cuts.size].find_where(operation => operation.disc == disc) else return
+    @go_back_to(first)
+  } else {
+    for at, edit cut in @cuts {
+      if @operations[at].disc == disc { cut.is_in_old_blank = true }
+    }
   }
-
-  cuts.truncate(cuts_to_keep(cuts, @operations))
-  @cuts = cuts
 }
 
 // What a renewal has to make of a job. Only its cuts change, and those that stand on that disc are
@@ -241,26 +262,6 @@ pub spec fn has_lost_blank(was: Job, now: Job, disc: Name, is_cutting: Bool) -> 
         and now.cuts[at].is_in_old_blank
           == (was.cuts[at].is_in_old_blank or was.operations[at].disc == disc)
     }
-}
-
-// How many of these cuts a job can go on from, given that what it began in an old blank can't be
-// finished in a new one. Going back for one disc may undo work on another, so this works backward.
-fn cuts_to_keep(cuts: [Cut], operations: [Operation]) -> Size {
-  proved require cuts.size <= operations.size
-
-  // It's the most that can be kept.
-  claim can_go_on(cuts, operations, from: result)
-  claim every more in result + 1..=cuts.size { not can_go_on(cuts, operations, from: more) }
-  claim result == cuts.size or cuts[result].is_in_old_blank
-
-  var kept = cuts.size
-  for at, cut in reverse cuts {
-    if cut.is_in_old_blank and operations[kept..].any(later => later.disc == operations[at].disc) {
-      kept = at
-    }
-  }
-
-  kept
 }
 
 pub fn Job.skip(edit self, short_of: Name) { @short_of = short_of }

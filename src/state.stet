@@ -375,7 +375,7 @@ pub fn State.remove_cutter(edit self, pocket: Pocket, cutting: JobId?) {
   if @vacancies.swap_remove(pocket) is not none { return }
   cutter = (@magazine.cutters.get(pocket) else fail Rejection.empty).id
   if cutting is some(id) and @jobs.get(id) is some(job) and job.last_cut_waits_on(cutter) {
-    @take_back_cuts(id, spoiled => spoiled.lose_last_cut())
+    @take_back_cuts(id, spoiled => spoiled.go_back_to(job.cuts.size - 1))
   }
 
   @check_and_scrap(pocket)
