@@ -3,19 +3,20 @@
 import ./jobs { Operation, Operations }
 import ./protocol { Command, Order }
 import ./rejection { Rejection }
-import ./state { is_safe_change, keeps_every_job, leaves_pass_whole, State }
+import ./state { BookedPass, is_safe_change, keeps_every_job, leaves_pass_whole, State }
 import ./units { JobId, Percent }
 
 // Whether the command has to be told of the pass under way.
 pub fn can_spoil_a_pass(command: Command) -> Bool { command is :renew(_) | :remove(_) }
 
-// Returns the reply. `flawed` is the chance that a new cutter will snap before it wears out, and
-// `cutting` is the job whose last cut is still under way.
-pub fn run(edit state: State, command: Command, flawed: Percent, cutting: JobId?) -> Text {
+// Returns the reply. `flawed` is the chance that a new cutter will snap before it wears out.
+pub fn run(edit state: State, command: Command, flawed: Percent, under_way: BookedPass?) -> Text {
   // A stop finishes the pass under way. After anything else, it only counts if it's still whole.
   claim if (old state).is_valid() and command is not :stop {
-    every id: JobId {
-      if cutting == id or not can_spoil_a_pass(command) { leaves_pass_whole(old state, state, id) }
+    every pass: BookedPass {
+      if under_way == pass or not can_spoil_a_pass(command) {
+        leaves_pass_whole(old state, state, pass)
+      }
     }
   }
 
@@ -73,7 +74,7 @@ pub fn run(edit state: State, command: Command, flawed: Percent, cutting: JobId?
   match command {
     :add_disc(disc, material) => state.add_disc(disc, material)
     :eject(disc) => state.eject_disc(disc)
-    :renew(disc) => state.renew_disc(disc, cutting)
+    :renew(disc) => state.renew_disc(disc, under_way)
     :submit(job, orders) => {
       existing = state.job_named(job)
       earlier = existing?.operations else []
@@ -92,7 +93,7 @@ pub fn run(edit state: State, command: Command, flawed: Percent, cutting: JobId?
       if Random.below(100) < flawed { state.weaken_cutter(pocket, after: Random.below(life)) }
       return "OK {id}"
     }
-    :remove(pocket) => state.remove_cutter(pocket, cutting)
+    :remove(pocket) => state.remove_cutter(pocket, under_way)
     :weaken(pocket, after) => state.weaken_cutter(pocket, after)
     :start => state.start()
     :stop => state.stop()

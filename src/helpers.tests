@@ -3,13 +3,12 @@ import server/saved_state
 import ./commands
 import ./protocol
 import ./queries
-import ./state { State }
-import ./units { JobId, Wear }
+import ./state { BookedPass, State }
+import ./units { Wear }
 
 // Returns the reply, or just "ERR" and its word. As in the server, a rejected command changes
-// nothing, and the State's rules are run after any other. `cutting` is the job whose pass is under
-// way.
-pub fn ask(edit state: State, line: Str, cutting: JobId? = none) -> Text {
+// nothing, and the State's rules are run after any other.
+pub fn ask(edit state: State, line: Str, under_way: BookedPass? = none) -> Text {
   request = protocol.parse(line) catch reason { return "ERR {reason.name}" }
   match request {
     :wait(_) => panic("only a server can wait")
@@ -17,7 +16,7 @@ pub fn ask(edit state: State, line: Str, cutting: JobId? = none) -> Text {
     :query(query) => queries.run(state, query)
     :command(command) => {
       before = copy state
-      reply = commands.run(edit state, command, flawed: 0, cutting) catch reason {
+      reply = commands.run(edit state, command, flawed: 0, under_way) catch reason {
         state = before
         return "ERR {reason.name}"
       }

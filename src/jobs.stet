@@ -211,10 +211,16 @@ pub fn Job.doubt(edit self, cutter: CutterId) {
   @doubted += had - @cuts.size
 }
 
-pub fn Job.last_cut_waits_on(self, cutter: CutterId) -> Bool {
-  claim result == @waits_on(@cuts.size - 1, cutter)
+// Whether the job has this cut, and a check of that cutter has yet to vouch for it.
+pub fn Job.is_unchecked_cut_by(self, at: Size, cutter: CutterId) -> Bool {
+  claim result == @waits_on(at, cutter)
 
-  @cuts.last() is some(cut) and cut.unchecked.has(cutter)
+  @cuts.get(at) is some(cut) and cut.unchecked.has(cutter)
+}
+
+// Whether the job has this cut, and it's on that disc.
+pub fn Job.is_cut_in(self, at: Size, disc: Name) -> Bool {
+  at < @cuts.size and @operations[at].disc == disc
 }
 
 pub fn Job.has_cut_in(self, disc: Name) -> Bool {
@@ -224,13 +230,11 @@ pub fn Job.has_cut_in(self, disc: Name) -> Bool {
 }
 
 // A fresh blank has taken this disc's place, and has none of the job's cuts in it. They only stand
-// if the job has no more to cut on that disc. `is_cutting` says that its last cut is still under
-// way.
-pub fn Job.lose_blank(edit self, disc: Name, is_cutting: Bool) {
-  proved require @cuts.size > 0
-  claim has_lost_blank(old self, self, disc, is_cutting)
+// if the job has no more to cut on that disc.
+pub fn Job.lose_blank(edit self, disc: Name) {
+  claim has_lost_blank(old self, self, disc)
+  claim @cuts.size == (old @cuts).size or (old self).has_more_to_cut_in(disc)
 
-  if is_cutting and @operations[@cuts.size - 1].disc == disc { @go_back_to(@cuts.size - 1) }
   if @remaining().any(operation => operation.disc == disc) {
     first = @operations[..@cuts.size].find_where(operation => operation.disc == disc) else return
     @go_back_to(first)
@@ -241,22 +245,19 @@ pub fn Job.lose_blank(edit self, disc: Name, is_cutting: Bool) {
   }
 }
 
+pub spec fn Job.has_more_to_cut_in(self, disc: Name) -> Bool {
+  any later in @cuts.size..@operations.size { @operations[later].disc == disc }
+}
+
 // What a renewal has to make of a job. Only its cuts change, and those that stand on that disc are
-// known to be in an old blank. It loses a pass that's under way on the disc, and otherwise none
-// unless it has more to cut there.
-pub spec fn has_lost_blank(was: Job, now: Job, disc: Name, is_cutting: Bool) -> Bool {
+// known to be in an old blank.
+pub spec fn has_lost_blank(was: Job, now: Job, disc: Name) -> Bool {
   now.name == was.name
     and now.operations == was.operations
     and now.rush == was.rush
     and now.short_of == was.short_of
     and now.doubted == was.doubted
     and now.cuts.size <= was.cuts.size
-    and (if is_cutting and was.operations.get(was.cuts.size - 1)?.disc == disc {
-      now.cuts.size < was.cuts.size
-    } else {
-      now.cuts.size == was.cuts.size
-        or any later in was.cuts.size..was.operations.size { was.operations[later].disc == disc }
-    })
     and every at in 0..now.cuts.size {
       now.cuts[at].unchecked == was.cuts[at].unchecked
         and now.cuts[at].is_in_old_blank

@@ -336,7 +336,7 @@ test "each job that a renewal costs cuts is logged once, in order of arrival" {
   var state = mill_after(1, ["JOB a rough:w:flat:5 rough:w:flat:5"])
   given(edit state, ["JOB b rough:z:flat:5 rough:w:flat:5 rough:w:flat:5", "RUSH b"])
   for _ in 0..3 { step(edit state) }
-  expect ask(edit state, "RENEW w", cutting: JobId(2)) == "OK"
+  expect ask(edit state, "RENEW w", under_way: BookedPass { job: JobId(2), at: 2 }) == "OK"
   expect events(state, "re") == ["renew w", "recut a from operation 1", "recut b from operation 2"]
 }
 
@@ -344,21 +344,23 @@ test "each job that a renewal costs cuts is logged once, in order of arrival" {
 
 test "a shared roughing pass is lost with either of its cutters" {
   var state = mill_after(1, ["JOB a rough:w:ball:1000"])
-  expect ask(edit state, "REMOVE {each(2, 3)}", cutting: JobId(1)) == "OK"
+  expect ask(edit state, "REMOVE {each(2, 3)}", under_way: BookedPass { job: JobId(1), at: 0 })
+    == "OK"
   expect listing(edit state, "JOBS") == ["job a queued cut 0/1"]
 }
 
 test "a pass that's lost with a broken cutter isn't doubted, but that cutter's earlier cuts are" {
   job = "JOB a rough:w:flat:50 rough:w:ball:50 finish:w:ball:50"
   var state = mill_after(3, [job, "BREAK 2 0"])
-  expect ask(edit state, "REMOVE 2", cutting: JobId(1)) == "OK"
+  expect ask(edit state, "REMOVE 2", under_way: BookedPass { job: JobId(1), at: 2 }) == "OK"
   expect listing(edit state, "JOBS") == ["job a queued cut 1/3 doubted 1"]
 }
 
 test "a job that loses its pass to a renewal keeps its earlier work on another disc" {
   var state = mill_after(3, ["JOB a rough:z:flat:50 rough:w:flat:50 finish:w:ball:50"])
-  expect ask(edit state, "RENEW z", cutting: JobId(1)) == "OK"
+  under_way = BookedPass { job: JobId(1), at: 2 }
+  expect ask(edit state, "RENEW z", under_way) == "OK"
   expect listing(edit state, "JOBS") == ["job a unchecked cut 3/3"]
-  expect ask(edit state, "RENEW w", cutting: JobId(1)) == "OK"
+  expect ask(edit state, "RENEW w", under_way) == "OK"
   expect listing(edit state, "JOBS") == ["job a queued cut 1/3"]
 }

@@ -4,7 +4,7 @@ import random
 import ./helpers { ask, given, listing, run_night, step }
 import ./journal { clock_text }
 import ./queries
-import ./state { State }
+import ./state { BookedPass, State }
 import ./units { JobId }
 
 data Pass { is_finish: Bool, disc: Text, kind: Text, wear: Int }
@@ -276,7 +276,11 @@ fn Auditor.load(edit self, edit state: State, pocket: Int, take tool: Tool) -> B
 
 // Sends a request as the server would, while the pass under way goes on.
 fn Auditor.send(self, edit state: State, line: Str) -> Text {
-  ask(edit state, line, @cutting.map(name => @orders[name].id))
+  under_way = @cutting.map(name => {
+    BookedPass { job: @orders[name].id, at: @orders[name].whole_passes() - 1 }
+  })
+
+  ask(edit state, line, under_way)
 }
 
 fn Auditor.remove(edit self, edit state: State, pocket: Int) {

@@ -25,9 +25,9 @@ fn Step.seconds_left(self, state: State, speed: Speed) -> Size {
   max(@seconds - passed.seconds(), 0)
 }
 
-// The job that it cuts, if it's a pass that's still under way.
-pub fn Step.cutting(self, state: State, speed: Speed) -> JobId? {
-  if @seconds_left(state, speed) > 0 { @pass?.job } else { none }
+// Its pass, if it has one whose time isn't up.
+pub fn Step.pass_under_way(self, state: State, speed: Speed) -> BookedPass? {
+  if @seconds_left(state, speed) > 0 { @pass } else { none }
 }
 
 pub type StepSlot { step: Step? = none }

@@ -198,17 +198,16 @@ spec fn keeps_done_jobs(before: State, after: State) -> Bool {
   }
 }
 
-// Say that this job's last cut is under way. Either it's taken back, or its blank is still mounted,
-// and each cutter that it used is still in the mill and has yet to vouch for it.
-pub spec fn leaves_pass_whole(before: State, after: State, id: JobId) -> Bool {
-  was = before.jobs.row(id) else return true
-  now = after.jobs.row(id) else return true
-  at = was.cuts.size - 1
-  now.cuts.size <= at or every cutter: CutterId {
-    if was.waits_on(at, cutter) {
-      now.waits_on(at, cutter)
+// Either the pass under way is taken back, or its blank is still mounted, and each cutter that it
+// used is still in the mill and has yet to vouch for it.
+pub spec fn leaves_pass_whole(before: State, after: State, pass: BookedPass) -> Bool {
+  was = before.jobs.row(pass.job) else return true
+  now = after.jobs.row(pass.job) else return true
+  now.cuts.size <= pass.at or every cutter: CutterId {
+    if was.waits_on(pass.at, cutter) {
+      now.waits_on(pass.at, cutter)
         and after.magazine.holds(cutter)
-        and (after.mounted == before.mounted or before.mounted != was.operations[at].disc)
+        and (after.mounted == before.mounted or before.mounted != was.operations[pass.at].disc)
     }
   }
 }
@@ -278,11 +277,27 @@ spec fn is_first_of_the_rushed(state: State, id: JobId) -> Bool {
 
 // ## Rules 13 and 14: a fresh blank
 
-// A renewal reaches every job that isn't done and has a cut on that disc, and no other.
-spec fn is_row_renewed(was: Job?, now: Job?, disc: Name, is_cutting: Bool) -> Bool {
-  if was is some(job) and not job.is_done() and job.has_cut_in(disc) {
-    now is some(renewed) and jobs.has_lost_blank(job, renewed, disc, is_cutting)
+// A renewal reaches every job that isn't done and has a cut on that disc, and no other. The job
+// loses a pass that's under way on the disc, and otherwise no cut unless it has more to cut there.
+spec fn is_renewed(
+  before: State,
+  after: State,
+  id: JobId,
+  disc: Name,
+  under_way: BookedPass?,
+) -> Bool {
+  if before.jobs.row(id) is some(was) and not was.is_done() and was.has_cut_in(disc) {
+    after.jobs.row(id) is some(now)
+      and jobs.has_lost_blank(was, now, disc)
+      and if under_way is some(pass)
+          and pass.job == id
+          and pass.at < was.cuts.size
+          and was.operations[pass.at].disc == disc {
+            now.cuts.size <= pass.at
+          } else {
+            now.cuts.size == was.cuts.size or was.has_more_to_cut_in(disc)
+          }
   } else {
-    identical(now, was)
+    identical(after.jobs.row(id), before.jobs.row(id))
   }
 }

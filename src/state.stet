@@ -160,7 +160,7 @@ pub fn State.add_disc(edit self, disc: Name, material: Material) {
 
 pub fn State.eject_disc(edit self, disc: Name) {
   claim if (old self).is_valid() {
-    every id: JobId { leaves_pass_whole(old self, self, id) }
+    every pass: BookedPass { leaves_pass_whole(old self, self, pass) }
   }
 
   claim if (old self).is_valid() { is_safe_change(old self, self) }
@@ -177,24 +177,24 @@ pub fn State.eject_disc(edit self, disc: Name) {
   @discs.remove(disc)
 }
 
-// A fresh blank has taken the disc's place in the rack. `cutting` is the job whose last cut is
-// still under way.
-pub fn State.renew_disc(edit self, disc: Name, cutting: JobId?) {
+// A fresh blank has taken the disc's place in the rack.
+pub fn State.renew_disc(edit self, disc: Name, under_way: BookedPass?) {
   claim if (old @discs).row(disc) is none {
     fails :no_disc and identical(self, old self)
   } else {
     succeeds
       and @mounted == (if old @mounted == disc { none } else { old @mounted })
-      and every id: JobId {
-        is_row_renewed((old @jobs).row(id), @jobs.row(id), disc, cutting == id)
-      }
+      and every id: JobId { is_renewed(old self, self, id, disc, under_way) }
   }
 
   // It takes no time, and leaves the rack, the cutters and whether the mill is running.
   claim @journal.seconds == old @journal.seconds
   claim identical(self, State { ..old self, mounted: @mounted, journal: @journal, jobs: @jobs })
 
-  claim if (old self).is_valid() and cutting is some(id) { leaves_pass_whole(old self, self, id) }
+  claim if (old self).is_valid() and under_way is some(pass) {
+    leaves_pass_whole(old self, self, pass)
+  }
+
   claim keeps_every_job(old self, self)
   claim if (old self).is_valid() { is_safe_change(old self, self) }
 
@@ -205,16 +205,21 @@ pub fn State.renew_disc(edit self, disc: Name, cutting: JobId?) {
   for at, id in ids {
     invariant every other: JobId {
       if ids[..at].has(other) {
-        is_row_renewed((old @jobs).row(other), @jobs.row(other), disc, cutting == other)
+        is_renewed(old self, self, other, disc, under_way)
       } else {
         identical(@jobs.row(other), (old @jobs).row(other))
       }
     }
 
     job = @job(id)
-    if job.status() is not :done and job.has_cut_in(disc) {
-      @take_back_cuts(id, begun => begun.lose_blank(disc, is_cutting: cutting == id))
-    }
+    if job.status() is :done or not job.has_cut_in(disc) { continue }
+    @take_back_cuts(id, begun => {
+      if under_way is some(pass) and pass.job == id and begun.is_cut_in(pass.at, disc) {
+        begun.go_back_to(pass.at)
+      }
+
+      begun.lose_blank(disc)
+    })
   }
 }
 
@@ -365,17 +370,21 @@ pub fn State.weaken_cutter(edit self, pocket: Pocket, after: Life) {
   proof leaving_the_jobs_alone(old self, self)
 }
 
-// `cutting` is the job whose last cut is still under way. If the mill has scrapped the cutter
-// already, this just takes the pocket off the report.
-pub fn State.remove_cutter(edit self, pocket: Pocket, cutting: JobId?) {
-  claim if (old self).is_valid() and cutting is some(id) { leaves_pass_whole(old self, self, id) }
+// If the mill has scrapped the cutter already, this just takes the pocket off the report.
+pub fn State.remove_cutter(edit self, pocket: Pocket, under_way: BookedPass?) {
+  claim if (old self).is_valid() and under_way is some(pass) {
+    leaves_pass_whole(old self, self, pass)
+  }
+
   claim keeps_every_job(old self, self)
   claim if (old self).is_valid() { is_safe_change(old self, self) }
 
   if @vacancies.swap_remove(pocket) is not none { return }
   cutter = (@magazine.cutters.get(pocket) else fail Rejection.empty).id
-  if cutting is some(id) and @jobs.get(id) is some(job) and job.last_cut_waits_on(cutter) {
-    @take_back_cuts(id, spoiled => spoiled.go_back_to(job.cuts.size - 1))
+  if under_way is some(pass)
+      and @jobs.get(pass.job) is some(job)
+      and job.is_unchecked_cut_by(pass.at, cutter) {
+    @take_back_cuts(pass.job, spoiled => spoiled.go_back_to(pass.at))
   }
 
   @check_and_scrap(pocket)

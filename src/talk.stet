@@ -87,7 +87,7 @@ fn respond(edit connection: listener.Connection, line: [u8], settings: Settings)
 fn obey(command: Command, settings: Settings) -> Text {
   reply = database.change(rules.no_caller(), (state, _) => {
     if commands.can_spoil_a_pass(command) and state.has_work() { return none }
-    some(commands.run(edit state, command, settings.flawed, cutting: none))
+    some(commands.run(edit state, command, settings.flawed, under_way: none))
   })
 
   reply else obey_during_step(command, settings)
@@ -95,7 +95,7 @@ fn obey(command: Command, settings: Settings) -> Text {
 
 fn obey_during_step(command: Command, settings: Settings) -> Text {
   runner.with_latest_step(step => database.change(rules.no_caller(), (state, _) => {
-    commands.run(edit state, command, settings.flawed, step?.cutting(state, settings.speed))
+    commands.run(edit state, command, settings.flawed, step?.pass_under_way(state, settings.speed))
   })) catch tasks.CancelReason(_) {
     fail listener.EndReason.aborted
   }
