@@ -82,20 +82,31 @@ fn respond(edit connection: listener.Connection, line: [u8], settings: Settings)
   }
 }
 
-// A command only takes turns with the mill's steps if it has to, so that several can be saved at
-// once. A mill with no work has no pass under way.
+type Attempt = obeyed(reply: Text) | needs_pass_under_way
+
+// Most commands are simply saved, several at once. But the state doesn't say whether a pass's real
+// time is up, so a command that could spoil one has to ask the runner, and hold back the next step
+// until it's saved. A mill with no work has no pass, so there it needn't ask. That's tested inside
+// the change, since another client could give the mill work just before it.
 fn obey(command: Command, settings: Settings) -> Text {
-  reply = database.change(rules.no_caller(), (state, _) => {
-    if commands.can_spoil_a_pass(command) and state.has_work() { return none }
-    some(commands.run(edit state, command, settings.flawed, under_way: none))
+  attempt = database.change(rules.no_caller(), (state, _) => {
+    if commands.can_spoil_a_pass(command) and state.has_work() {
+      return Attempt.needs_pass_under_way
+    }
+
+    Attempt.obeyed(commands.run(edit state, command, settings.flawed, under_way: none))
   })
 
-  reply else obey_during_step(command, settings)
+  match attempt {
+    :obeyed(reply) => reply
+    :needs_pass_under_way => obey_during_step(command, settings)
+  }
 }
 
 fn obey_during_step(command: Command, settings: Settings) -> Text {
   runner.with_latest_step(step => database.change(rules.no_caller(), (state, _) => {
-    commands.run(edit state, command, settings.flawed, step?.pass_under_way(state, settings.speed))
+    under_way = step?.pass_under_way(state, settings.speed)
+    commands.run(edit state, command, settings.flawed, under_way)
   })) catch tasks.CancelReason(_) {
     fail listener.EndReason.aborted
   }
