@@ -361,16 +361,7 @@ fn State.settle_cuts(edit self, cutter: CutterId, is_whole: Bool) {
       }
     }
 
-    var job = @job(id)
-    if is_whole {
-      job.trust(cutter)
-      if job.status() is :done { @journal.record("done {job.name}") }
-    } else {
-      job.doubt(cutter)
-      @journal.record("doubt {job.name} from operation {job.cuts.size + 1}")
-    }
-
-    @jobs.put(id, job)
+    @edit_job(id, job => if is_whole { job.trust(cutter) } else { job.doubt(cutter) })
   }
 }
 

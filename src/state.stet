@@ -213,7 +213,7 @@ pub fn State.renew_disc(edit self, disc: Name, under_way: BookedPass?) {
 
     job = @job(id)
     if job.status() is :done or not job.has_cut_in(disc) { continue }
-    @take_back_cuts(id, begun => {
+    @edit_job(id, begun => {
       if under_way is some(pass) and pass.job == id and begun.is_cut_in(pass.at, disc) {
         begun.go_back_to(pass.at)
       }
@@ -322,23 +322,19 @@ fn State.job(self, id: JobId) -> Job {
   @jobs.get(id) else panic("the ID came from the table")
 }
 
+// Every edit of a job is made here, so that the log can't miss one that loses cuts or becomes done.
+// Nothing edits a job after that.
 fn State.edit_job(edit self, id: JobId, make_edit: fn(edit Job)) {
   proved require @jobs.row(id) is not none
 
   var job = @job(id)
+  (cuts_before, doubted_before) = (job.cuts.size, job.doubted)
   make_edit(edit job)
-  @jobs.put(id, job)
-}
-
-// Edits a job, and logs it if that costs it any cuts.
-fn State.take_back_cuts(edit self, id: JobId, make_edit: fn(edit Job)) {
-  proved require @jobs.row(id) is not none
-
-  var job = @job(id)
-  had = job.cuts.size
-  make_edit(edit job)
-  if job.cuts.size < had {
-    @journal.record("recut {job.name} from operation {job.cuts.size + 1}")
+  if job.cuts.size < cuts_before {
+    word = if job.doubted > doubted_before { "doubt" } else { "recut" }
+    @journal.record("{word} {job.name} from operation {job.cuts.size + 1}")
+  } else if job.status() is :done {
+    @journal.record("done {job.name}")
   }
 
   @jobs.put(id, job)
@@ -384,7 +380,7 @@ pub fn State.remove_cutter(edit self, pocket: Pocket, under_way: BookedPass?) {
   if under_way is some(pass)
       and @jobs.get(pass.job) is some(job)
       and job.is_unchecked_cut_by(pass.at, cutter) {
-    @take_back_cuts(pass.job, spoiled => spoiled.go_back_to(pass.at))
+    @edit_job(pass.job, spoiled => spoiled.go_back_to(pass.at))
   }
 
   @check_and_scrap(pocket)
