@@ -2,8 +2,6 @@
 part of state
 
 const disc_swap_seconds = 45
-const tool_change_seconds = 15
-const check_seconds = 20
 
 // Also puts the skipped jobs back in the queue, since there may be new cutters for them.
 pub fn State.start(edit self) {
@@ -303,78 +301,8 @@ fn State.run_stints(edit self, job: Job, operation: Operation, stints: [Stint]) 
   cutters
 }
 
-// Finds out whether a cutter is whole, which settles all that it has cut since its last check.
-fn State.check_cutter(edit self, pocket: Pocket) {
-  proved require @magazine.cutters.has(pocket)
-
-  // **Doubt.** Its cuts are trusted if it hasn't snapped, and otherwise undone, in every job.
-  spec was = (old @magazine.cutters)[pocket]
-  claim settles_every_job(old self, self, was.id, not was.has_snapped())
-
-  // A cutter that has snapped is scrapped as broken. One that stays has no unchecked wear.
-  claim (@scrap.row(was.id)?.reason == :broken) == was.has_snapped()
-    or (old @scrap).row(was.id) is not none
-  claim if @magazine.cutters.get(pocket) is some(now) {
-    now.id == was.id and now.checked_life == now.life and not now.has_snapped()
-  }
-
-  claim leaves_the_others(old @magazine, @magazine, pocket)
-  claim only_checks(old self, self)
-
-  claim keeps_every_job(old self, self)
-  claim if (old self).is_valid() { is_safe_change(old self, self) }
-
-  @change_tool(pocket)
-  cutter = @magazine.cutters[pocket]
-  is_whole = @magazine.probe()
-  @journal.record(
-    "check cutter {cutter.id} {if is_whole { "good" } else { "broken" }}",
-    check_seconds,
-  )
-
-  @settle_cuts(cutter.id, is_whole)
-  if not is_whole {
-    @scrap_cutter(pocket, :broken)
-  } else if cutter.life == 0 {
-    @scrap_cutter(pocket, :worn_out)
-  }
-
-  proof checking_a_cutter(old self, self, pocket)
-  prove scraps_for_cause(old self, self)
-  prove if (old self).is_valid() { @has_each_cutter_once() and keeps_scrap(old self, self) }
-}
-
-fn State.settle_cuts(edit self, cutter: CutterId, is_whole: Bool) {
-  claim settles_every_job(old self, self, cutter, is_whole)
-
-  ids = @jobs.all_with_key(it => it.unchecked, cutter).keys()
-  prove every id: JobId {
-    ids.has(id) == (@jobs.row(id) is some(job) and job.awaits(cutter))
-  }
-
-  for at, id in ids {
-    invariant every other: JobId {
-      if ids[..at].has(other) {
-        is_row_settled((old @jobs).row(other), @jobs.row(other), cutter, is_whole)
-      } else {
-        identical(@jobs.row(other), (old @jobs).row(other))
-      }
-    }
-
-    @edit_job(id, job => if is_whole { job.trust(cutter) } else { job.doubt(cutter) })
-  }
-}
-
 fn State.mount(edit self, disc: Name) {
   if @mounted == disc { return }
   @mounted = disc
   @journal.record("mount {disc}", disc_swap_seconds)
-}
-
-fn State.change_tool(edit self, pocket: Pocket) {
-  proved require @magazine.cutters.has(pocket)
-
-  if @magazine.spindle == pocket { return }
-  @magazine.pick_up(pocket)
-  @journal.record("change to cutter {@magazine.cutters[pocket].id}", tool_change_seconds)
 }

@@ -1,5 +1,5 @@
-// The saved state of the mill, and the rules that every change to it has to follow.
-part rack, job_queue, job_indexes, milling, forecast, save_rules, safety, proofs/changes
+// The saved state of the mill. Its parts have the changes to it, and the rules that they follow.
+part rack, job_queue, job_indexes, cutters, milling, forecast, save_rules, safety, proofs/changes
 
 import server/saved_state
 import server/store
@@ -37,83 +37,3 @@ pub State is store.Tables
 pub const database = saved_state.Database<State>.new()
 
 pub fn State.new() -> State { State {} }
-
-// ## Cutters
-
-pub fn State.load_cutter(edit self, pocket: Pocket, kind: Name, life: Wear) -> CutterId {
-  // Any empty pocket takes a cutter, until the mill has had its million.
-  claim if old @magazine.loaded >= 1_000_000 {
-    fails :full and identical(self, old self)
-  } else {
-    succeeds == not (old @magazine.cutters).has(pocket)
-  }
-
-  claim if (old self).is_valid() { is_safe_change(old self, self) }
-
-  if @magazine.loaded >= max_cutters { fail Rejection.full }
-  @vacancies.swap_remove(pocket)
-  id = @magazine.load(pocket, kind, life)
-  proof leaving_the_jobs_alone(old self, self)
-  id
-}
-
-pub fn State.weaken_cutter(edit self, pocket: Pocket, after: Life) {
-  claim if (old self).is_valid() { is_safe_change(old self, self) }
-
-  @magazine.weaken(pocket, after)
-  proof leaving_the_jobs_alone(old self, self)
-}
-
-// If the mill has scrapped the cutter already, this just takes the pocket off the report.
-pub fn State.remove_cutter(edit self, pocket: Pocket, under_way: BookedPass?) {
-  claim if (old self).is_valid() and under_way is some(pass) {
-    leaves_pass_whole(old self, self, pass)
-  }
-
-  claim keeps_every_job(old self, self)
-  claim if (old self).is_valid() { is_safe_change(old self, self) }
-
-  if @vacancies.swap_remove(pocket) is not none { return }
-  cutter = (@magazine.cutters.get(pocket) else fail Rejection.empty).id
-  if under_way is some(pass)
-      and @jobs.get(pass.job) is some(job)
-      and job.is_unchecked_cut_by(pass.at, cutter) {
-    @edit_job(pass.job, spoiled => spoiled.go_back_to(pass.at))
-  }
-
-  @check_and_scrap(pocket)
-}
-
-// The cutter is checked on its way out, or nobody would ever know whether its last cuts were good.
-fn State.check_and_scrap(edit self, pocket: Pocket) {
-  proved require @magazine.cutters.has(pocket)
-  spec was = (old @magazine.cutters)[pocket]
-  claim identical(@jobs, old @jobs)
-    or settles_every_job(old self, self, was.id, not was.has_snapped())
-  claim only_checks(old self, self)
-  claim keeps_every_job(old self, self)
-  claim if (old self).is_valid() { is_safe_change(old self, self) }
-
-  if @magazine.cutters[pocket].unchecked_wear() > 0 { @check_cutter(pocket) }
-  if @magazine.cutters.has(pocket) {
-    spec checked = self
-    prove if (old self).is_valid() { not @magazine.owes_check(@magazine.cutters[pocket].id) }
-    @scrap_cutter(pocket, :removed)
-    proof leaving_the_jobs_alone(checked, self)
-    prove only_checks(checked, self)
-    prove if (old self).is_valid() { scraps_for_cause(checked, self) }
-    prove if (old self).is_valid() { is_safe_change(checked, self) }
-    proof one_check_after_another(old self, checked, self)
-  }
-}
-
-fn State.scrap_cutter(edit self, pocket: Pocket, reason: ScrapReason) {
-  proved require @magazine.cutters.has(pocket)
-  claim if (old self).has_each_cutter_once() { @has_each_cutter_once() }
-  claim keeps_scrap(old self, self)
-
-  cutter = @magazine.unload(pocket)
-  @scrap.insert(cutter.id, Scrapped { cutter, pocket, reason })
-  if reason is not :removed { @vacancies[pocket] = cutter.id }
-  @journal.record("scrap cutter {cutter.id} {reason.name}")
-}
