@@ -5,8 +5,8 @@ pub data JobIndexes {
   name: store.Index<Text>,
   status: store.Index<Text>,
   unchecked: store.Index<CutterId>,
-  rushed: store.Index<Text>,  // The status again, for just the rushed jobs.
-  turn: store.Index<Int>,     // The place of each rushed job that's queued.
+  rushed_to_cut: store.Index<Int>,    // The place of each rushed job that's queued.
+  rushed_to_check: store.Index<Int>,  // The place of each rushed job that's all cut but unchecked.
 }
 
 JobIndexes is store.Indexes<JobId, Job> {
@@ -23,20 +23,23 @@ JobIndexes is store.Indexes<JobId, Job> {
       @unchecked.has(cutter) == ((old @unchecked).has(cutter) or job.awaits(cutter))
     }
 
-    claim every name: Text {
-      @rushed.has(name)
-        == ((old @rushed).has(name) or (job.rush is not none and name == job.status().name))
+    claim every place: Int {
+      @rushed_to_cut.has(place)
+        == ((old @rushed_to_cut).has(place) or (job.rush == place and job.status() is :queued))
     }
 
     claim every place: Int {
-      @turn.has(place)
-        == ((old @turn).has(place) or (job.rush == place and job.status() is :queued))
+      @rushed_to_check.has(place)
+        == ((old @rushed_to_check).has(place) or (job.rush == place and job.status() is :unchecked))
     }
 
     @name.add_unique(job.name)
     @status.add(job.status().name)
-    if job.rush is not none { @rushed.add(job.status().name) }
-    if job.rush is some(place) and job.status() is :queued { @turn.add(place) }
+    if job.rush is some(place) {
+      if job.status() is :queued { @rushed_to_cut.add(place) }
+      if job.status() is :unchecked { @rushed_to_check.add(place) }
+    }
+
     add_unchecked_cutters(edit @unchecked, job)
   }
 }
@@ -62,11 +65,4 @@ fn State.jobs_that_are(
   status: Status,
 ) -> store.Iter<JobId, Job, store.InMemory, store.ByIndex<JobId>> {
   @jobs.all_with_key(it => it.status, status.name)
-}
-
-fn State.rushed_jobs_that_are(
-  self,
-  status: Status,
-) -> store.Iter<JobId, Job, store.InMemory, store.ByIndex<JobId>> {
-  @jobs.all_with_key(it => it.rushed, status.name)
 }

@@ -159,7 +159,13 @@ fn State.cutters_holding_up_a_rush(self) -> List<CutterId> {
   claim result.is_empty() == not @has_rushed_job_to_check()
   claim if @is_valid() and result.size > 0 { @magazine.owes_check(result[0]) }
 
-  ids = @rushed_jobs_that_are(:unchecked).keys()
+  ids = @jobs.all_by(it => it.rushed_to_check).keys()
+  prove every id: JobId {
+    if @jobs.row(id) is some(job) and job.rush is some(place) and job.status() is :unchecked {
+      @jobs.rows_with(it => it.rushed_to_check, place).get(id) is not none and not ids.is_empty()
+    }
+  }
+
   prove ids.is_empty() == not @has_rushed_job_to_check()
   var cutters = List<CutterId>()
   for at, id in ids {
@@ -183,11 +189,11 @@ fn State.next_job(self) -> JobId? {
     every id: JobId { not @is_queued(id) }
   }
 
-  rushed = @jobs.all_by(it => it.turn).limit(1).keys().first()
+  rushed = @jobs.all_by(it => it.rushed_to_cut).limit(1).keys().first()
   prove if rushed is some(id) { @is_queued(id) and @jobs.row(id)?.rush is not none }
   prove every other: JobId {
     if @is_queued(other) and @jobs.row(other)?.rush is some(place) {
-      @jobs.rows_with(it => it.turn, place).get(other) is not none and rushed is not none
+      @jobs.rows_with(it => it.rushed_to_cut, place).get(other) is not none and rushed is not none
     }
   }
 
