@@ -260,7 +260,7 @@ pub spec fn Magazine.can_finish(self, operations: [Operation]) -> Bool {
 }
 
 // The first kind of cutter that can't do its part of these operations, if there is one.
-pub fn Magazine.shortage(self, operations: [Operation]) -> Name? {
+pub fn Magazine.first_lacking_kind(self, operations: [Operation]) -> Name? {
   proved require jobs.is_small(operations)
   claim if result is some(kind) {
     not @has_enough(kind, operations)

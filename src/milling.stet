@@ -234,7 +234,7 @@ fn State.work_on(edit self, id: JobId) -> BookedPass? {
   claim if (old self).is_valid() { is_safe_change(old self, self) }
 
   job = @job(id)
-  if @magazine.shortage(job.remaining()) is some(kind) {
+  if @magazine.first_lacking_kind(job.remaining()) is some(kind) {
     @edit_job(id, skipped => skipped.skip(kind))
     @journal.record("skip {job.name} short of {kind}")
     return none

@@ -20,33 +20,17 @@ pub fn lines(state: State) -> List<Text> {
     if job.doubted > 0 { report.push("doubted {job.name} operations {job.doubted}") }
   }
 
-  // The sort is stable, so the ordinary jobs stay in order of arrival.
-  in_cutting_order = all_jobs.sorted_by(job => (job.rush is none, job.rush else 0))
-  work = work_left(in_cutting_order)
-  var short_tonight = shortages(state.magazine, work)
-
-  // Without another START, a running mill goes on with just the jobs that it hasn't skipped.
-  if state.is_running and all_jobs.any(job => job.status() is :skipped) {
-    queued = in_cutting_order.filter(job => job.status() is :queued)
-    short_tonight.add_all(shortages(state.magazine, work_left(queued)))
-  }
-
-  report
-    + replacements(state)
-    + low_cutters(state.magazine)
-    + shortfalls(state.magazine, work, short_tonight)
+  report + replace_lines(state) + low_lines(state.magazine) + need_lines(state, all_jobs)
 }
 
-fn work_left(queue: [Job]) -> List<List<Operation>> { queue.map(job => copy job.remaining()) }
-
-fn replacements(state: State) -> List<Text> {
+fn replace_lines(state: State) -> List<Text> {
   state.vacancies.keys().sorted().map(pocket => {
     scrapped = state.scrap.get(state.vacancies[pocket]) else panic("it was scrapped")
     "replace pocket {pocket} {scrapped.cutter.kind} {scrapped.reason.name}"
   })
 }
 
-fn low_cutters(magazine: Magazine) -> List<Text> {
+fn low_lines(magazine: Magazine) -> List<Text> {
   magazine.pockets().filter_map(pocket => {
     cutter = magazine.cutters[pocket]
     if cutter.life * 100 >= cutter.rated_life * low_percent { return none }
@@ -54,12 +38,51 @@ fn low_cutters(magazine: Magazine) -> List<Text> {
   })
 }
 
-// A line for each kind of cutter that would run out during this work, either as things stand, which
-// `short_tonight` gives, or once the other kinds have been supplied. Neither covers the other,
-// since skipping a job changes which cutters the later ones get. It asks for the work's whole wear,
-// since the cutters' leftovers may be too small for its finishing passes.
-fn shortfalls(magazine: Magazine, work: [List<Operation>], short_tonight: Set<Name>) -> List<Text> {
+// ## What's needed
+
+// The work that's left is tried in three ways, and a kind of cutter is needed if it runs out in
+// any. None covers the others, since skipping a job changes which cutters the later ones get.
+fn need_lines(state: State, all_jobs: [Job]) -> List<Text> {
+  // The sort is stable, so the ordinary jobs stay in order of arrival.
+  queue = all_jobs.sorted_by(job => (job.rush is none, job.rush else 0))
+  work = work_left(queue)
+
+  // 1. As things stand, after a START, which gives the skipped jobs another try.
+  out_after_start = kinds_that_run_out(state.magazine, work)
+
+  // 2. As things stand, on a running mill that goes on without the jobs that it has skipped.
+  out_without_start = if state.is_running and queue.any(job => job.status() is :skipped) {
+    kinds_that_run_out(state.magazine, work_left(queue.filter(job => job.status() is :queued)))
+  } else {
+    Set<Name>()
+  }
+
+  split_by_kind(work).filter_map((kind, own_work) => {
+    is_needed = out_after_start.has(kind)
+      or out_without_start.has(kind)
+      // 3. Once the other needs are met, so that no job is skipped for another kind.
+      or not kinds_that_run_out(state.magazine, own_work).is_empty()
+    if is_needed { need_line(kind, own_work) } else { none }
+  })
+}
+
+// It asks for the work's whole wear, since the cutters' leftovers may be too small for its
+// finishing passes.
+fn need_line(kind: Name, work: [List<Operation>]) -> Text {
+  operations = work.flat_map(part => part)
+  total = operations.sum(operation => operation.wear())
+  longest = operations.filter(it => it.pass is :finish).map(it => it.wear()).max()
+  "need {kind} life {total}{if longest is some(wear) { " longest finish {wear}" } else { "" }}"
+}
+
+fn work_left(queue: [Job]) -> List<List<Operation>> { queue.map(job => copy job.remaining()) }
+
+// Each kind of cutter's part of each job. The kinds are in the order of their first use.
+fn split_by_kind(work: [List<Operation>]) -> Map<Name, List<List<Operation>>> {
   proved require every operations in work { jobs.is_small(operations) }
+  claim every _, parts in result {
+    every each in parts { jobs.is_small(each) }
+  }
 
   var by_kind = Map<Name, List<List<Operation>>>()
   for operations in work {
@@ -72,29 +95,23 @@ fn shortfalls(magazine: Magazine, work: [List<Operation>], short_tonight: Set<Na
     }
   }
 
-  by_kind.filter_map((kind, parts) => {
-    if not short_tonight.has(kind) and shortages(magazine, parts).is_empty() { return none }
-    operations = parts.flat_map(part => part)
-    total = operations.sum(operation => operation.wear())
-    longest = operations.filter(it => it.pass is :finish).map(it => it.wear()).max()
-    "need {kind} life {total}{if longest is some(wear) { " longest finish {wear}" } else { "" }}"
-  })
+  by_kind
 }
 
 // Tries the work on a copy of the magazine, just as the mill would cut it. Returns the kinds of
 // cutter that jobs would be skipped for.
-fn shortages(magazine: Magazine, work: [List<Operation>]) -> Set<Name> {
+fn kinds_that_run_out(magazine: Magazine, work: [List<Operation>]) -> Set<Name> {
   proved require every operations in work { jobs.is_small(operations) }
 
   var trial = copy magazine, kinds = Set<Name>()
   for operations in work {
-    if trial.shortage(operations) is some(kind) {
+    if trial.first_lacking_kind(operations) is some(kind) {
       kinds.add(kind)
       continue
     }
 
     for at, operation in operations {
-      // One test for a shortage is enough, since each cut leaves a way to finish.
+      // Asking once for each job is enough, since each cut leaves a way to finish.
       invariant trial.can_finish(operations[at..])
 
       _ = trial.cut(operation, operations[at + 1..])
