@@ -1,10 +1,4 @@
-import ./helpers { ask, given, listing, run_night, step, three_jobs, tight_jobs }
-
-fn mill(lines: [Str]) -> State {
-  var state = State.new()
-  given(edit state, lines)
-  state
-}
+import ./helpers { ask, given, listing, run_night, step, three_jobs, tight_jobs, wax_mill }
 
 test "a plan lists each job, changes nothing and gives no flaw away" {
   var state = State.new()
@@ -21,21 +15,21 @@ test "a plan lists each job, changes nothing and gives no flaw away" {
 }
 
 test "an unchecked cut is taken to be good, even if its cutter has snapped" {
-  var state = mill(["DISC w wax", "LOAD 1 ball 500", "BREAK 1 0", "JOB a finish:w:ball:50"])
+  var state = wax_mill(["LOAD 1 ball 500", "BREAK 1 0", "JOB a finish:w:ball:50"])
   given(edit state, ["START"])
   step(edit state)
   expect listing(edit state, "PLAN") == ["done a in 0:00:20", "idle in 0:00:20"]
 }
 
 test "the mill has to check a dropped job's cutter before it rests" {
-  var state = mill(["DISC w wax", "LOAD 1 ball 500", "JOB a finish:w:ball:50", "START"])
+  var state = wax_mill(["LOAD 1 ball 500", "JOB a finish:w:ball:50", "START"])
   step(edit state)
   given(edit state, ["DROP a"])
   expect listing(edit state, "PLAN") == ["idle in 0:00:20"]
 }
 
 test "a rushed job is done at its planned time, and so are the others" {
-  var state = mill(three_jobs + ["RUSH c", "RUSH b", "UNRUSH c"])
+  var state = wax_mill(three_jobs + ["RUSH c", "RUSH b", "UNRUSH c"])
   expect listing(edit state, "PLAN")
     == ["done b in 0:04:10", "done a in 0:09:50", "done c in 0:09:50", "idle in 0:09:50"]
 
@@ -49,7 +43,7 @@ test "a rushed job is done at its planned time, and so are the others" {
 }
 
 test "a plan shows the job that a rush will cost" {
-  var state = mill(tight_jobs)
+  var state = wax_mill(tight_jobs)
   expect listing(edit state, "PLAN")
     == ["done a in 0:01:32", "done b in 0:02:27", "done c in 0:02:27", "idle in 0:02:27"]
 
@@ -59,7 +53,7 @@ test "a plan shows the job that a rush will cost" {
 }
 
 test "a plan tries a skipped job again, but leaves it skipped" {
-  var state = mill(tight_jobs + ["RUSH b"])
+  var state = wax_mill(tight_jobs + ["RUSH b"])
   run_night(edit state)
   given(edit state, ["STOP", "LOAD 3 ball 500"])
   expect listing(edit state, "PLAN") == ["done c in 0:00:45", "idle in 0:00:45"]

@@ -32,6 +32,14 @@ pub fn given(edit state: State, lines: [Str]) {
   for line in lines { expect ask(edit state, line).starts_with("OK") }
 }
 
+// A new mill that has been sent these requests. It has the wax disc w, where a millimeter costs one
+// point of life.
+pub fn wax_mill(lines: [Str]) -> State {
+  var state = State.new()
+  given(edit state, ["DISC w wax"] + lines)
+  state
+}
+
 // The lines of a listing, without the first, which counts them.
 pub fn listing(edit state: State, line: Str) -> List<Text> {
   reply = ask(edit state, line)

@@ -1,12 +1,4 @@
-import ./helpers { ask, given, listing, run_night, step, three_jobs }
-
-// A mill with a wax disc, where a millimeter costs one point of life.
-fn mill(lines: [Str]) -> State {
-  var state = State.new()
-  given(edit state, ["DISC w wax"])
-  given(edit state, lines)
-  state
-}
+import ./helpers { ask, given, listing, run_night, step, three_jobs, wax_mill }
 
 // The events that begin with this word, without their numbers and times.
 fn events(state: State, word: Str) -> List<Text> {
@@ -14,7 +6,7 @@ fn events(state: State, word: Str) -> List<Text> {
 }
 
 test "discs and cutters are swapped only when they have to be, and each takes its time" {
-  var state = mill([
+  var state = wax_mill([
     "DISC z zirconia",
     "LOAD 1 flat 90000",
     "LOAD 2 ball 90000",
@@ -46,8 +38,12 @@ test "discs and cutters are swapped only when they have to be, and each takes it
 }
 
 test "a roughing pass goes on with a spare, but a finishing pass starts on it" {
-  var state =
-    mill(["LOAD 1 ball 99", "LOAD 2 ball 500", "JOB a finish:w:ball:100", "JOB b rough:w:ball:100"])
+  var state = wax_mill([
+    "LOAD 1 ball 99",
+    "LOAD 2 ball 500",
+    "JOB a finish:w:ball:100",
+    "JOB b rough:w:ball:100",
+  ])
   run_night(edit state)
   expect events(state, "finish") == ["finish a operation 1 cutter 2 wear 100"]
   expect events(state, "rough")
@@ -55,7 +51,7 @@ test "a roughing pass goes on with a spare, but a finishing pass starts on it" {
 }
 
 test "a job that can't be finished is skipped uncut, and is tried again at the next start" {
-  var state = mill([
+  var state = wax_mill([
     "LOAD 1 flat 500",
     "LOAD 2 ball 99",
     "JOB a rough:w:flat:100 finish:w:ball:100",
@@ -72,7 +68,7 @@ test "a job that can't be finished is skipped uncut, and is tried again at the n
 }
 
 test "a stopped mill cuts nothing, and goes on from where it was" {
-  var state = mill(["LOAD 1 ball 500", "JOB a rough:w:ball:100 finish:w:ball:100", "START"])
+  var state = wax_mill(["LOAD 1 ball 500", "JOB a rough:w:ball:100 finish:w:ball:100", "START"])
   step(edit state)
   given(edit state, ["STOP"])
   step(edit state)
@@ -83,7 +79,7 @@ test "a stopped mill cuts nothing, and goes on from where it was" {
 }
 
 test "the mounted disc and the spindle's cutter can be taken out once the job is done" {
-  var state = mill(["LOAD 1 ball 500", "JOB a finish:w:ball:100"])
+  var state = wax_mill(["LOAD 1 ball 500", "JOB a finish:w:ball:100"])
   run_night(edit state)
   given(edit state, ["EJECT w", "REMOVE 1"])
   expect state.mounted is none and state.magazine.spindle is none
@@ -92,7 +88,7 @@ test "the mounted disc and the spindle's cutter can be taken out once the job is
 // ## Checks and breakages
 
 test "a breakage costs all that the cutter cut since its last good check, and nothing before" {
-  var state = mill(["LOAD 1 ball 900", "LOAD 2 ball 2000", "BREAK 1 550"])
+  var state = wax_mill(["LOAD 1 ball 900", "LOAD 2 ball 2000", "BREAK 1 550"])
   for name in "a b c d e f g".words() { given(edit state, ["JOB {name} finish:w:ball:100"]) }
   run_night(edit state, check_every: 300)
 
@@ -105,7 +101,7 @@ test "a breakage costs all that the cutter cut since its last good check, and no
 }
 
 test "what followed a doubtful cut in its job is recut too, but other cutters' work stands" {
-  var state = mill([
+  var state = wax_mill([
     "LOAD 1 flat 500",
     "LOAD 2 flat 600",
     "LOAD 3 ball 900",
@@ -120,7 +116,7 @@ test "what followed a doubtful cut in its job is recut too, but other cutters' w
 
 test "a shared roughing pass is recut whole if either cutter broke" {
   var state =
-    mill(["LOAD 1 flat 40", "LOAD 2 flat 200", "LOAD 3 flat 900", "JOB a rough:w:flat:100"])
+    wax_mill(["LOAD 1 flat 40", "LOAD 2 flat 200", "LOAD 3 flat 900", "JOB a rough:w:flat:100"])
   given(edit state, ["BREAK {each(1, 2)} 39"])
   run_night(edit state)
   expect events(state, "rough").size == 3
@@ -129,20 +125,20 @@ test "a shared roughing pass is recut whole if either cutter broke" {
 }
 
 test "a job is skipped if its cutter breaks and there's no spare" {
-  var state = mill(["LOAD 1 ball 500", "BREAK 1 99", "JOB a finish:w:ball:100"])
+  var state = wax_mill(["LOAD 1 ball 500", "BREAK 1 99", "JOB a finish:w:ball:100"])
   run_night(edit state)
   expect listing(edit state, "JOBS") == ["job a skipped cut 0/1 doubted 1 short of ball"]
 }
 
 test "a cutter is checked before it's scrapped as worn out" {
-  var state = mill(["LOAD 1 ball 100", "JOB a finish:w:ball:100"])
+  var state = wax_mill(["LOAD 1 ball 100", "JOB a finish:w:ball:100"])
   run_night(edit state)
   expect listing(edit state, "JOBS") == ["job a done cut 1/1"]
   expect listing(edit state, "SCRAP") == ["cutter 1 ball life 0/100 worn_out from pocket 1"]
 }
 
 test "stopping the mill or removing the cutter doesn't hide a breakage" {
-  var state = mill(["LOAD 1 ball 500", "BREAK 1 0", "JOB a finish:w:ball:100", "START"])
+  var state = wax_mill(["LOAD 1 ball 500", "BREAK 1 0", "JOB a finish:w:ball:100", "START"])
   step(edit state)
   expect listing(edit state, "JOBS") == ["job a unchecked cut 1/1"]
   expect ask(edit state, "EJECT w") == "ERR in_use"
@@ -161,7 +157,7 @@ fn order_of_cutting(state: State) -> Text {
 }
 
 fn four_crowns() -> State {
-  var state = mill(["LOAD 1 ball 900"])
+  var state = wax_mill(["LOAD 1 ball 900"])
   for name in "a b c d".words() { given(edit state, ["JOB {name} finish:w:ball:100"]) }
   state
 }
@@ -183,7 +179,7 @@ test "rushed jobs go first, in the order they were rushed, and the others by arr
 }
 
 test "a job that's overtaken keeps its cuts, and is skipped if the rush used up its cutter" {
-  var state = mill(["LOAD 1 ball 250", "JOB a finish:w:ball:100 finish:w:ball:100", "START"])
+  var state = wax_mill(["LOAD 1 ball 250", "JOB a finish:w:ball:100 finish:w:ball:100", "START"])
   step(edit state)
   given(edit state, ["JOB b finish:w:ball:100", "RUSH b"])
   run_night(edit state)
@@ -192,7 +188,8 @@ test "a job that's overtaken keeps its cuts, and is skipped if the rush used up 
 }
 
 test "a rushed job that's skipped holds up nobody, and only a RUSH or a START retries it" {
-  var state = mill(["LOAD 1 ball 900", "JOB a finish:w:ball:5", "JOB b finish:w:fine:5", "RUSH b"])
+  var state =
+    wax_mill(["LOAD 1 ball 900", "JOB a finish:w:ball:5", "JOB b finish:w:fine:5", "RUSH b"])
   run_night(edit state)
   expect listing(edit state, "JOBS")
     == ["job a done cut 1/1", "job b skipped cut 0/1 short of fine rush"]
@@ -206,7 +203,7 @@ test "a rushed job that's skipped holds up nobody, and only a RUSH or a START re
 
 test "the mark lasts through a repeat, a breakage and being done, and goes with a DROP" {
   job = "JOB a finish:w:ball:100"
-  var state = mill(["LOAD 1 ball 500", "LOAD 2 ball 900", "BREAK 1 0", job, "RUSH a"])
+  var state = wax_mill(["LOAD 1 ball 500", "LOAD 2 ball 900", "BREAK 1 0", job, "RUSH a"])
   expect ask(edit state, job) == "OK 1 repeat queued"
   run_night(edit state)
   expect ask(edit state, "{each("RUSH", "UNRUSH")} a") == "ERR done"
@@ -217,7 +214,7 @@ test "the mark lasts through a repeat, a breakage and being done, and goes with 
 }
 
 test "a rushed job is recut and checked before any other job is begun" {
-  var state = mill(three_jobs + ["LOAD 3 ball 200000", "BREAK 2 100", "RUSH c"])
+  var state = wax_mill(three_jobs + ["LOAD 3 ball 200000", "BREAK 2 100", "RUSH c"])
   run_night(edit state)
   expect listing(edit state, "LOG")[5..16] == [
     "6 0:02:15 finish c operation 2 cutter 2 wear 3000",
@@ -237,7 +234,7 @@ test "a rushed job is recut and checked before any other job is begun" {
 }
 
 test "rushing a job that's all cut has just its cutters checked, before anything is skipped" {
-  var state = mill(["LOAD 1 w 99", "LOAD 2 x 99", "LOAD 3 y 99", "LOAD 4 z 99"])
+  var state = wax_mill(["LOAD 1 w 99", "LOAD 2 x 99", "LOAD 3 y 99", "LOAD 4 z 99"])
   given(edit state, ["JOB a finish:w:x:5", "JOB b finish:w:y:5 finish:w:w:5 finish:w:z:5"])
   given(edit state, ["JOB c finish:w:missing:5", "START"])
   for _ in 0..4 { step(edit state) }
@@ -256,7 +253,7 @@ test "rushing a job that's all cut has just its cutters checked, before anything
 
 // Starts a mill with the discs w and z, and takes that many steps.
 fn mill_after(steps: Int, lines: [Str]) -> State {
-  var state = mill(["DISC z wax", "LOAD 1 flat 900", "LOAD 2 ball 900", "LOAD 3 ball 2000"])
+  var state = wax_mill(["DISC z wax", "LOAD 1 flat 900", "LOAD 2 ball 900", "LOAD 3 ball 2000"])
   given(edit state, lines + ["START"])
   for _ in 0..steps { step(edit state) }
   state
