@@ -1,65 +1,38 @@
 #!/usr/bin/env python3
-"""Has the built server plan full queues, each within ten seconds, before and after a restart.
-
-The test runner sets PROGRAM and PORT.
-"""
-import os
+"""Has the built server plan full queues, each within ten seconds, before and after a restart."""
 import random
-import socket
-import subprocess
 import time
 
-PORT = int(os.environ["PORT"])
+import mill
+
 JOBS = 1000
 MAX_SECONDS = 10
 
 
-class Mill:
-    def __init__(self, data):
-        self.server = subprocess.Popen(
-            [os.environ["PROGRAM"], "--listen", f"127.0.0.1:{PORT}", "--data", data,
-             "--flawed", "0"],
-            stdout=subprocess.PIPE)
-
-    def __enter__(self):
-        assert self.server.stdout.readline().startswith(b"listening on ")
-        self.stream = socket.create_connection(("127.0.0.1", PORT), MAX_SECONDS).makefile("rw")
-        return self
-
-    def __exit__(self, *_):
-        self.server.kill()
-        self.server.wait()
-
-    def ask(self, request):
-        self.stream.write(request + "\n")
-        self.stream.flush()
-        reply = self.stream.readline().rstrip("\n")
-        assert reply.startswith("OK"), f"{request[:80]} got {reply!r}"
-        return reply[3:]
-
-    def plan(self):
-        began = time.monotonic()
-        lines = [self.stream.readline().rstrip("\n") for _ in range(int(self.ask("PLAN")))]
-        seconds = time.monotonic() - began
-        print(f"  planned in {seconds:.2f} s")
-        assert seconds < MAX_SECONDS
-        return lines
+def timed_plan(client):
+    began = time.monotonic()
+    lines = client.listing("PLAN")
+    seconds = time.monotonic() - began
+    print(f"  planned in {seconds:.2f} s")
+    assert seconds < MAX_SECONDS
+    return lines
 
 
 def plan_full_queue(title, setup, operations, rushed):
     """Queues the same operations as every job, rushes those numbers, and returns the plan."""
     print(title, flush=True)
-    with Mill(title) as mill:
+    with mill.running(title, timeout=MAX_SECONDS) as server:
+        client = server.connect()
         for request in setup:
-            mill.ask(request)
+            client.ask_ok(request)
         for n in range(JOBS):
-            mill.ask(f"JOB j{n} {operations}")
+            client.ask_ok(f"JOB j{n} {operations}")
         for n in rushed:
-            mill.ask(f"RUSH j{n}")
-        plan = mill.plan()
+            client.ask_ok(f"RUSH j{n}")
+        plan = timed_plan(client)
 
-    with Mill(title) as mill:
-        assert mill.plan() == plan
+    with mill.running(title, timeout=MAX_SECONDS) as server:
+        assert timed_plan(server.connect()) == plan
     assert len(plan) == JOBS + 1
     return plan
 
