@@ -11,6 +11,7 @@ from mill import longest_name
 JOBS = 1000
 DESIGNERS = 20
 FASTEST = 1_000_000
+UNNOTICED_SECONDS = 0.05
 
 DISC = longest_name("disc")
 KINDS = [longest_name("ball"), longest_name("fine")]
@@ -24,19 +25,38 @@ def submit_jobs(server, designer):
             for n in range(designer, JOBS, DESIGNERS)]
 
 
+def plan_holds_nobody_up(server, client):
+    """Sends one STOP after another for as long as a plan takes, and times them.
+
+    If the plan held up the server, one would wait for nearly all of it. A wait that's too short to
+    notice is fine, however quick the plan is.
+    """
+    longest_wait = 0
+    began = time.monotonic()
+    with ThreadPoolExecutor(1) as pool:
+        planning = pool.submit(server.connect().listing, "PLAN")
+        while not planning.done():
+            asked = time.monotonic()
+            client.ask_ok("STOP")
+            longest_wait = max(longest_wait, time.monotonic() - asked)
+        assert len(planning.result()) == JOBS + 1
+
+    seconds = time.monotonic() - began
+    print(f"planned in {seconds:.3f} s, and the slowest STOP took {longest_wait:.3f} s")
+    assert seconds < 30
+    return longest_wait < max(seconds / 2, UNNOTICED_SECONDS)
+
+
 def plan_with_every_job_rushed(server, client):
-    """Other clients mustn't have to wait for the plan."""
     names = [longest_name(f"job-{n}-") for n in reversed(range(JOBS))]
     for name in names:
         client.ask_ok(f"RUSH {name}")
 
-    with ThreadPoolExecutor(1) as pool:
-        planning = pool.submit(server.connect().listing, "PLAN")
-        time.sleep(0.02)  # The plan takes about a third of a second.
-        client.ask_ok("STOP")
-        assert not planning.done()
-        plan = planning.result(timeout=30)
+    plan = client.listing("PLAN")
     assert [line.split()[:2] for line in plan[:-1]] == [["done", name] for name in names]
+
+    # A busy machine may delay a STOP once, but a plan that's in its way does so every time.
+    assert any(plan_holds_nobody_up(server, client) for _ in range(3))
 
     for name in names[JOBS // 10:]:
         client.ask_ok(f"UNRUSH {name}")
