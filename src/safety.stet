@@ -275,7 +275,7 @@ spec fn is_first_of_the_rushed(state: State, id: JobId) -> Bool {
   }
 }
 
-// ## Rules 13 and 14: a fresh blank
+// ## Rule 13: a fresh blank
 
 // A renewal reaches every job that isn't done and has a cut on that disc, and no other. The job
 // loses a pass that's under way on the disc, and otherwise no cut unless it has more to cut there.
