@@ -218,9 +218,9 @@ pub fn Job.is_unchecked_cut_by(self, at: Size, cutter: CutterId) -> Bool {
   @cuts.get(at) is some(cut) and cut.unchecked.has(cutter)
 }
 
-// Whether the job has this cut, and it's on that disc.
-pub fn Job.is_cut_in(self, at: Size, disc: Name) -> Bool {
-  at < @cuts.size and @operations[at].disc == disc
+// This is none unless the job has that cut.
+pub fn Job.disc_of_cut(self, at: Size) -> Name? {
+  if at < @cuts.size { @operations[at].disc } else { none }
 }
 
 pub fn Job.has_cut_in(self, disc: Name) -> Bool {

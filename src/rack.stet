@@ -70,7 +70,7 @@ pub fn State.renew_disc(edit self, disc: Name, under_way: BookedPass?) {
     job = @job(id)
     if job.status() is :done or not job.has_cut_in(disc) { continue }
     @edit_job(id, begun => {
-      if under_way is some(pass) and pass.job == id and begun.is_cut_in(pass.at, disc) {
+      if under_way is some(pass) and pass.job == id and begun.disc_of_cut(pass.at) == disc {
         begun.go_back_to(pass.at)
       }
 
