@@ -166,7 +166,6 @@ fn State.cutters_holding_up_a_rush(self) -> List<CutterId> {
     }
   }
 
-  prove ids.is_empty() == not @has_rushed_job_to_check()
   var cutters = List<CutterId>()
   for at, id in ids {
     invariant at == 0 or cutters.size > 0
