@@ -346,6 +346,15 @@ test "a shared roughing pass is lost with either of its cutters" {
   expect listing(edit state, "JOBS") == ["job a queued cut 0/1"]
 }
 
+test "a cutter that's removed during the pass that wears it out leaves its job short" {
+  var state = wax_mill(["LOAD 1 ball 100", "JOB a rough:w:ball:60 finish:w:ball:40", "START"])
+  for _ in 0..2 { step(edit state) }
+  expect ask(edit state, "REMOVE 1", under_way: BookedPass { job: JobId(1), at: 1 }) == "OK"
+  step(edit state)
+  expect listing(edit state, "SCRAP") == ["cutter 1 ball life 0/100 worn_out from pocket 1"]
+  expect listing(edit state, "JOBS") == ["job a skipped cut 1/2 short of ball"]
+}
+
 test "a pass that's lost with a broken cutter isn't doubted, but that cutter's earlier cuts are" {
   job = "JOB a rough:w:flat:50 rough:w:ball:50 finish:w:ball:50"
   var state = mill_after(3, [job, "BREAK 2 0"])

@@ -79,6 +79,7 @@ fn Auditor.take_back_pass_under_way(edit self) {
   name = @cutting.take() else panic("no pass is under way")
   last = @orders[name].whole_passes() - 1
   @orders[name].strokes.retain(stroke => stroke.operation < last)
+  @last_upset = @seen  // Its wear stays spent, even if that was all that its cutter had left.
 }
 
 // Wherever work is undone, the log has to go on to name each order that lost any, and from where.
@@ -173,10 +174,7 @@ fn Auditor.take_back_blank(edit self, disc: Str) {
   @blanks[disc] += 1
   if @disc == disc {
     @disc = ""
-    if @cutting is not none {
-      @take_back_pass_under_way()
-      @last_upset = @seen
-    }
+    if @cutting is not none { @take_back_pass_under_way() }
   }
 
   @take_back_split_work()
@@ -390,7 +388,7 @@ fn Auditor.follow_report(edit self, edit state: State, check_every: Int) -> Bool
   listing(edit state, "LOG {since}").any(line => line.ends_with(" broken"))
 }
 
-test "a random night keeps every rule, and following its report finishes every job" (seed: u32) {
+fn audit_random_night(seed: u32) {
   var rng = random.new(seed), state = State.new(), auditor = Auditor {}
   check_every = 1 + rng.below(30)
   given(edit state, ["DISC w wax", "DISC z zirconia"])
@@ -407,6 +405,14 @@ test "a random night keeps every rule, and following its report finishes every j
 
   while auditor.follow_report(edit state, check_every) {}
   expect auditor.orders.all((_, order) => order.is_done)
+}
+
+test "a random night keeps every rule, and following its report finishes every job" (seed: u32) {
+  audit_random_night(seed)
+}
+
+test "the auditor follows a night where a cutter is removed during the pass that wore it out" {
+  audit_random_night(33)
 }
 
 fn plan_lines(state: State, check_every: Int) -> List<Text> {
