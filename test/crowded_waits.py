@@ -1,5 +1,6 @@
 #!/usr/bin/env python3
-"""Crowds the built server with WAITs, under a limit of 1,024 open files, and then stops the mill."""
+"""Crowds the built server with WAITs, under a limit of 1,024 open files, and then stops the mill.
+"""
 import contextlib
 import itertools
 import tempfile

@@ -114,7 +114,8 @@ def renew_under_a_full_queue():
         operations = f"rough:{DISC}:{KINDS[0]}:1 " * 31 + f"finish:{DISC}:{KINDS[1]}:1"
         for n in range(JOBS - 1):
             client.ask_ok(f"JOB {longest_name(f'job-{n}-')} {operations}")
-        client.ask_ok("JOB last " + "rough:c:long:10000000 " * 12)  # It holds off the checks for 18 s.
+        # This job holds off the checks for 18 s.
+        client.ask_ok("JOB last " + "rough:c:long:10000000 " * 12)
 
         client.ask_ok("START")
         while client.listing("JOBS")[-1] == "job last queued cut 0/12":
